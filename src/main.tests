@@ -2,7 +2,7 @@
 import server/access_test { Customer }
 import server/request_search
 import server/scenarios { anonymous, kill, start }
-import ./scenes { log_in, sign_up }
+import ./scenes { log_in, owners_table, sign_up }
 
 fn with_server(scene: fn()) { scenarios.run(main, scene) }
 
@@ -19,15 +19,39 @@ test "a project's name is taken once, and stays taken after a crash" with scenar
   })
 }
 
+test "only the lead sets the ownership table, and it has to name real people and folders"
+    with scenarios {
+  with_server(() => {
+    (lea, ann) = (sign_up("lea"), sign_up("ann"))
+    _ = lea.post("/projects", `{"name":"kite"}`)
+    (path, owners) = ("/projects/kite/owners", owners_table(["src/ ANN lea ann"]))
+    expect ann.put(path, owners).status() == 403
+    expect lea.put("/projects/other/owners", owners).status() == 404
+    expect lea.put(path, owners).status() == 200
+
+    expect lea.put(path, owners_table(["src/ zed"])).text_at("field") == "owners[0].maintainers[0]"
+    expect lea.put(path, owners_table(["src ann"])).status() == 400
+    expect lea.put(path, owners_table(["src/"])).status() == 400
+    expect lea.put(path, owners_table(["src/ ann", "src/ lea"])).status() == 400
+    expect ann.get("/projects/kite").json_at("owners")
+      == `[{"folder":"src/","maintainers":["ann","lea"]}]`
+  })
+}
+
 fn set_up_customer(name: Str) -> Customer {
   (lead, spare) = (sign_up(name), log_in(name))
   _ = lead.post("/projects", `{"name":"NAME"}`.replace("NAME", name))
+  _ = lead.put("/projects/{name}/owners", owners_table(["src/ {name}"]))
   Customer { people: [lead], leavers: [(spare, spare.new_request("POST", "/logout", ""))] }
 }
 
+// Projects are open, so anyone who's signed in may read one, or be named as a maintainer.
 test "each route keeps customers apart" with scenarios {
   set_time_limit(5m)
-  access_test.run(with_server, set_up_customer)
+  access_test.run(with_server, set_up_customer, [
+    :shared("GET /projects/*"),
+    :shared_input("PUT /projects/:project/owners", ""),  // The items of a list have no name.
+  ])
 }
 
 test "no sequence of requests breaks a rule" (seed: request_search.Seed) with scenarios {

@@ -1,21 +1,82 @@
-// The routes for projects.
+// The routes for projects and their ownership tables.
 import error
 import json { Json }
 import server/http { Created, Reply, Request, Response, SignedIn }
+import server/members { Members }
 import server/verbs { Verbs }
-import ./people
+import ./ownership { Folder, Ownership }
+import ./people { Person }
 import ./state { database, Project, ProjectName }
 
-pub fn add_routes(edit router: http.Router<Text>) { router.write("POST /projects", create) }
+const max_folders = 2_000
+const max_maintainers_per_folder = 20
+const max_maintainers = 1_000
 
-data ProjectView is Json { name: Text, lead: Text }
+pub fn add_routes(edit router: http.Router<Text>) {
+  router.write("POST /projects", create)
+  router.read("GET /projects/:project", show)
+  router.with(http.Options { max_body: 2 << 20, cpu: 1s }, group => {
+    group.write("PUT /projects/:project/owners", set_owners)
+  })
+}
+
+type Maintainers = List<Text> where 1 <= it.size <= max_maintainers_per_folder
+data Owners is Json { folder: Folder, maintainers: Maintainers }
+data ProjectView is Json { name: Text, lead: Text, owners: List<Owners> }
+
+fn view(members: Members, name: Str, ownership: Ownership) -> ProjectView {
+  owners = ownership.folders.map((folder, maintainers) => {
+    Owners { folder, maintainers: maintainers.map(person => people.name_of(members, person)) }
+  })
+
+  ProjectView { name, lead: people.name_of(members, ownership.lead), owners }
+}
 
 data NewProject is Json { name: ProjectName }
 
 fn create(caller: SignedIn<Text>, request: Request, new: NewProject) -> Response {
   database.write(request, caller, (state, tx) => {
     if state.projects.has(new.name) { fail error.conflict("that name is taken", code: "taken") }
-    state.projects.insert(new.name, Project { lead: tx.user_id })
-    Created(ProjectView { name: new.name, lead: people.name_of(tx.members, tx.user_id) }).respond()
+    ownership = Ownership { lead: tx.user_id }
+    state.projects.insert(new.name, Project { ownership })
+    Created(view(tx.members, new.name, ownership)).respond()
   })
+}
+
+fn show(_: SignedIn<Text>, project: Str) -> ProjectView {
+  found = error.found(database.state().projects.get(project))
+  view(database.members(), project, found.ownership)
+}
+
+type OwnersTable = List<Owners> where it.size <= max_folders
+data NewOwners is Json { owners: OwnersTable }
+
+fn set_owners(caller: SignedIn<Text>, request: Request, project: Str, new: NewOwners) -> Response {
+  database.write(request, caller, (state, tx) => {
+    var found = error.found(state.projects.get(project))
+    if found.ownership.lead != tx.user_id {
+      fail error.forbidden("only the project's lead can do that", code: "not_lead")
+    }
+
+    found.ownership.folders = look_up(tx.members, new.owners)
+    state.projects.put(project, found)
+    http.json_of(200, view(tx.members, project, found.ownership))
+  })
+}
+
+fn look_up(members: Members, rows: [Owners]) -> Map<Folder, List<Person>> {
+  var folders = Map<Folder, List<Person>>(), everyone = Set<Person>()
+  for at, row in rows {
+    error.check(not folders.has(row.folder), "owners[{at}] repeats a folder")
+    var maintainers = List<Person>()
+    for place, name in row.maintainers {
+      _ = maintainers.push_unique(people.named(members, name, "owners[{at}].maintainers[{place}]"))
+    }
+
+    everyone.extend(maintainers)
+    folders[row.folder] = maintainers
+  }
+
+  error.check(everyone.size <= max_maintainers, "a table may name {max_maintainers} people")
+  folders
 }

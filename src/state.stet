@@ -1,6 +1,7 @@
 // The stored data, and the rules that every change to it has to pass.
 import server/saved_state { Tx }
 import server/store
+import ./ownership { Ownership }
 import ./people { Person }
 
 const max_projects_per_lead = 100
@@ -11,12 +12,12 @@ pub type ProjectName = Text
   where 1 <= it.size <= 64 and it.bytes.all(byte => name_characters.has(byte)),
     "must be 1 to 64 lower-case letters, digits, dashes or underscores"
 
-pub data Project { lead: Person }
+pub data Project { ownership: Ownership }
 
 pub data ProjectIndexes { lead: store.Index<Person> }
 
 pub ProjectIndexes is store.Indexes<Text, Project> {
-  fn add_keys(edit self, _name: Text, project: Project) { @lead.add(project.lead) }
+  fn add_keys(edit self, _name: Text, project: Project) { @lead.add(project.ownership.lead) }
 }
 
 pub type State {
@@ -33,8 +34,15 @@ pub State is saved_state.Stored {
   fn rules(before: State, after: State, edit tx: Tx) {
     State { projects } = after  // A new table won't compile until it's listed here.
 
-    only_lead = projects.all_old_rows(before.projects, project => project.lead == tx.user_id)
-      and projects.all_new_values(before.projects, project => project.lead, id => id == tx.user_id)
+    only_lead = projects.all_old_rows(
+      before.projects,
+      project => project.ownership.lead == tx.user_id,
+    )
+      and projects.all_new_values(
+        before.projects,
+        project => project.ownership.lead,
+        id => id == tx.user_id,
+      )
     tx.guard_rule("only its lead sets up a project", only_lead)
 
     tx.guard_rule(

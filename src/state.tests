@@ -13,7 +13,7 @@ fn is_allowed(user_id: Str, make_edit: fn(edit State)) -> Bool {
 }
 
 fn add_project(edit state: State, name: Str, lead: Str) {
-  state.projects.put(name, Project { lead })
+  state.projects.put(name, Project { ownership: Ownership { lead } })
 }
 
 test "only its lead sets up a project" {

@@ -1,0 +1,49 @@
+// A project's ownership table, which says who may review each file.
+import ./people { Person }
+
+// A path has only one spelling, so that "src//a" or "docs/../src/a" can't get past the maintainers
+// of src/.
+pub type FilePath = Text where is_file_path(it), "must be a relative path such as src/main.c"
+
+pub type Folder = Text where is_folder(it), "must be a folder such as src/net/, or / for the top"
+
+const max_path_bytes = 1_024
+
+fn is_file_path(path: Str) -> Bool {
+  path.size <= max_path_bytes
+    and path.bytes.all(byte => byte >= ' ' and byte != '\\')
+    and path.split('/').all(part => part != "" and part != "." and part != "..")
+}
+
+fn is_folder(folder: Str) -> Bool {
+  folder == "/" or (folder.strip_suffix("/") is some(path) and is_file_path(path))
+}
+
+// The lead edits the table, and maintains whatever it leaves out.
+pub data Ownership { lead: Person, folders: Map<Folder, List<Person>> = Map() }
+
+// Returns those who may review a file of this author's: the maintainers of the nearest folder that
+// has any besides the author. It's empty only if the author is the lead, and has nobody to ask.
+pub fn Ownership.reviewers_for(self, path: Str, author: Str) -> List<Person> {
+  claim not result.has(author)
+  claim if author != @lead { not result.is_empty() }
+
+  for folder in folders_around(path) {
+    maintainers = @folders.get(folder) else continue
+    others = maintainers.filter(person => person != author)
+    if not others.is_empty() { return others }
+  }
+
+  if author == @lead { [] } else { [@lead] }
+}
+
+// Returns the folders that hold a file, from the nearest to the top.
+fn folders_around(path: Str) -> List<Str> {
+  var folders = List<Str>()
+  for at in reverse 0..path.size {
+    if path[at] == '/' { folders.push(path[..at + 1]) }
+  }
+
+  folders.push("/")
+  folders
+}
