@@ -6,4 +6,8 @@ pub table Refusal | status: u16 | message: Literal {
   no_such_entry | 400 | "the discussion has no such entry"
   files_changed | 409 | "your files have changed since that entry"
   not_ready | 409 | "an approval is missing, or a question or objection is open"
+  cannot_be_asked | 400 | "a question goes to the author or a reviewer, other than yourself"
+  nothing_to_answer | 409 | "that entry isn't an open question or objection"
+  not_yours_to_answer | 403 | "that's between two other people"
+  too_many_open | 409 | "too many questions and objections are open"
 }

@@ -5,6 +5,8 @@ import ./people { Person }
 import ./refusal { Refusal }
 import ./selection
 
+const max_open_threads = 200
+
 // The place of an entry in its discussion. The proposal itself is entry 1.
 pub type EntryNumber = Int where it >= 1
 
@@ -19,17 +21,25 @@ pub data Reviewer {
   called_by: EntryNumber,  // The latest entry that asked for their review.
 }
 
+pub type ThreadKind = question | objection
+
+// A question or an objection that hasn't been settled.
+pub data Thread { entry: EntryNumber, kind: ThreadKind, by: Person, to: Person }
+
 pub type Review {
   pub readonly author: Person,
   pub readonly status: Status = :open,
   pub readonly files: List<File> = [],
   pub readonly reviewers: Map<Person, Reviewer> = Map(),
+  pub readonly threads: List<Thread> = [],
   last_move: EntryNumber = 1,
 }
   claim not @reviewers.has(@author)
   claim every file in @files {
     if file.reviewer is some(person) { @reviewers.has(person) }
   }
+  claim every thread in @threads { thread.by == @author or @reviewers.has(thread.by) }
+  claim every thread in @threads { thread.to == @author or @reviewers.has(thread.to) }
 
 pub Review is store.Row
 
@@ -55,7 +65,7 @@ pub fn Review.has_approved(self, person: Str) -> Bool {
 // Everyone else is a bystander.
 pub fn Review.involves(self, person: Str) -> Bool { person == @author or @reviewers.has(person) }
 
-pub type Task = review | merge
+pub type Task = review | answer_question | address_objection | merge
 
 // A move that somebody owes, and the entry that's responsible for it.
 pub data Duty { person: Person, task: Task, cause: EntryNumber }
@@ -63,22 +73,93 @@ pub data Duty { person: Person, task: Task, cause: EntryNumber }
 // It's a person's turn for as long as they have a duty.
 pub fn Review.duties(self) -> List<Duty> {
   claim result.is_empty() == (@status is not :open)
+  claim every person: Person {
+    result.any(duty => duty.person == person) == @is_turn_of(person)
+  }
 
   if @status is not :open { return [] }
   if @is_ready() {
     return [Duty { person: @author, task: :merge, cause: @last_move }]
   }
 
-  @reviewers.filter_map((person, reviewer) => {
-    if not reviewer.has_approved {
-      Duty { person, task: :review, cause: reviewer.called_by }
-    } else {
-      none
+  replies = @threads.filter(thread => not @is_on_hold(thread)).map(thread => {
+    task = if thread.kind is :question { Task.answer_question } else { :address_objection }
+    Duty { person: thread.to, task, cause: thread.entry }
+  })
+
+  reviews = @reviewers
+    .filter((person, reviewer) => not reviewer.has_approved and not @awaits_reply(person))
+    .map((person, reviewer) => Duty { person, task: :review, cause: reviewer.called_by })
+
+  replies + reviews
+}
+
+// The rule for turns, as README.md gives it.
+pub spec fn Review.is_turn_of(self, person: Str) -> Bool {
+  is_asked = any thread in @threads { thread.kind is :question and thread.to == person }
+  faces_objection = any objection in @threads {
+    objection.kind is :objection and objection.to == person and not any question in @threads {
+      question.kind is :question and question.by == person and question.to == objection.by
     }
+  }
+
+  can_review = @reviewers.has(person)
+    and not @reviewers[person].has_approved
+    and every thread in @threads { thread.by != person }
+
+  can_merge = person == @author
+    and @threads.is_empty()
+    and every _, reviewer in @reviewers { reviewer.has_approved }
+
+  @status is :open and (is_asked or faces_objection or can_review or can_merge)
+}
+
+fn Review.is_ready(self) -> Bool {
+  @threads.is_empty() and @reviewers.all((_, reviewer) => reviewer.has_approved)
+}
+
+fn Review.awaits_reply(self, person: Str) -> Bool { @threads.any(thread => thread.by == person) }
+
+// An objection waits while the author has a question for the one who made it. A question is never
+// on hold, or two people who had asked each other would both be waiting.
+fn Review.is_on_hold(self, thread: Thread) -> Bool {
+  thread.kind is :objection and @threads.any(other => {
+    other.kind is :question and other.by == thread.to and other.to == thread.by
   })
 }
 
-fn Review.is_ready(self) -> Bool { @reviewers.all((_, reviewer) => reviewer.has_approved) }
+pub fn Review.ask(edit self, by: Str, to: Str, entry: EntryNumber) {
+  @check_open()
+  if not @involves(by) { fail Refusal.bystander }
+  if not @involves(to) or to == by { fail Refusal.cannot_be_asked }
+  @open_thread(Thread { entry, kind: :question, by, to })
+}
+
+pub fn Review.object(edit self, by: Str, entry: EntryNumber) {
+  @check_open()
+  if not @reviewers.has(by) { fail Refusal.not_reviewer }
+  @open_thread(Thread { entry, kind: :objection, by, to: @author })
+  @reviewers[by].has_approved = false
+}
+
+fn Review.open_thread(edit self, take thread: Thread) {
+  proved require @involves(thread.by) and @involves(thread.to)
+
+  if @threads.size >= max_open_threads { fail Refusal.too_many_open }
+  @last_move = thread.entry
+  @threads.push(thread)
+}
+
+// Settles the question or objection in entry `to`. The one who raised it may withdraw it this way.
+pub fn Review.answer(edit self, by: Str, to: EntryNumber, entry: EntryNumber) {
+  @check_open()
+  at = @threads.find_where(thread => thread.entry == to) else fail Refusal.nothing_to_answer
+  if by != @threads[at].to and by != @threads[at].by { fail Refusal.not_yours_to_answer }
+
+  thread = @threads.remove(at)
+  if edit @reviewers.get(thread.by) is some(reviewer) { reviewer.called_by = entry }
+  @last_move = entry
+}
 
 // `seen` is the latest entry that the reviewer had read, so that a revision which arrives just
 // before the approval isn't approved unseen.
@@ -97,10 +178,12 @@ pub fn Review.approve(edit self, by: Str, seen: EntryNumber, entry: EntryNumber)
   if seen < reviewer.files_changed_in { fail Refusal.files_changed }
 
   @reviewers[by].has_approved = true
+  @threads.retain(thread => not (thread.kind is :objection and thread.by == by))
   @last_move = entry
 }
 
 pub fn Review.merge(edit self, by: Str, lead: Str) {
+  claim if succeeds { @threads.is_empty() }
   claim if succeeds {
     every file in @files {
       if file.reviewer is some(person) { @has_approved(person) }
@@ -160,6 +243,10 @@ fn Review.set_files(edit self, take files: List<File>, recalled: Set<Person>, en
     }
   }
 
+  author = @author
+  @threads.retain(
+    thread => [thread.by, thread.to].all(person => person == author or reviewers.has(person))
+  )
   @files = files
   @reviewers = reviewers
   @last_move = entry
