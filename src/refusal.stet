@@ -10,4 +10,8 @@ pub table Refusal | status: u16 | message: Literal {
   nothing_to_answer | 409 | "that entry isn't an open question or objection"
   not_yours_to_answer | 403 | "that's between two other people"
   too_many_open | 409 | "too many questions and objections are open"
+  not_author | 403 | "only the author can do that"
+  nothing_changed | 400 | "a revision has to change or remove a file"
+  cannot_be_removed | 400 | "a removed file has to be in the proposal, and not also be changed"
+  file_count | 400 | "a proposal has 1 to 1,000 files"
 }

@@ -5,6 +5,7 @@ import ./people { Person }
 import ./refusal { Refusal }
 import ./selection
 
+pub const max_files = 1_000
 const max_open_threads = 200
 
 // The place of an entry in its discussion. The proposal itself is entry 1.
@@ -38,6 +39,10 @@ pub type Review {
   claim every file in @files {
     if file.reviewer is some(person) { @reviewers.has(person) }
   }
+  // allow(slow-guard): there are at most `max_files` of each.
+  claim every person, _ in @reviewers {
+    any file in @files { file.reviewer == person }
+  }
   claim every thread in @threads { thread.by == @author or @reviewers.has(thread.by) }
   claim every thread in @threads { thread.to == @author or @reviewers.has(thread.to) }
 
@@ -52,6 +57,11 @@ pub fn Review.new(
 ) -> Review {
   claim result.author == author and result.status is :open
   claim every person: Person { not result.has_approved(person) }
+  claim every path in paths {
+    any file in result.files { file.path == path }
+  }
+
+  claim every file in result.files { result.is_well_placed(file, ownership) }
 
   var review = Review { author }
   review.set_files(review.assign(paths.keys(), ownership, load), Set(), 1)
@@ -182,6 +192,83 @@ pub fn Review.approve(edit self, by: Str, seen: EntryNumber, entry: EntryNumber)
   @last_move = entry
 }
 
+// `changed` has the files that were edited or added, and `removed` has those that the proposal no
+// longer touches. Those who review them start again, which settles their objections.
+pub fn Review.revise(
+  edit self,
+  by: Str,
+  changed: Set<FilePath>,
+  removed: Set<FilePath>,
+  entry: EntryNumber,
+  ownership: Ownership,
+  load: fn(Str) -> Int,
+) {
+  claim if succeeds {
+    every person: Person {
+      is_affected = (old self).reviews_any(person, removed) or @reviews_any(person, changed)
+      @has_approved(person) == ((old self).has_approved(person) and not is_affected)
+    }
+  }
+
+  // No file slips out of the review or changes hands, and a new one goes to a maintainer.
+  claim if succeeds {
+    every file in old @files { removed.has(file.path) or @files.has(file) }
+  }
+
+  claim if succeeds {
+    every path in changed {
+      any file in @files { file.path == path }
+    }
+  }
+
+  claim if succeeds {
+    every file in @files { (old @files).has(file) or @is_well_placed(file, ownership) }
+  }
+
+  @check_open()
+  if by != @author { fail Refusal.not_author }
+  present = Set.of(@files.map(file => file.path))
+  if changed.is_empty() and removed.is_empty() { fail Refusal.nothing_changed }
+  if not present.has_all(removed) or changed.has_any(removed) { fail Refusal.cannot_be_removed }
+
+  new_paths = changed.keys().filter(path => not present.has(path))
+  if not (1 <= @files.size + new_paths.size - removed.size <= max_files) { fail Refusal.file_count }
+
+  files = @files + @assign(new_paths, ownership, load)
+  prove every path in changed {
+    any file in files { file.path == path }
+  }
+
+  recalled = reviewers_of(files.filter(file => changed.has(file.path) or removed.has(file.path)))
+  @threads.retain(thread => not (thread.kind is :objection and recalled.has(thread.by)))
+  @set_files(files.filter(file => not removed.has(file.path)), recalled, entry)
+
+  prove every file in files {
+    if removed.has(file.path) { (old @files).has(file) } else { @files.has(file) }
+  }
+
+  prove every person in recalled {
+    (old self).reviews_any(person, removed) or @reviews_any(person, changed)
+  }
+}
+
+fn reviewers_of(files: [File]) -> Set<Person> {
+  claim every person: Person {
+    result.has(person) == any file in files { file.reviewer == person }
+  }
+
+  Set.of(files.filter_map(file => file.reviewer))
+}
+
+pub spec fn Review.reviews_any(self, person: Str, paths: Set<FilePath>) -> Bool {
+  any file in @files { file.reviewer == person and paths.has(file.path) }
+}
+
+// The file's reviewer is one of those who may review it, and it has none only if nobody may.
+pub spec fn Review.is_well_placed(self, file: File, ownership: Ownership) -> Bool {
+  selection.suits(file.reviewer, ownership.reviewers_for(file.path, @author))
+}
+
 pub fn Review.merge(edit self, by: Str, lead: Str) {
   claim if succeeds { @threads.is_empty() }
   claim if succeeds {
@@ -218,9 +305,11 @@ fn Review.assign(
 ) -> List<File> {
   claim result.size == paths.size
   claim every at in 0..paths.size { result[at].path == paths[at] }
-  claim every file in result {
-    selection.suits(file.reviewer, ownership.reviewers_for(file.path, @author))
+  claim every path in paths {
+    any file in result { file.path == path }
   }
+
+  claim every file in result { @is_well_placed(file, ownership) }
 
   // Another file would cancel an approval, so those who haven't given one come first.
   seated = @reviewers.keys().sorted_by(person => @has_approved(person))
@@ -233,9 +322,24 @@ fn Review.assign(
 // start.
 fn Review.set_files(edit self, take files: List<File>, recalled: Set<Person>, entry: EntryNumber) {
   proved require every file in files { file.reviewer != @author }
+  claim @files == old files and @author == old @author and @status == old @status
+  claim every person: Person {
+    @has_approved(person)
+      == ((old self).has_approved(person)
+        and not recalled.has(person)
+        and any file in @files { file.reviewer == person })
+  }
 
   var reviewers = Map<Person, Reviewer>()
-  for file in files {
+  for at, file in files {
+    invariant every person: Person {
+      reviewers.has(person) == any done in files[..at] { done.reviewer == person }
+    }
+
+    invariant every person, reviewer in reviewers {
+      reviewer.has_approved == (@has_approved(person) and not recalled.has(person))
+    }
+
     person = file.reviewer else continue
     reviewers[person] = match @reviewers.get(person) {
       some(reviewer) if not recalled.has(person) => reviewer

@@ -123,3 +123,78 @@ test "at most 200 questions and objections are open" {
   review.answer("zed", 2, 202)
   review.object("ann", 203)
 }
+
+fn Review.push(edit self, changed: Str, removed: Str, entry: EntryNumber) {
+  @revise("zed", paths(changed), paths(removed), entry, kite(), _ => 0)
+}
+
+fn approved_by_both() -> Review {
+  var review = proposed("net/a net/b ui/a")
+  review.approve("ann", 1, 2)
+  review.approve("bo", 2, 3)
+  review
+}
+
+test "editing, adding or removing a file cancels only its reviewer's approval" {
+  var review = approved_by_both()
+  (changed, removed) = each(("net/a", ""), ("net/new", ""), ("", "net/b"))
+  review.push(changed, removed, 4)
+  expect review.summary() == "ann review 4" and review.has_approved("bo")
+}
+
+test "a file that needs a new reviewer cancels nobody's approval" {
+  var review = approved_by_both()
+  review.push("README", "", 4)
+  expect review.summary() == "lea review 4"
+}
+
+test "a new file goes to a reviewer who hasn't approved, if there's a choice" {
+  var review = proposed("net/a ui/a")
+  review.approve("ann", 1, 2)
+  review.push("docs/a", "", 3)
+  expect review.summary() == "bo review 3" and review.has_approved("ann")
+}
+
+test "a reviewer whose last file is removed leaves, with their questions" {
+  var review = proposed("net/a ui/a")
+  review.ask("bo", "zed", 2)
+  review.ask("ann", "bo", 3)
+  review.push("", "ui/a", 4)
+  expect review.summary() == "ann review 1" and not review.involves("bo")
+}
+
+test "a revision settles only the objections of those whose files it changes" {
+  var review = proposed("net/a ui/a")
+  review.object("ann", 2)
+  review.object("bo", 3)
+  review.push("ui/a", "", 4)
+  expect review.summary() == "zed address_objection 2, bo review 4"
+}
+
+test "a revision doesn't answer a question" {
+  var review = proposed("net/a")
+  review.ask("ann", "zed", 2)
+  review.push("net/a", "", 3)
+  expect review.summary() == "zed answer_question 2"
+}
+
+test "an approval is refused only if the reviewer's own files changed after they looked" {
+  var review = proposed("net/a ui/a")
+  review.push("net/a", "", 2)
+  expect review.approve("ann", 1, 3) fails :files_changed
+  review.approve("bo", 1, 3)
+  review.approve("ann", 2, 4)
+}
+
+test "a revision has to be the author's, and make sense" {
+  var review = proposed("net/a")
+  expect review.revise("ann", paths("net/a"), Set(), 2, kite(), _ => 0) fails :not_author
+  expect review.push("", "", 2) fails :nothing_changed
+  expect review.push("", "net/b", 2) fails :cannot_be_removed
+  expect review.push("net/a", "net/a", 2) fails :cannot_be_removed
+  expect review.push("", "net/a", 2) fails :file_count
+
+  review.push(List.filled_by(999, i => "ui/{i}").join(" "), "", 2)
+  expect review.push("ui/more", "", 3) fails :file_count
+  review.push("ui/more", "net/a", 3)
+}
