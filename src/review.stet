@@ -162,6 +162,8 @@ fn Review.open_thread(edit self, take thread: Thread) {
 
 // Settles the question or objection in entry `to`. The one who raised it may withdraw it this way.
 pub fn Review.answer(edit self, by: Str, to: EntryNumber, entry: EntryNumber) {
+  claim if succeeds { (old self).involves(by) }
+
   @check_open()
   at = @threads.find_where(thread => thread.entry == to) else fail Refusal.nothing_to_answer
   if by != @threads[at].to and by != @threads[at].by { fail Refusal.not_yours_to_answer }
@@ -203,6 +205,7 @@ pub fn Review.revise(
   ownership: Ownership,
   load: fn(Str) -> Int,
 ) {
+  claim if succeeds { by == old @author }
   claim if succeeds {
     every person: Person {
       is_affected = (old self).reviews_any(person, removed) or @reviews_any(person, changed)

@@ -1,0 +1,109 @@
+// A proposal: its review, and the stopwatches that follow the turn as it passes.
+import server/store
+import ./ownership { FilePath, Ownership }
+import ./people { Person }
+import ./review { EntryNumber, Review }
+import ./waits { Waits }
+
+pub type Move =
+  | comment
+  | ask(to: Person)
+  | object
+  | answer(to: EntryNumber)
+  | approve(seen: EntryNumber)
+  | revise(changed: Set<FilePath>, removed: Set<FilePath>)
+  | merge
+  | close
+
+pub type Proposal {
+  pub readonly title: Text,
+  pub readonly review: Review,
+  pub readonly waits: Waits,
+  pub readonly last_entry: EntryNumber = 1,
+}
+
+pub Proposal is store.Row
+
+// `load` counts the other proposals that a person is reviewing.
+pub fn Proposal.new(
+  author: Str,
+  title: Str,
+  paths: Set<FilePath>,
+  now: Moment,
+  ownership: Ownership,
+  load: fn(Str) -> Int,
+) -> Proposal {
+  claim result.times_follow_turns()
+  claim every person: Person { result.waits.of(person).total(now) == 0s }
+
+  var proposal = Proposal { title, review: Review(author, paths, ownership, load), waits: Waits() }
+  proposal.pass_turn(now)
+  proposal
+}
+
+// Makes the move, as the discussion's next entry, or fails with a Refusal.
+pub fn Proposal.apply(
+  edit self,
+  by: Str,
+  move: Move,
+  now: Moment,
+  ownership: Ownership,
+  load: fn(Str) -> Int,
+) {
+  claim if succeeds and (old self).times_follow_turns() { @times_follow_turns() }
+  claim every person: Person { @keeps_time_of(person, old self, now) }
+
+  // Anyone may comment, and it changes nothing. That's all that a bystander can do, unless they're
+  // the lead and end the proposal.
+  claim if move is :comment {
+    succeeds and identical(@review, old @review) and identical(@waits, old @waits)
+  }
+
+  claim if succeeds and not (old @review).involves(by) {
+    move is :comment or (by == ownership.lead and (move is :merge or move is :close))
+  }
+
+  // An approval comes only from the reviewer themselves, and only a revision changes the files.
+  claim if succeeds {
+    every person: Person {
+      if @review.has_approved(person) and not (old @review).has_approved(person) {
+        move is :approve(_) and by == person
+      }
+    }
+  }
+
+  claim if move is not :revise(_, _) { @review.files == old @review.files }
+
+  entry = @last_entry + 1
+  match move {
+    :comment => {}
+    :ask(to) => @review.ask(by, to, entry)
+    :object => @review.object(by, entry)
+    :answer(to) => @review.answer(by, to, entry)
+    :approve(seen) => @review.approve(by, seen, entry)
+    :revise(changed, removed) => @review.revise(by, changed, removed, entry, ownership, load)
+    :merge => @review.merge(by, ownership.lead)
+    :close => @review.close(by, ownership.lead)
+  }
+
+  @last_entry = entry
+  if move is not :comment { @pass_turn(now) }
+}
+
+fn Proposal.pass_turn(edit self, now: Moment) {
+  claim @times_follow_turns()
+
+  @waits.hand_to(Set.of(@review.duties().map(duty => duty.person)), now)
+}
+
+// A person's stopwatch is running just if it's their turn.
+pub spec fn Proposal.times_follow_turns(self) -> Bool {
+  every person: Person { @waits.is_running(person) == @review.is_turn_of(person) }
+}
+
+// The person has lost no time and gained none, and a turn that goes on still has its start.
+pub spec fn Proposal.keeps_time_of(self, person: Str, earlier: Proposal, now: Moment) -> Bool {
+  (before, after) = (earlier.waits.of(person), @waits.of(person))
+  after.total(now) == before.total(now)
+    and (after.running_since is none or after.running_since == (before.running_since else now))
+}
