@@ -11,11 +11,13 @@ import server/members
 import server/saved_state
 import ./accounts
 import ./projects
+import ./proposals
 import ./state { database }
 
 fn add_routes(edit router: http.Router<Text>) {
   accounts.add_routes(edit router)
   projects.add_routes(edit router)
+  proposals.add_routes(edit router)
   router.health("/healthz", () => true)
 }
 

@@ -1,8 +1,8 @@
 // These tests run the real server on a simulated network, disk and clock.
 import server/access_test { Customer }
 import server/request_search
-import server/scenarios { anonymous, kill, start }
-import ./scenes { log_in, owners_table, sign_up }
+import server/scenarios { anonymous, kill, start, wait }
+import ./scenes { Kite, log_in, owners_table, propose, set_up_kite, sign_up }
 
 fn with_server(scene: fn()) { scenarios.run(main, scene) }
 
@@ -38,18 +38,55 @@ test "only the lead sets the ownership table, and it has to name real people and
   })
 }
 
+test "a proposal gets reviewers for its files, and waits on them" with scenarios {
+  with_server(() => {
+    Kite { lea, zed, .. } = set_up_kite()
+    expect propose(zed, "net/a docs/a README net/a").status() == 201
+    wait(2h)
+
+    shown = lea.get("/projects/kite/proposals/1")
+    expect shown.json_at("reviewers.0")
+      == `{"name":"ann","approved":false,"files":["net/a","docs/a"]}`
+    expect shown.json_at("duties.1") == `{"name":"lea","task":"review","entry":1}`
+    expect shown.int_at("reviewers.size") == 2 and shown.int_at("times.0.total_seconds") == 7_200
+    expect propose(lea, "README").json_at("unreviewed_files") == `["README"]`
+
+    expect propose(zed, "").status() == 400
+    expect propose(zed, "ui/../net/a").status() == 400
+    expect propose(zed, "a", project: "other").status() == 404
+    expect lea.get("/projects/kite/proposals/3").status() == 404
+  })
+}
+
+test "those who maintain a folder share its reviews, which are listed in pages" with scenarios {
+  with_server(() => {
+    zed = set_up_kite().zed
+    for _ in 0..3 { _ = propose(zed, "docs/a") }
+
+    first = zed.get("/projects/kite/proposals?limit=2")
+    expect first.json_at("proposals.0.waiting_on") == `["ann"]`
+    expect first.json_at("proposals.1.waiting_on") == `["bo"]`
+    rest = zed.get("/projects/kite/proposals?from={first.text_at("next")}")
+    expect rest.int_at("proposals.0.number") == 3 and rest.json_at("next") == "null"
+    expect zed.get("/projects/kite/proposals?status=merged").int_at("proposals.size") == 0
+  })
+}
+
 fn set_up_customer(name: Str) -> Customer {
   (lead, spare) = (sign_up(name), log_in(name))
   _ = lead.post("/projects", `{"name":"NAME"}`.replace("NAME", name))
   _ = lead.put("/projects/{name}/owners", owners_table(["src/ {name}"]))
+  _ = propose(lead, "src/a", project: name)
   Customer { people: [lead], leavers: [(spare, spare.new_request("POST", "/logout", ""))] }
 }
 
-// Projects are open, so anyone who's signed in may read one, or be named as a maintainer.
+// Projects are open, so anyone who's signed in may read one, post a proposal to it, or be named
+// as a maintainer.
 test "each route keeps customers apart" with scenarios {
   set_time_limit(5m)
   access_test.run(with_server, set_up_customer, [
     :shared("GET /projects/*"),
+    :shared("POST /projects/:project/proposals"),
     :shared_input("PUT /projects/:project/owners", ""),  // The items of a list have no name.
   ])
 }

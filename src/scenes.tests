@@ -1,6 +1,6 @@
 // Helpers for the tests that run the real server on a simulated network, disk and clock.
 import json { Json }
-import server/scenarios { TestClient, anonymous, as_user }
+import server/scenarios { Reply, TestClient, anonymous, as_user }
 
 pub fn sign_up(name: Str) -> TestClient {
   as_user(name).with_login(anonymous().post("/join", "name={name}&password={name}+password", :form))
@@ -21,4 +21,25 @@ pub fn owners_table(rows: [Str]) -> Text {
   })
 
   json.object().put("owners", owners).finish()
+}
+
+pub data Kite { lea: TestClient, ann: TestClient, bo: TestClient, zed: TestClient }
+
+// Sets up the project "kite", which Lea leads. Zed maintains nothing.
+pub fn set_up_kite() -> Kite {
+  lea = sign_up("lea")
+  kite = Kite { lea, ann: sign_up("ann"), bo: sign_up("bo"), zed: sign_up("zed") }
+  expect lea.post("/projects", `{"name":"kite"}`).status() == 201
+  owners = owners_table(["net/ ann", "ui/ bo", "docs/ ann bo"])
+  expect lea.put("/projects/kite/owners", owners).status() == 200
+  kite
+}
+
+// `files` are separated by spaces.
+pub fn propose(author: TestClient, files: Str, project: Str = "kite") -> Reply {
+  body = json.object()
+    .put("title", "Retry")
+    .put("text", "Please look.")
+    .put("files", files.words().list())
+  author.post("/projects/{project}/proposals", body.finish())
 }

@@ -1,10 +1,13 @@
 // The stored data, and the rules that every change to it has to pass.
+import server/members { Members }
 import server/saved_state { Tx }
 import server/store
 import ./ownership { Ownership }
 import ./people { Person }
+import ./proposal { Proposal }
 
 const max_projects_per_lead = 100
+const max_daily_entries = 2_000
 
 const name_characters = ascii_set("abcdefghijklmnopqrstuvwxyz0123456789-_")
 
@@ -20,19 +23,61 @@ pub ProjectIndexes is store.Indexes<Text, Project> {
   fn add_keys(edit self, _name: Text, project: Project) { @lead.add(project.ownership.lead) }
 }
 
+// The project's name and the proposal's number.
+pub type ProposalKey = (Text, Int)
+
+pub data ProposalIndexes {
+  status: store.Index<(Text, Text)>,  // By project, and then the status's name.
+  reviewer: store.Index<Person>,      // This has only open proposals.
+}
+
+pub ProposalIndexes is store.Indexes<ProposalKey, Proposal> {
+  fn add_keys(edit self, key: ProposalKey, proposal: Proposal) {
+    @status.add((key.0, proposal.review.status.name))
+    if proposal.review.status is not :open { return }
+    for person, _ in proposal.review.reviewers { @reviewer.add(person) }
+  }
+}
+
+pub type EntryText = Text where it.size <= 16_000
+
+pub type Event = proposed
+
+// One step in a proposal's discussion.
+pub data Entry { by: Person, at: Moment, event: Event, text: Text }
+
+// The project's name, the proposal's number and the entry's number.
+pub type EntryKey = (Text, Int, Int)
+
+pub data EntryIndexes { writer: store.Index<(Person, Moment)> }
+
+pub EntryIndexes is store.Indexes<EntryKey, Entry> {
+  fn add_keys(edit self, _key: EntryKey, entry: Entry) { @writer.add((entry.by, entry.at)) }
+}
+
 pub type State {
   pub projects: store.Table<Text, Project, store.InMemory, ProjectIndexes> = store.Table(),
+  pub proposals: store.Table<ProposalKey, Proposal, store.InMemory, ProposalIndexes> =
+    store.Table(),
+  pub entries: store.Table<EntryKey, Entry, store.InMemory, EntryIndexes> = store.Table(),
 }
 
 pub State is store.Tables
 
 pub const database = saved_state.Database<State>.new()
 
+// The accounts are read second, so that they include everyone whom the State names.
+pub fn snapshot() -> (Frozen<State>, Frozen<Members>) {
+  state = database.state()
+  (state, database.members())
+}
+
 pub State is saved_state.Stored {
   keeps_members = true
 
   fn rules(before: State, after: State, edit tx: Tx) {
-    State { projects } = after  // A new table won't compile until it's listed here.
+    // A new table won't compile until it's listed here.
+    State { projects, proposals, entries } = after
 
     only_lead = projects.all_old_rows(
       before.projects,
@@ -49,6 +94,32 @@ pub State is saved_state.Stored {
       "a person leads a limited number of projects",
       projects.count_by(it => it.lead, tx.user_id) <= max_projects_per_lead,
       message: "You lead too many projects.",
+    )
+
+    is_recorded = proposals.all_changes(before.proposals, ((project, number), _, _) => {
+      entries.count_under((project, number)) > before.entries.count_under((project, number))
+    })
+
+    tx.guard_rule("each change to a proposal is in its discussion", is_recorded)
+
+    tx.guard_rule("an entry is never changed", entries.all_old_rows(before.entries, _ => false))
+
+    is_signed = entries.all_new_values(before.entries, entry => entry.by, by => by == tx.user_id)
+    tx.guard_rule("nobody writes in another's name", is_signed)
+
+    within_quota = entries.all_new_values(
+      before.entries,
+      entry => entry.by,
+      by => {
+        last_day = entries.all_by(it => it.writer).under(by).after((by, tx.now - 24h))
+        last_day.count() <= max_daily_entries
+      },
+    )
+
+    tx.guard_rule(
+      "a person writes a limited number of entries a day",
+      within_quota,
+      message: "You have written too much in the last 24 hours.",
     )
   }
 }

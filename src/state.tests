@@ -1,11 +1,14 @@
 // These tests break each rule in `State.rules` on purpose. The routes never do, so nothing else
 // would notice if a rule were weakened or removed.
+import ./ownership { FilePath }
 
 // Returns whether the rules let `user_id` make this edit, starting from a State in which Lea leads
-// one project.
+// one project, and Zed has posted one proposal to it.
 fn is_allowed(user_id: Str, make_edit: fn(edit State)) -> Bool {
   var before = State {}
   add_project(edit before, "kite", "lea")
+  add_proposal(edit before, 1)
+  add_entry(edit before, 1, 1, "zed")
   var after = copy before, tx = saved_state.fake_tx(user_id, Moment.epoch())
   make_edit(edit after)
   saved_state.run_rules(before, after, edit tx)
@@ -14,6 +17,17 @@ fn is_allowed(user_id: Str, make_edit: fn(edit State)) -> Bool {
 
 fn add_project(edit state: State, name: Str, lead: Str) {
   state.projects.put(name, Project { ownership: Ownership { lead } })
+}
+
+fn add_proposal(edit state: State, number: Int, title: Str = "Retry") {
+  (paths, ownership) = (Set.of<FilePath>(["a"]), Ownership { lead: "lea" })
+  proposal = Proposal("zed", title, paths, Moment.epoch(), ownership, _ => 0)
+  state.proposals.put(("kite", number), proposal)
+}
+
+fn add_entry(edit state: State, proposal: Int, number: Int, by: Str, age: Duration = 0s) {
+  entry = Entry { by, at: Moment.epoch() - age, event: :proposed, text: "" }
+  state.entries.put(("kite", proposal, number), entry)
 }
 
 test "only its lead sets up a project" {
@@ -25,4 +39,34 @@ test "only its lead sets up a project" {
 test "a person leads at most 100 projects" {
   expect is_allowed("lea", state => for i in 1..100 { add_project(edit state, "p{i}", "lea") })
   expect not is_allowed("lea", state => for i in 1..101 { add_project(edit state, "p{i}", "lea") })
+}
+
+test "each change to a proposal is in its discussion" {
+  expect not is_allowed("zed", state => add_proposal(edit state, 1, title: "Another"))
+  expect not is_allowed("zed", state => state.proposals.remove(("kite", 1)))
+  expect not is_allowed("zed", state => add_proposal(edit state, 2))
+  expect is_allowed("zed", state => {
+    add_proposal(edit state, 2)
+    add_entry(edit state, 2, 1, "zed")
+  })
+}
+
+test "an entry is never changed, even by its writer" {
+  expect not is_allowed("zed", state => state.entries.remove(("kite", 1, 1)))
+  expect not is_allowed("zed", state => add_entry(edit state, 1, 1, "zed", age: 1h))
+}
+
+test "nobody writes in another's name" {
+  expect is_allowed("bo", state => add_entry(edit state, 1, 2, "bo"))
+  expect not is_allowed("bo", state => add_entry(edit state, 1, 2, "zed"))
+}
+
+fn add_entries(edit state: State, count: Int, age: Duration) {
+  for i in 0..count { add_entry(edit state, 1, 2 + i, "bo", age) }
+}
+
+test "a person writes at most 2,000 entries in 24 hours" {
+  expect is_allowed("bo", state => add_entries(edit state, 2_000, 23h))
+  expect not is_allowed("bo", state => add_entries(edit state, 2_001, 23h))
+  expect is_allowed("bo", state => add_entries(edit state, 2_001, 24h))
 }

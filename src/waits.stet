@@ -38,6 +38,13 @@ pub fn Waits.of(self, person: Str) -> Stopwatch { @watches.get(person) else Stop
 
 pub fn Waits.is_running(self, person: Str) -> Bool { @of(person).running_since is not none }
 
+// Returns those whose turn it is.
+pub fn Waits.people(self) -> List<Person> {
+  claim every person: Person { result.has(person) == @is_running(person) }
+
+  @watches.keys().filter(person => @is_running(person))
+}
+
 // From `now` on, it's the turn of these people and of nobody else.
 pub fn Waits.hand_to(edit self, people: Set<Person>, now: Moment) {
   claim every person: Person {
