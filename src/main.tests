@@ -1,10 +1,9 @@
 // These tests run the real server on a simulated network, disk and clock.
+import json
 import server/access_test { Customer }
 import server/request_search
-import server/scenarios { anonymous, kill, start, wait }
-import ./scenes { Kite, log_in, owners_table, propose, set_up_kite, sign_up }
-
-fn with_server(scene: fn()) { scenarios.run(main, scene) }
+import server/scenarios { TestClient, anonymous, kill, start, wait }
+import ./scenes { Kite, log_in, owners_table, propose, set_up_kite, sign_up, with_server }
 
 test "a project's name is taken once, and stays taken after a crash" with scenarios {
   with_server(() => {
@@ -72,21 +71,41 @@ test "those who maintain a folder share its reviews, which are listed in pages" 
   })
 }
 
+// A customer is one project. Its first proposal goes through each kind of move and stays open.
 fn set_up_customer(name: Str) -> Customer {
-  (lead, spare) = (sign_up(name), log_in(name))
-  _ = lead.post("/projects", `{"name":"NAME"}`.replace("NAME", name))
+  (lead, author, spare) = (sign_up(name), sign_up("{name}-author"), log_in(name))
+  _ = lead.post("/projects", json.object().put("name", name).finish())
   _ = lead.put("/projects/{name}/owners", owners_table(["src/ {name}"]))
-  _ = propose(lead, "src/a", project: name)
-  Customer { people: [lead], leavers: [(spare, spare.new_request("POST", "/logout", ""))] }
+  for _ in 0..3 { _ = propose(author, "src/a src/b", project: name) }
+
+  question = json.object().put("to", "{name}-author").put("text", "Why, {name}?").finish()
+  moves: List<(TestClient, Str, Str)> = [
+    (lead, "1/questions", question),
+    (author, "1/answers", `{"entry":2,"text":"Speed."}`),
+    (author, "1/revisions", `{"changed":["src/a"]}`),
+    (lead, "1/approvals", `{"seen":4}`),
+    (lead, "1/objections", `{"text":"It leaks."}`),
+    (lead, "2/approvals", `{"seen":1}`),
+    (lead, "3/approvals", `{"seen":1}`),
+    (author, "3/merge", `{}`),
+  ]
+
+  for (client, route, body) in moves {
+    expect client.post("/projects/{name}/proposals/{route}", body).status() == 201
+  }
+
+  Customer { people: [lead, author], leavers: [(spare, spare.new_request("POST", "/logout", ""))] }
 }
 
-// Projects are open, so anyone who's signed in may read one, post a proposal to it, or be named
-// as a maintainer.
+// Projects are open, so anyone who's signed in may read one, post a proposal or a comment to it,
+// or be named as a maintainer.
 test "each route keeps customers apart" with scenarios {
   set_time_limit(5m)
   access_test.run(with_server, set_up_customer, [
     :shared("GET /projects/*"),
     :shared("POST /projects/:project/proposals"),
+    :shared("POST /projects/:project/proposals/:number/comments"),
+    :shared_table("proposals"),
     :shared_input("PUT /projects/:project/owners", ""),  // The items of a list have no name.
   ])
 }

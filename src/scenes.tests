@@ -1,6 +1,9 @@
 // Helpers for the tests that run the real server on a simulated network, disk and clock.
 import json { Json }
 import server/scenarios { Reply, TestClient, anonymous, as_user }
+import ./main
+
+pub fn with_server(scene: fn()) { scenarios.run(main.main, scene) }
 
 pub fn sign_up(name: Str) -> TestClient {
   as_user(name).with_login(anonymous().post("/join", "name={name}&password={name}+password", :form))
@@ -42,4 +45,9 @@ pub fn propose(author: TestClient, files: Str, project: Str = "kite") -> Reply {
     .put("text", "Please look.")
     .put("files", files.words().list())
   author.post("/projects/{project}/proposals", body.finish())
+}
+
+// Makes a move on kite's first proposal.
+pub fn post(client: TestClient, route: Str, body: Str) -> Reply {
+  client.post("/projects/kite/proposals/1/{route}", body)
 }

@@ -4,7 +4,7 @@ import server/saved_state { Tx }
 import server/store
 import ./ownership { Ownership }
 import ./people { Person }
-import ./proposal { Proposal }
+import ./proposal { Move, Proposal }
 
 const max_projects_per_lead = 100
 const max_daily_entries = 2_000
@@ -41,7 +41,7 @@ pub ProposalIndexes is store.Indexes<ProposalKey, Proposal> {
 
 pub type EntryText = Text where it.size <= 16_000
 
-pub type Event = proposed
+pub type Event = proposed | moved(Move)
 
 // One step in a proposal's discussion.
 pub data Entry { by: Person, at: Moment, event: Event, text: Text }
