@@ -27,8 +27,9 @@ pub ProjectIndexes is store.Indexes<Text, Project> {
 pub type ProposalKey = (Text, Int)
 
 pub data ProposalIndexes {
-  status: store.Index<(Text, Text)>,  // By project, and then the status's name.
-  reviewer: store.Index<Person>,      // This has only open proposals.
+  status: store.Index<(Text, Text)>,    // By project, and then the status's name.
+  reviewer: store.Index<Person>,        // This has only open proposals.
+  turn: store.Index<(Person, Moment)>,  // By whose turn it is, and then since when.
 }
 
 pub ProposalIndexes is store.Indexes<ProposalKey, Proposal> {
@@ -36,12 +37,28 @@ pub ProposalIndexes is store.Indexes<ProposalKey, Proposal> {
     @status.add((key.0, proposal.review.status.name))
     if proposal.review.status is not :open { return }
     for person, _ in proposal.review.reviewers { @reviewer.add(person) }
+    for person, watch in proposal.waits.watches {
+      if watch.running_since is some(start) { @turn.add((person, start)) }
+    }
   }
 }
 
 pub type EntryText = Text where it.size <= 16_000
 
 pub type Event = proposed | moved(Move)
+
+// What the API calls an entry.
+pub table Event.kind(self) -> Str {
+  :proposed             => "proposal"
+  :moved(:comment)      => "comment"
+  :moved(:ask(_))       => "question"
+  :moved(:object)       => "objection"
+  :moved(:answer(_))    => "answer"
+  :moved(:approve(_))   => "approval"
+  :moved(:revise(_, _)) => "revision"
+  :moved(:merge)        => "merge"
+  :moved(:close)        => "close"
+}
 
 // One step in a proposal's discussion.
 pub data Entry { by: Person, at: Moment, event: Event, text: Text }

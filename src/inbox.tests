@@ -1,0 +1,67 @@
+import server/scenarios { anonymous, kill, start, TestClient, wait }
+import ./scenes { Kite, post, propose, set_up_kite, with_server }
+
+with scenarios
+
+fn numbers(client: TestClient) -> List<Int> {
+  inbox = client.get("/inbox")
+  List.filled_by(inbox.int_at("items.size"), i => inbox.int_at("items.{i}.number"))
+}
+
+test "each person sees only what awaits them, with the oldest turn first" {
+  with_server(() => {
+    Kite { lea, ann, bo, zed } = set_up_kite()
+    for files in ["net/a", "ui/a", "net/a ui/a"] {
+      _ = propose(zed, files)
+      wait(1m)
+    }
+
+    expect numbers(ann) == [1, 3] and numbers(bo) == [2, 3]
+    expect numbers(zed).is_empty() and numbers(lea).is_empty()
+    expect anonymous().get("/inbox").status() == 401
+
+    _ = post(ann, "questions", `{"to":"zed","text":"Why?"}`)
+    expect numbers(ann) == [3] and numbers(zed) == [1]
+    _ = post(zed, "answers", `{"entry":2,"text":"Speed."}`)
+    expect numbers(ann) == [3, 1] and numbers(zed).is_empty()
+
+    next = ann.get("/inbox?limit=1").text_at("next")
+    expect ann.get("/inbox?from={next}").int_at("items.0.number") == 1
+    _ = post(zed, "close", `{}`)
+    expect numbers(ann) == [3]
+  })
+}
+
+test "an item has the comment responsible, and a time that a bystander's comment doesn't reset" {
+  with_server(() => {
+    Kite { lea, ann, zed, .. } = set_up_kite()
+    _ = propose(zed, "net/a")
+    expect ann.get("/inbox").text_at("items.0.comment.text") == "Please look."
+
+    wait(1h)
+    _ = post(ann, "objections", `{"text":"It leaks."}`)
+    _ = post(ann, "questions", `{"to":"zed","text":"Why?"}`)
+    wait(2h)
+    _ = post(lea, "comments", `{"text":"Any news?"}`)
+    wait(3h)
+
+    inbox = zed.get("/inbox")
+    expect inbox.text_at("items.0.task") == "address_objection"
+    expect inbox.text_at("items.0.comment.by") == "ann"
+    expect inbox.text_at("items.0.comment.kind") == "objection"
+    expect inbox.text_at("items.0.comment.text") == "It leaks."
+    expect inbox.int_at("items.0.other_duties") == 1
+    expect inbox.int_at("items.0.this_turn_seconds") / 60 == 5 * 60
+
+    _ = post(zed, "answers", `{"entry":2,"text":"It's freed below."}`)
+    _ = post(zed, "answers", `{"entry":3,"text":"Speed."}`)
+    kill()
+    wait(30m)
+    start([])
+
+    back = ann.get("/inbox")
+    expect back.text_at("items.0.comment.text") == "Speed."
+    expect back.int_at("items.0.this_turn_seconds") / 60 == 30
+    expect back.int_at("items.0.total_seconds") / 60 == 90
+  })
+}
