@@ -10,6 +10,7 @@ import server/http
 import server/members
 import server/saved_state
 import ./accounts
+import ./discussion
 import ./inbox
 import ./moves
 import ./projects
@@ -21,6 +22,7 @@ fn add_routes(edit router: http.Router<Text>) {
   projects.add_routes(edit router)
   proposals.add_routes(edit router)
   moves.add_routes(edit router)
+  discussion.add_routes(edit router)
   inbox.add_routes(edit router)
   router.health("/healthz", () => true)
 }
