@@ -2,9 +2,12 @@
 // discussion.
 import error
 import server/saved_state { Tx }
-import ./ownership { FilePath }
+import ./ownership { FilePath, Ownership }
 import ./proposal { Move, Proposal }
-import ./state { Entry, ProposalKey, State }
+import ./review { Status }
+import ./state { Entry, ProposalKey, State, Sweep }
+
+const proposals_per_sweep_step = 10
 
 // Returns the new proposal's key. Each project numbers its own from 1.
 pub fn propose(
@@ -26,12 +29,44 @@ pub fn propose(
 pub fn make_move(edit state: State, tx: Tx, key: ProposalKey, move: Move, text: Str) -> Proposal {
   ownership = error.found(state.projects.get(key.0)).ownership
   var proposal = error.found(state.proposals.get(key))
+
+  // The sweep may not have got here yet, and a maintainer who was removed mustn't act meanwhile.
+  if move is not :comment { reassign(edit state, tx, key, edit proposal, ownership) }
   proposal.apply(tx.user_id, move, tx.now, ownership, person => load(state, person)) catch refusal {
     fail error.new(refusal.status, "{refusal.message}", code: "{refusal}")
   }
 
   save(edit state, key, proposal, Entry { by: tx.user_id, at: tx.now, event: :moved(move), text })
   proposal
+}
+
+// One step of a project's Sweep. Other writers wait for a step, so it takes only a few proposals.
+pub fn sweep(edit state: State, edit tx: Tx, project: Str) {
+  Sweep { due, after } = state.sweeps.get(project) else panic("a row that's due is there")
+  ownership = (state.projects.get(project) else panic("projects are never removed")).ownership
+  open = state.proposals.all_with_key(it => it.status, (project, Status.open.name))
+  keys = open.after(some((project, after))).limit(proposals_per_sweep_step).keys()
+  for key in keys {
+    var proposal = state.proposals.get(key) else panic("proposals are never removed")
+    reassign(edit state, tx, key, edit proposal, ownership)
+  }
+
+  match keys.last() {
+    some((_, last)) => state.sweeps.put(project, Sweep { due: due + 1ms, after: last })
+    none => state.sweeps.remove(project)
+  }
+}
+
+fn reassign(
+  edit state: State,
+  tx: Tx,
+  key: ProposalKey,
+  edit proposal: Proposal,
+  ownership: Ownership,
+) {
+  if not proposal.reassign(tx.now, ownership, person => load(state, person)) { return }
+  text = "Files changed hands, because the ownership table changed."
+  save(edit state, key, proposal, Entry { by: none, at: tx.now, event: :reassigned, text })
 }
 
 fn load(state: State, person: Str) -> Int { state.proposals.count_by(it => it.reviewer, person) }

@@ -15,7 +15,7 @@ pub fn add_routes(edit router: http.Router<Text>) {
 // The optional fields are sent only for the kind of entry that has them.
 data EntryView is Json {
   entry: Int,
-  by: Text,
+  by: Text?,
   at: Moment,
   kind: Text,
   text: Text,
@@ -41,7 +41,7 @@ fn list(_: SignedIn<Text>, project: Str, number: Int, paging: Paging) -> Entries
 fn view(members: Members, number: Int, entry: Entry) -> EntryView {
   var shown = EntryView {
     entry: number,
-    by: name_of(members, entry.by),
+    by: entry.by.map(writer => name_of(members, writer)),
     at: entry.at,
     kind: entry.event.kind(),
     text: entry.text,

@@ -11,7 +11,7 @@ import ./state { ProposalKey, snapshot, State }
 
 pub fn add_routes(edit router: http.Router<Text>) { router.read("GET /inbox", list) }
 
-data Comment { entry: Int, by: Text, at: Moment, kind: Text, text: Text }
+data Comment { entry: Int, by: Text?, at: Moment, kind: Text, text: Text }
 
 // A proposal appears once, with the oldest of the person's duties on it.
 data Item {
@@ -65,7 +65,7 @@ fn item(
     task: oldest.task,
     comment: Comment {
       entry: oldest.cause,
-      by: name_of(members, entry.by),
+      by: entry.by.map(writer => name_of(members, writer)),
       at: entry.at,
       kind: entry.event.kind(),
       text: entry.text,

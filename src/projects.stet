@@ -2,11 +2,13 @@
 import error
 import json { Json }
 import server/http { Created, Reply, Request, Response, SignedIn }
+import server/jobs
 import server/members { Members }
 import server/verbs { Verbs }
+import ./changes
 import ./ownership { Folder, Ownership }
 import ./people { Person }
-import ./state { database, Project, ProjectName }
+import ./state { database, Project, ProjectName, Sweep }
 
 const max_folders = 2_000
 const max_maintainers_per_folder = 20
@@ -18,6 +20,10 @@ pub fn add_routes(edit router: http.Router<Text>) {
   router.with(http.Options { max_body: 2 << 20, cpu: 1s }, group => {
     group.write("PUT /projects/:project/owners", set_owners)
   })
+
+  router.background(
+    () => jobs.when_due(database, state => state.sweeps.times(it => it.due), changes.sweep)
+  )
 }
 
 type Maintainers = List<Text> where 1 <= it.size <= max_maintainers_per_folder
@@ -60,6 +66,7 @@ fn set_owners(caller: SignedIn<Text>, request: Request, project: Str, new: NewOw
 
     found.ownership.folders = look_up(tx.members, new.owners)
     state.projects.put(project, found)
+    state.sweeps.put(project, Sweep { due: tx.now })
     http.json_of(200, view(tx.members, project, found.ownership))
   })
 }

@@ -90,6 +90,23 @@ pub fn Proposal.apply(
   if move is not :comment { @pass_turn(now) }
 }
 
+// Brings the reviewers into line with the ownership table. If that changes anything, it's the
+// discussion's next entry, and this returns true.
+pub fn Proposal.reassign(
+  edit self,
+  now: Moment,
+  ownership: Ownership,
+  load: fn(Str) -> Int,
+) -> Bool {
+  claim if (old self).times_follow_turns() { @times_follow_turns() }
+  claim every person: Person { @keeps_time_of(person, old self, now) }
+
+  if not @review.reassign(ownership, @last_entry + 1, load) { return false }
+  @last_entry += 1
+  @pass_turn(now)
+  true
+}
+
 fn Proposal.pass_turn(edit self, now: Moment) {
   claim @times_follow_turns()
 

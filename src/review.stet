@@ -230,29 +230,71 @@ pub fn Review.revise(
 
   @check_open()
   if by != @author { fail Refusal.not_author }
+  added = @assign(@added_paths(changed, removed), ownership, load)
+  files = (@files + added).filter(file => not removed.has(file.path))
+  recalled = reviewers_of(@files.filter(file => removed.has(file.path)))
+    .union(reviewers_of(files.filter(file => changed.has(file.path))))
+
+  @threads.retain(thread => not (thread.kind is :objection and recalled.has(thread.by)))
+  @set_files(files, recalled, entry)
+}
+
+// Returns the paths that a revision adds to the proposal, or fails if it makes no sense.
+fn Review.added_paths(self, changed: Set<FilePath>, removed: Set<FilePath>) -> List<FilePath> {
+  claim if succeeds {
+    every path in changed {
+      not removed.has(path) and (result.has(path) or any file in @files { file.path == path })
+    }
+  }
+
   present = Set.of(@files.map(file => file.path))
   if changed.is_empty() and removed.is_empty() { fail Refusal.nothing_changed }
   if not present.has_all(removed) or changed.has_any(removed) { fail Refusal.cannot_be_removed }
 
-  new_paths = changed.keys().filter(path => not present.has(path))
-  if not (1 <= @files.size + new_paths.size - removed.size <= max_files) { fail Refusal.file_count }
+  added = changed.keys().filter(path => not present.has(path))
+  if not (1 <= @files.size + added.size - removed.size <= max_files) { fail Refusal.file_count }
+  added
+}
 
-  files = @files + @assign(new_paths, ownership, load)
-  prove every path in changed {
-    any file in files { file.path == path }
+// Finds new reviewers for the files whose own no longer maintain them. Whoever gains a file has to
+// review again. Returns whether any file changed hands.
+pub fn Review.reassign(
+  edit self,
+  ownership: Ownership,
+  entry: EntryNumber,
+  load: fn(Str) -> Int,
+) -> Bool {
+  claim if @status is :open {
+    every file in @files { @is_well_placed(file, ownership) }
   }
 
-  recalled = reviewers_of(files.filter(file => changed.has(file.path) or removed.has(file.path)))
-  @threads.retain(thread => not (thread.kind is :objection and recalled.has(thread.by)))
-  @set_files(files.filter(file => not removed.has(file.path)), recalled, entry)
-
-  prove every file in files {
-    if removed.has(file.path) { (old @files).has(file) } else { @files.has(file) }
+  claim every was in old @files {
+    any file in @files { file.path == was.path }
   }
 
-  prove every person in recalled {
-    (old self).reviews_any(person, removed) or @reviews_any(person, changed)
+  claim every file in @files {
+    if file.reviewer is some(person) and @has_approved(person) {
+      (old @files).has(file) and (old self).has_approved(person)
+    }
   }
+
+  claim result or identical(self, old self)
+
+  if @status is not :open { return false }
+  misplaced = @files.filter(file => not @may_stay(file, ownership))
+  if misplaced.is_empty() { return false }
+
+  moved = @assign(misplaced.map(file => file.path), ownership, load)
+  kept = @files.filter(file => @may_stay(file, ownership))
+  @set_files(kept + moved, reviewers_of(moved), entry)
+  true
+}
+
+fn Review.may_stay(self, file: File, ownership: Ownership) -> Bool {
+  claim result == @is_well_placed(file, ownership)
+
+  candidates = ownership.reviewers_for(file.path, @author)
+  if file.reviewer is some(person) { candidates.has(person) } else { candidates.is_empty() }
 }
 
 fn reviewers_of(files: [File]) -> Set<Person> {

@@ -1,3 +1,5 @@
+import ./ownership { Folder }
+
 fn kite() -> Ownership {
   Ownership {
     lead: "lea",
@@ -197,4 +199,42 @@ test "a revision has to be the author's, and make sense" {
   review.push(List.filled_by(999, i => "ui/{i}").join(" "), "", 2)
   expect review.push("ui/more", "", 3) fails :file_count
   review.push("ui/more", "net/a", 3)
+}
+
+// The same table, with a new list of maintainers for one folder.
+fn kite_with(folder: Folder, maintainers: List<Person>) -> Ownership {
+  var ownership = kite()
+  ownership.folders[folder] = maintainers
+  ownership
+}
+
+test "a reviewer who still maintains their files keeps them" {
+  var review = approved_by_both()
+  expect not review.reassign(kite_with("net/", ["cy", "ann"]), 4, _ => 0)
+  expect review.summary() == "zed merge 3"
+}
+
+test "the approval of someone who's no longer a maintainer doesn't count" {
+  var review = approved_by_both()
+  expect review.reassign(kite_with("net/", ["cy"]), 4, _ => 0)
+  expect review.summary() == "cy review 4" and review.has_approved("bo")
+}
+
+test "a reviewer who gains a file has to approve again" {
+  var review = approved_by_both()
+  expect review.reassign(kite_with("net/", ["cy", "bo"]), 4, _ => 0)
+  expect review.summary() == "bo review 4"
+  expect review.approve("bo", 3, 5) fails :files_changed
+}
+
+test "a file that only its author maintained gets a reviewer once there is one" {
+  var review = Review("lea", paths("README"), kite(), _ => 0)
+  expect review.reassign(kite_with("/", ["cy"]), 2, _ => 0)
+  expect review.summary() == "cy review 2"
+}
+
+test "a finished proposal keeps its reviewers" {
+  var review = approved_by_both()
+  review.merge("zed", "lea")
+  expect not review.reassign(kite_with("net/", ["cy"]), 5, _ => 0)
 }

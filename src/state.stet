@@ -45,11 +45,12 @@ pub ProposalIndexes is store.Indexes<ProposalKey, Proposal> {
 
 pub type EntryText = Text where it.size <= 16_000
 
-pub type Event = proposed | moved(Move)
+pub type Event = proposed | reassigned | moved(Move)
 
 // What the API calls an entry.
 pub table Event.kind(self) -> Str {
   :proposed             => "proposal"
+  :reassigned           => "reassignment"
   :moved(:comment)      => "comment"
   :moved(:ask(_))       => "question"
   :moved(:object)       => "objection"
@@ -60,8 +61,8 @@ pub table Event.kind(self) -> Str {
   :moved(:close)        => "close"
 }
 
-// One step in a proposal's discussion.
-pub data Entry { by: Person, at: Moment, event: Event, text: Text }
+// One step in a proposal's discussion. A reassignment is by nobody.
+pub data Entry { by: Person?, at: Moment, event: Event, text: Text }
 
 // The project's name, the proposal's number and the entry's number.
 pub type EntryKey = (Text, Int, Int)
@@ -69,7 +70,19 @@ pub type EntryKey = (Text, Int, Int)
 pub data EntryIndexes { writer: store.Index<(Person, Moment)> }
 
 pub EntryIndexes is store.Indexes<EntryKey, Entry> {
-  fn add_keys(edit self, _key: EntryKey, entry: Entry) { @writer.add((entry.by, entry.at)) }
+  fn add_keys(edit self, _key: EntryKey, entry: Entry) {
+    if entry.by is some(writer) { @writer.add((writer, entry.at)) }
+  }
+}
+
+// A project's open proposals are being brought into line with its new ownership table, and that's
+// been done up to the one numbered `after`.
+pub data Sweep { due: Moment, after: Int = 0 }
+
+pub data SweepIndexes { due: store.Due }
+
+pub SweepIndexes is store.Indexes<Text, Sweep> {
+  fn add_keys(edit self, _project: Text, sweep: Sweep) { @due.add(sweep.due) }
 }
 
 pub type State {
@@ -77,6 +90,7 @@ pub type State {
   pub proposals: store.Table<ProposalKey, Proposal, store.InMemory, ProposalIndexes> =
     store.Table(),
   pub entries: store.Table<EntryKey, Entry, store.InMemory, EntryIndexes> = store.Table(),
+  pub sweeps: store.Table<Text, Sweep, store.InMemory, SweepIndexes> = store.Table(),
 }
 
 pub State is store.Tables
@@ -94,7 +108,7 @@ pub State is saved_state.Stored {
 
   fn rules(before: State, after: State, edit tx: Tx) {
     // A new table won't compile until it's listed here.
-    State { projects, proposals, entries } = after
+    State { projects, proposals, entries, sweeps: _ } = after
 
     only_lead = projects.all_old_rows(
       before.projects,
@@ -121,14 +135,19 @@ pub State is saved_state.Stored {
 
     tx.guard_rule("an entry is never changed", entries.all_old_rows(before.entries, _ => false))
 
-    is_signed = entries.all_new_values(before.entries, entry => entry.by, by => by == tx.user_id)
+    is_signed = entries.all_changes(before.entries, (_, _, new) => {
+      entry = new else return true
+      if entry.event is :reassigned { entry.by is none } else { entry.by == tx.user_id }
+    })
+
     tx.guard_rule("nobody writes in another's name", is_signed)
 
     within_quota = entries.all_new_values(
       before.entries,
       entry => entry.by,
       by => {
-        last_day = entries.all_by(it => it.writer).under(by).after((by, tx.now - 24h))
+        writer = by else return true
+        last_day = entries.all_by(it => it.writer).under(writer).after((writer, tx.now - 24h))
         last_day.count() <= max_daily_entries
       },
     )

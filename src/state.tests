@@ -59,6 +59,11 @@ test "an entry is never changed, even by its writer" {
 test "nobody writes in another's name" {
   expect is_allowed("bo", state => add_entry(edit state, 1, 2, "bo"))
   expect not is_allowed("bo", state => add_entry(edit state, 1, 2, "zed"))
+
+  unsigned = Entry { by: none, at: Moment.epoch(), event: :reassigned, text: "" }
+  expect is_allowed("", state => state.entries.put(("kite", 1, 2), unsigned))
+  forged = each(Entry { ..unsigned, by: "zed" }, Entry { ..unsigned, event: :moved(:close) })
+  expect not is_allowed("bo", state => state.entries.put(("kite", 1, 2), forged))
 }
 
 fn add_entries(edit state: State, count: Int, age: Duration) {

@@ -1,0 +1,66 @@
+import server/saved_state
+import server/scenarios { becomes_true, TestClient, wait }
+import ./people { Person }
+import ./scenes { Kite, owners_table, post, set_up_kite, with_server }
+import ./state { Project }
+
+fn inbox_size(client: TestClient) -> Int { client.get("/inbox").int_at("items.size") }
+
+test "a new ownership table moves every open review, and the time starts afresh" with scenarios {
+  with_server(() => {
+    Kite { lea, ann, bo, zed } = set_up_kite()
+    for _ in 0..25 { _ = scenes.propose(zed, "net/a") }
+    _ = post(zed, "close", `{}`)
+    wait(1h)
+
+    _ = lea.put("/projects/kite/owners", owners_table(["net/ bo"]))
+    expect becomes_true(5s, () => inbox_size(ann) == 0 and inbox_size(bo) == 24)
+    expect bo.get("/inbox").text_at("items.0.comment.kind") == "reassignment"
+    expect bo.get("/inbox").int_at("items.0.total_seconds") < 60
+
+    wait(1h)
+    times = zed.get("/projects/kite/proposals/2")
+    expect times.text_at("times.1.name") == "ann"
+      and times.int_at("times.1.total_seconds") / 60 == 60
+    expect zed.get("/projects/kite/proposals/1").text_at("reviewers.0.name") == "ann"
+  })
+}
+
+test "whatever fails, a table that was saved reaches each proposal once" with scenarios {
+  with_server(() => {
+    Kite { lea, ann, bo, zed } = set_up_kite()
+    for _ in 0..12 { _ = scenes.propose(zed, "net/a") }
+    reply = simulate(() => {
+      sent = lea.put("/projects/kite/owners", owners_table(["net/ bo"]))
+      wait(1s)
+      sent
+    })
+
+    is_saved = lea.get("/projects/kite").text_at("owners.0.maintainers.0") == "bo"
+    if reply.end is :status(200) { expect is_saved }
+    wait(2m)
+    expect (inbox_size(ann), inbox_size(bo)) == if is_saved { (0, 12) } else { (12, 0) }
+    expect zed.get("/projects/kite/proposals/12").int_at("last_entry")
+      == if is_saved { 2 } else { 1 }
+  })
+}
+
+fn as_person(person: Str) -> Tx { saved_state.fake_tx(person, Moment.epoch()) }
+
+fn set_maintainer(edit state: State, person: Person) {
+  ownership = Ownership { lead: "lea", folders: Map.of_pairs([("/", [person])]) }
+  state.projects.put("kite", Project { ownership })
+}
+
+test "a removed maintainer's approval doesn't count, even before the sweep has come" {
+  var state = State {}
+  set_maintainer(edit state, "ann")
+  key = propose(edit state, as_person("zed"), "kite", "Retry", "", Set.of<FilePath>(["a"]))
+  _ = make_move(edit state, as_person("ann"), key, :approve(1), "")
+
+  set_maintainer(edit state, "bo")
+  expect make_move(edit state, as_person("zed"), key, :merge, "") fails error.Error {
+    status: 409,
+    ..,
+  }
+}
