@@ -7,8 +7,6 @@ import ./proposal { Move, Proposal }
 import ./review { Status }
 import ./state { Entry, ProposalKey, State, Sweep }
 
-const proposals_per_sweep_step = 10
-
 // Returns the new proposal's key. Each project numbers its own from 1.
 pub fn propose(
   edit state: State,
@@ -40,21 +38,17 @@ pub fn make_move(edit state: State, tx: Tx, key: ProposalKey, move: Move, text: 
   proposal
 }
 
-// One step of a project's Sweep. Other writers wait for a step, so it takes only a few proposals.
+// One step of a project's Sweep. Other writers wait for a step, so it takes just one proposal.
 pub fn sweep(edit state: State, edit tx: Tx, project: Str) {
   Sweep { due, after } = state.sweeps.get(project) else panic("a row that's due is there")
   ownership = (state.projects.get(project) else panic("projects are never removed")).ownership
   open = state.proposals.all_with_key(it => it.status, (project, Status.open.name))
-  keys = open.after(some((project, after))).limit(proposals_per_sweep_step).keys()
-  for key in keys {
-    var proposal = state.proposals.get(key) else panic("proposals are never removed")
-    reassign(edit state, tx, key, edit proposal, ownership)
-  }
+  [key] =
+    open.after(some((project, after))).limit(1).keys() else return state.sweeps.remove(project)
 
-  match keys.last() {
-    some((_, last)) => state.sweeps.put(project, Sweep { due: due + 1ms, after: last })
-    none => state.sweeps.remove(project)
-  }
+  var proposal = state.proposals.get(key) else panic("proposals are never removed")
+  reassign(edit state, tx, key, edit proposal, ownership)
+  state.sweeps.put(project, Sweep { due: due + 1ms, after: key.1 })
 }
 
 fn reassign(

@@ -29,7 +29,7 @@ test "a new ownership table moves every open review, and the time starts afresh"
 test "whatever fails, a table that was saved reaches each proposal once" with scenarios {
   with_server(() => {
     Kite { lea, ann, bo, zed } = set_up_kite()
-    for _ in 0..12 { _ = scenes.propose(zed, "net/a") }
+    for _ in 0..3 { _ = scenes.propose(zed, "net/a") }
     reply = simulate(() => {
       sent = lea.put("/projects/kite/owners", owners_table(["net/ bo"]))
       wait(1s)
@@ -39,8 +39,8 @@ test "whatever fails, a table that was saved reaches each proposal once" with sc
     is_saved = lea.get("/projects/kite").text_at("owners.0.maintainers.0") == "bo"
     if reply.end is :status(200) { expect is_saved }
     wait(2m)
-    expect (inbox_size(ann), inbox_size(bo)) == if is_saved { (0, 12) } else { (12, 0) }
-    expect zed.get("/projects/kite/proposals/12").int_at("last_entry")
+    expect (inbox_size(ann), inbox_size(bo)) == if is_saved { (0, 3) } else { (3, 0) }
+    expect zed.get("/projects/kite/proposals/3").int_at("last_entry")
       == if is_saved { 2 } else { 1 }
   })
 }

@@ -3,6 +3,7 @@ import json { Json }
 import server/http { Created, Reply, Request, Response, SignedIn }
 import server/verbs { Verbs }
 import ./changes
+import ./large_requests
 import ./ownership { FilePath }
 import ./people { name_of }
 import ./proposal { Move }
@@ -17,7 +18,7 @@ pub fn add_routes(edit router: http.Router<Text>) {
   router.write("POST /projects/:project/proposals/:number/approvals", approve)
   router.write("POST /projects/:project/proposals/:number/merge", merge)
   router.write("POST /projects/:project/proposals/:number/close", close)
-  router.with(http.Options { max_body: 3 << 20, cpu: 1s }, group => {
+  router.with(large_requests.options, group => {
     group.write("POST /projects/:project/proposals/:number/revisions", revise)
   })
 }

@@ -19,8 +19,9 @@ fn is_folder(folder: Str) -> Bool {
   folder == "/" or (folder.strip_suffix("/") is some(path) and is_file_path(path))
 }
 
-// The lead edits the table, and maintains whatever it leaves out.
-pub data Ownership { lead: Person, folders: Map<Folder, List<Person>> = Map() }
+// The lead edits the table, and maintains whatever it leaves out. A key is a Folder, but has the
+// type Text, or each lookup would test its spelling again.
+pub data Ownership { lead: Person, folders: Map<Text, List<Person>> = Map() }
 
 // Returns those who may review a file of this author's: the maintainers of the nearest folder that
 // has any besides the author. It's empty only if the author is the lead, and has nobody to ask.

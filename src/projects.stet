@@ -6,6 +6,7 @@ import server/jobs
 import server/members { Members }
 import server/verbs { Verbs }
 import ./changes
+import ./large_requests
 import ./ownership { Folder, Ownership }
 import ./people { Person }
 import ./state { database, Project, ProjectName, Sweep }
@@ -17,7 +18,7 @@ const max_maintainers = 1_000
 pub fn add_routes(edit router: http.Router<Text>) {
   router.write("POST /projects", create)
   router.read("GET /projects/:project", show)
-  router.with(http.Options { max_body: 2 << 20, cpu: 1s }, group => {
+  router.with(large_requests.options, group => {
     group.write("PUT /projects/:project/owners", set_owners)
   })
 
@@ -71,8 +72,8 @@ fn set_owners(caller: SignedIn<Text>, request: Request, project: Str, new: NewOw
   })
 }
 
-fn look_up(members: Members, rows: [Owners]) -> Map<Folder, List<Person>> {
-  var folders = Map<Folder, List<Person>>(), everyone = Set<Person>()
+fn look_up(members: Members, rows: [Owners]) -> Map<Text, List<Person>> {
+  var folders = Map<Text, List<Person>>(), everyone = Set<Person>()
   for at, row in rows {
     error.check(not folders.has(row.folder), "owners[{at}] repeats a folder")
     var maintainers = List<Person>()

@@ -5,6 +5,7 @@ import server/http { Created, Reply, Request, Response, SignedIn }
 import server/members { Members }
 import server/verbs { Verbs }
 import ./changes
+import ./large_requests
 import ./ownership { FilePath }
 import ./paging { Paging }
 import ./people { name_of }
@@ -15,7 +16,7 @@ import ./state { database, EntryText, ProposalKey, snapshot }
 pub fn add_routes(edit router: http.Router<Text>) {
   router.read("GET /projects/:project/proposals", list)
   router.read("GET /projects/:project/proposals/:number", show)
-  router.with(http.Options { max_body: 2 << 20, cpu: 1s }, group => {
+  router.with(large_requests.options, group => {
     group.write("POST /projects/:project/proposals", create)
   })
 }

@@ -1,5 +1,3 @@
-import ./ownership { Folder }
-
 fn kite() -> Ownership {
   Ownership {
     lead: "lea",
@@ -202,7 +200,7 @@ test "a revision has to be the author's, and make sense" {
 }
 
 // The same table, with a new list of maintainers for one folder.
-fn kite_with(folder: Folder, maintainers: List<Person>) -> Ownership {
+fn kite_with(folder: Str, maintainers: List<Person>) -> Ownership {
   var ownership = kite()
   ownership.folders[folder] = maintainers
   ownership

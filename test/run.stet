@@ -1,13 +1,20 @@
-// Checks the built server, with real sockets and files.
+// Sends the built server the largest table, proposal and revision that it allows, and checks that
+// they outlast a kill.
 import exec
 import json { Json }
 import settings
 import unix
 import web
 
-data Login is Json { name: Text, password: Text }
+data Owners is Json { folder: Text, maintainers: List<Text> }
 data Joined is Json { token: Text }
-data Project is Json { name: Text }
+data Outcome is Json { waiting_on: List<Text> }
+data Item { task: Text, last_entry: Int }
+data Inbox is Json { items: List<Item> }
+
+const folder_count = 2_000
+const file_count = 1_000
+const maintainers_per_folder = 20
 
 // Starts the server, and waits until it says that it's ready.
 fn start() -> exec.Child {
@@ -18,13 +25,46 @@ fn start() -> exec.Child {
   server
 }
 
-fn main() {
+fn join(name: Str) -> web.Client {
   url = settings.url("URL") else panic("URL isn't set")
-  var api = web.Client { site: web.site(url) }, server = start()
-  login = Login { name: "ann", password: "a long password" }
-  token = api.post_json<Joined>("/join", json.encode(login)).token
-  api.auth = web.bearer_from_secret(copy token, url)
-  _ = api.post_json<Project>("/projects", json.encode(Project { name: "kite" }))
+  var api = web.Client { site: web.site(url) }
+  login = json.object().put("name", name).put("password", "a long password").finish()
+  api.auth = web.bearer_from_secret(api.post_json<Joined>("/join", login).token, url)
+  api
+}
+
+fn folder(number: Int) -> Text { "{number.zero_pad(4)}/" }
+
+// Each path is 1,024 bytes long, and as deep as that allows.
+fn paths(first: Int) -> List<Text> {
+  List.filled_by(file_count, i => "{folder(first + i)}{"a/".repeat(509)}z")
+}
+
+fn main() {
+  var server = start()
+  (lead, author) = (join("lea"), join("zed"))
+  names = List.filled_by(maintainers_per_folder, i => "maintainer{i}")
+  maintainers = names.map(name => join(name))
+
+  _ = lead.post_json<json.RawJson>("/projects", `{"name":"kite"}`)
+  owners = List.filled_by(folder_count, i => Owners { folder: folder(i), maintainers: names })
+  table = web.Request { method: "PUT", body: :json(json.object().put("owners", owners).finish()) }
+  _ = lead.request("/projects/kite/owners", table)
+
+  text = "a".repeat(16_000)
+  proposal = json.object().put("title", "t".repeat(200)).put("text", text).put("files", paths(0))
+  _ = author.post_json<json.RawJson>("/projects/kite/proposals", proposal.finish())
+
+  revision =
+    json.object().put("text", text).put("removed", paths(0)).put("changed", paths(file_count))
+  outcome = author.post_json<Outcome>("/projects/kite/proposals/1/revisions", revision.finish())
+  if outcome.waiting_on != [names[0]] { panic("one reviewer should have been enough") }
+
+  _ = exec.stop(server, :kill, 0s)
+  server = start()
+  if maintainers[0].get_json<Inbox>("/inbox").items != [Item { task: "review", last_entry: 2 }] {
+    panic("the revision is lost")
+  }
 
   // On Windows, :term is a kill.
   stopped = exec.stop(server, :term, 10s)
