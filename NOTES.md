@@ -9,6 +9,8 @@
   same folder. A bystander can comment, but can't ask, object or approve.
 - **How does the service know what a revision changed?** The author lists the files. The service
   never sees the code, so it takes their word.
+- **Who may take part?** Anyone may join, read every project and post to it. A lead may name anyone
+  as a maintainer without asking them, which puts proposals in that person's list. They can close those.
 
 ## Rules that must always hold
 1. An open proposal is always waiting on somebody by name, and a finished one on nobody.
@@ -16,6 +18,30 @@
 3. A revision cancels my approval if it changes one of my files, and only then.
 4. My waiting time builds up only during my own turn, and nothing takes away what has built up.
 5. A bystander's comment changes nobody's turn and nobody's time.
-6. Nothing is merged until each file is approved by one of its maintainers, as it is now. I never
-   review my own work.
+6. Nothing is merged until each file is approved by one of its maintainers, as it is now, unless
+   the author is the only one who maintains it. I never review my own work.
 7. Nobody speaks in my name, and what was said is never changed or lost.
+
+## Other rules
+- A new ownership table reaches open proposals one at a time, just after it's saved, and always
+  before any move but a comment. A file moves only if its reviewer may no longer review it.
+  Whoever gains a file has to approve again. The move is a `reassignment` entry, with no `by`.
+- A reviewer who is left with no files drops out, along with their open questions and objections
+  and the questions put to them. Their time is kept.
+- A file that a revision adds goes to a present reviewer if one maintains it, and preferably to one
+  who hasn't approved.
+- "Least busy" means reviewing the fewest open proposals, in all projects. Then the table's order decides.
+- If the lead is the author, and nobody else maintains a file, it needs no review, and is listed in
+  `unreviewed_files`.
+- An objection takes back its reviewer's approval. Neither an approval nor a revision settles a question.
+- A proposal is in a person's list once, with their oldest duty. For a review, the comment is the
+  latest entry that called for it, and for a merge it's the latest that wasn't a plain comment.
+- A merged or closed proposal can't be reopened, but still takes comments.
+- Time is the machine's clock, and includes nights, weekends and time when the server was down. If
+  the clock is set back, only the turn that's under way gets shorter.
+- Accounts and projects can't be renamed or deleted, and a project's lead doesn't change.
+- A path is relative, with no `.`, `..`, empty part, backslash or byte below a space. Case matters.
+- Sizes: 1,000 files and 200 open questions and objections in a proposal; 1,024 bytes in a path,
+  16,000 in a text and 200 characters in a title; 2,000 folders and 1,000 people in a table, with 20
+  for a folder. A project's name is up to 64 lower-case letters, digits, dashes or underscores.
+- Quotas: a person may lead 100 projects, and write 2,000 entries in 24 hours.

@@ -1,4 +1,103 @@
 # Whose Turn to Reply
 
 An HTTP service that follows a project's review discussions, and shows each person only the ones
-where the next move is theirs.
+where the next move is theirs. A contributor posts a proposal with the files that it touches. The
+service picks a few reviewers from the project's ownership table, and then follows questions,
+objections, approvals and revisions to say whose turn it is, and for how long it has been.
+
+## Running it
+
+    stet build
+    tmp/main
+
+It listens on 127.0.0.1:8080 and keeps its data in data/. `HOST`, `PORT` and `DATA` change those.
+Here Ann sets up a project, and Zed sends her a proposal:
+
+    join() {
+      curl -s 127.0.0.1:8080/join --json '{"name": "'$1'", "password": "a long password"}' |
+        sed 's/.*"token":"\([^"]*\)".*/\1/'
+    }
+    api() { token=$1 route=$2; shift 2; curl -s -w '\n' --oauth2-bearer $token 127.0.0.1:8080$route "$@"; }
+    ann=$(join ann) zed=$(join zed)
+
+    api $ann /projects --json '{"name": "kite"}'
+    api $ann /projects/kite/owners -X PUT --json '{"owners": [{"folder": "net/", "maintainers": ["ann"]}]}'
+    api $zed /projects/kite/proposals --json '{"title": "Retry lookups", "files": ["net/dns.c"]}'
+    api $ann /projects/kite/proposals/1/questions --json '{"to": "zed", "text": "Why three tries?"}'
+    api $ann /inbox
+    api $zed /inbox
+
+Ann's list is now empty, and Zed's has her question:
+
+    {"items": [{"project": "kite", "number": 1, "title": "Retry lookups", "task": "answer_question",
+      "comment": {"entry": 2, "by": "ann", "at": "…", "kind": "question", "text": "Why three tries?"},
+      "other_duties": 0, "last_entry": 2, "since": "…", "this_turn_seconds": 0, "total_seconds": 0}],
+     "next": null}
+
+## Whose turn it is
+
+Each file goes to one maintainer of the nearest folder that has any besides the author, or else to
+the project's lead. The service prefers people who cover many files, and then the least busy.
+An open proposal can be waiting on several people at once:
+
+| It's your turn to | If |
+|-|-|
+| `review` | You're a reviewer, you haven't approved, and no question or objection of yours is open |
+| `answer_question` | A question to you is open |
+| `address_objection` | You're the author, an objection is open, and you have no open question for the one who made it |
+| `merge` | You're the author, every reviewer has approved, and no question or objection is open |
+
+An answer settles one question or objection. A reviewer's objections are also settled when they
+approve, or when a revision changes their files. A plain comment never passes the turn.
+
+## Routes
+
+Bodies are JSON, and a field with a `?` may be left out. `P` is `/projects/:project/proposals/:number`.
+A list takes `limit`, and `from` with the previous page's `next`. A write may have an
+`idempotency-key` header, which makes it safe to repeat.
+
+| Route | Body | Who |
+|-|-|-|
+| `POST /join`, `POST /login` | `name`, `password` | Anyone. The reply has a bearer `token` |
+| `POST /logout` | | Signed in |
+| `GET /inbox` | | Signed in. It has their own turns, oldest first |
+| `POST /projects` | `name` | Signed in. They become its lead |
+| `GET /projects/:project` | | Signed in |
+| `PUT /projects/:project/owners` | `owners`, each a `folder` (`src/net/` or `/`) and its `maintainers` | The lead |
+| `POST /projects/:project/proposals` | `title`, `files`, `text?` | Signed in |
+| `GET /projects/:project/proposals` | | Signed in. `?status=` is `open` (the default), `merged` or `closed` |
+| `GET P`, `GET P/entries` | | Signed in |
+| `POST P/comments` | `text` | Signed in |
+| `POST P/questions` | `to`, `text` | The author or a reviewer, to another of them |
+| `POST P/objections` | `text` | A reviewer |
+| `POST P/answers` | `entry`, `text` | The one it's put to, or the one who raised it, to withdraw it |
+| `POST P/approvals` | `seen`, the `last_entry` that they have read, and `text?` | A reviewer. It's refused if their files have changed since |
+| `POST P/revisions` | `changed?` (edited or added files), `removed?`, `text?` | The author |
+| `POST P/merge`, `POST P/close` | `text?` | The author, a reviewer or the lead |
+
+`GET /healthz` says whether the server is up. NOTES.md has the limits and the smaller rules.
+
+## How far it's checked
+
+**Proved,** of the code that follows one proposal:
+- An open proposal is waiting on at least one person, and a finished one on nobody. They are exactly
+  the people whom the table above names, given its approvals and open questions and objections.
+- A revision cancels a reviewer's approval if it edits, adds or removes a file of theirs, and only
+  then. An approval comes only from the reviewer's own move, and only if `seen` is no earlier than
+  the recorded change to their files.
+- A person's stopwatch runs exactly when it's their turn, and their time stands still when it's
+  stopped. No move adds time, takes any away, or restarts a turn that goes on.
+- A comment, from anyone, changes no turn, approval or time.
+- Each file that's listed goes to one of those who may review it, and never to the author. A merge
+  needs every file's reviewer to have approved, and no open question or objection.
+
+**Checked on every write:** only the lead changes a project, nobody writes in another's name, no
+entry is changed or removed, and each change to a proposal has an entry. That the chosen reviewers
+cover every file is checked each time that they're chosen.
+
+**Only tested:** finding a file's nearest folder; that the set of reviewers is small (nobody who's
+added is spare, but it may not be the smallest); which moves are accepted, and which questions and
+objections they open and settle; that a new ownership table reaches each open proposal; the routes
+and lists, with the task and comment that they show; and what happens in races, crashes and disk
+faults. Random discussions are played against a plain model of the rules, and test/run.stet sends
+the built server its largest inputs.
