@@ -83,8 +83,7 @@ A list takes `limit`, and `from` with the previous page's `next`. A write may ha
 - An open proposal is waiting on at least one person, and a finished one on nobody. They are exactly
   the people whom the table above names, given its approvals and open questions and objections.
 - A revision cancels a reviewer's approval if it edits, adds or removes a file of theirs, and only
-  then. An approval comes only from the reviewer's own move, and only if `seen` is no earlier than
-  the recorded change to their files.
+  then. An approval comes only from the reviewer's own move.
 - A person's stopwatch runs exactly when it's their turn, and their time stands still when it's
   stopped. No move adds time, takes any away, or restarts a turn that goes on.
 - A comment, from anyone, changes no turn, approval or time.
@@ -96,8 +95,8 @@ entry is changed or removed, and each change to a proposal has an entry. That th
 cover every file is checked each time that they're chosen.
 
 **Only tested:** finding a file's nearest folder; that the set of reviewers is small (nobody who's
-added is spare, but it may not be the smallest); which moves are accepted, and which questions and
-objections they open and settle; that a new ownership table reaches each open proposal; the routes
-and lists, with the task and comment that they show; and what happens in races, crashes and disk
-faults. Random discussions are played against a plain model of the rules, and test/run.stet sends
-the built server its largest inputs.
+added is spare, but it may not be the smallest); which moves are accepted, including a late
+approval, and which questions and objections they open and settle; that a new ownership table
+reaches each open proposal; the routes and lists, with the task and comment that they show; and what
+happens in races, crashes and disk faults. Random discussions are played against a plain model of
+the rules, and test/run.stet sends the built server its largest inputs.

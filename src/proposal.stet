@@ -73,6 +73,9 @@ pub fn Proposal.apply(
   }
 
   claim if move is not :revise(_, _) { @review.files == old @review.files }
+  claim if succeeds and move is :revise(changed, removed) {
+    @review.keeps_unaffected_approvals(old @review, changed, removed)
+  }
 
   entry = @last_entry + 1
   match move {

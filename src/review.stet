@@ -45,6 +45,9 @@ pub type Review {
   }
   claim every thread in @threads { thread.by == @author or @reviewers.has(thread.by) }
   claim every thread in @threads { thread.to == @author or @reviewers.has(thread.to) }
+  claim if @status is :merged {
+    @threads.is_empty() and every _, reviewer in @reviewers { reviewer.has_approved }
+  }
 
 pub Review is store.Row
 
@@ -153,7 +156,7 @@ pub fn Review.object(edit self, by: Str, entry: EntryNumber) {
 }
 
 fn Review.open_thread(edit self, take thread: Thread) {
-  proved require @involves(thread.by) and @involves(thread.to)
+  proved require @status is :open and @involves(thread.by) and @involves(thread.to)
 
   if @threads.size >= max_open_threads { fail Refusal.too_many_open }
   @last_move = thread.entry
@@ -206,12 +209,7 @@ pub fn Review.revise(
   load: fn(Str) -> Int,
 ) {
   claim if succeeds { by == old @author }
-  claim if succeeds {
-    every person: Person {
-      is_affected = (old self).reviews_any(person, removed) or @reviews_any(person, changed)
-      @has_approved(person) == ((old self).has_approved(person) and not is_affected)
-    }
-  }
+  claim if succeeds { @keeps_unaffected_approvals(old self, changed, removed) }
 
   // No file slips out of the review or changes hands, and a new one goes to a maintainer.
   claim if succeeds {
@@ -305,7 +303,20 @@ fn reviewers_of(files: [File]) -> Set<Person> {
   Set.of(files.filter_map(file => file.reviewer))
 }
 
-pub spec fn Review.reviews_any(self, person: Str, paths: Set<FilePath>) -> Bool {
+// Those who have approved are just those who had, and none of whose files the revision touched.
+pub spec fn Review.keeps_unaffected_approvals(
+  self,
+  earlier: Review,
+  changed: Set<FilePath>,
+  removed: Set<FilePath>,
+) -> Bool {
+  every person: Person {
+    is_affected = earlier.reviews_any(person, removed) or @reviews_any(person, changed)
+    @has_approved(person) == (earlier.has_approved(person) and not is_affected)
+  }
+}
+
+spec fn Review.reviews_any(self, person: Str, paths: Set<FilePath>) -> Bool {
   any file in @files { file.reviewer == person and paths.has(file.path) }
 }
 
@@ -366,6 +377,7 @@ fn Review.assign(
 // Makes the reviewers those of `files`. Any who are new or `recalled` have to review from the
 // start.
 fn Review.set_files(edit self, take files: List<File>, recalled: Set<Person>, entry: EntryNumber) {
+  proved require @status is :open
   proved require every file in files { file.reviewer != @author }
   claim @files == old files and @author == old @author and @status == old @status
   claim every person: Person {
