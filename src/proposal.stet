@@ -21,6 +21,17 @@ pub type Proposal {
   pub readonly waits: Waits,
   pub readonly last_entry: EntryNumber = 1,
 }
+  // A person's stopwatch is running just if it's their turn.
+  claim every person: Person { follows_turn(@waits, @review, person) }
+  // The same, in a form that can be tested when a saved proposal is read.
+  // allow(slow-guard): there are at most `max_open_threads` threads.
+  claim follows_turn(@waits, @review, @review.author)
+    and (every person, _ in @review.reviewers { follows_turn(@waits, @review, person) })
+    and (every person, _ in @waits.watches { follows_turn(@waits, @review, person) })
+
+spec fn follows_turn(waits: Waits, review: Review, person: Str) -> Bool {
+  waits.is_running(person) == review.is_turn_of(person)
+}
 
 pub Proposal is store.Row
 
@@ -33,12 +44,12 @@ pub fn Proposal.new(
   ownership: Ownership,
   load: fn(Str) -> Int,
 ) -> Proposal {
-  claim result.times_follow_turns()
   claim every person: Person { result.waits.of(person).total(now) == 0s }
 
-  var proposal = Proposal { title, review: Review(author, paths, ownership, load), waits: Waits() }
-  proposal.pass_turn(now)
-  proposal
+  review = Review(author, paths, ownership, load)
+  var waits = Waits()
+  pass_turn(edit waits, review, now)
+  Proposal { title, review, waits }
 }
 
 // Makes the move, as the discussion's next entry, or fails with a Refusal.
@@ -50,7 +61,7 @@ pub fn Proposal.apply(
   ownership: Ownership,
   load: fn(Str) -> Int,
 ) {
-  claim if succeeds and (old self).times_follow_turns() { @times_follow_turns() }
+  claim if fails { identical(self, old self) }
   claim every person: Person { @keeps_time_of(person, old self, now) }
 
   // Anyone may comment, and it changes nothing. That's all that a bystander can do, unless they're
@@ -90,7 +101,7 @@ pub fn Proposal.apply(
   }
 
   @last_entry = entry
-  if move is not :comment { @pass_turn(now) }
+  if move is not :comment { pass_turn(edit @waits, @review, now) }
 }
 
 // Brings the reviewers into line with the ownership table. If that changes anything, it's the
@@ -101,24 +112,18 @@ pub fn Proposal.reassign(
   ownership: Ownership,
   load: fn(Str) -> Int,
 ) -> Bool {
-  claim if (old self).times_follow_turns() { @times_follow_turns() }
   claim every person: Person { @keeps_time_of(person, old self, now) }
 
   if not @review.reassign(ownership, @last_entry + 1, load) { return false }
   @last_entry += 1
-  @pass_turn(now)
+  pass_turn(edit @waits, @review, now)
   true
 }
 
-fn Proposal.pass_turn(edit self, now: Moment) {
-  claim @times_follow_turns()
+fn pass_turn(edit waits: Waits, review: Review, now: Moment) {
+  claim every person: Person { follows_turn(waits, review, person) }
 
-  @waits.hand_to(Set.of(@review.duties().map(duty => duty.person)), now)
-}
-
-// A person's stopwatch is running just if it's their turn.
-pub spec fn Proposal.times_follow_turns(self) -> Bool {
-  every person: Person { @waits.is_running(person) == @review.is_turn_of(person) }
+  waits.hand_to(Set.of(review.duties().map(duty => duty.person)), now)
 }
 
 // The person has lost no time and gained none, and a turn that goes on still has its start.

@@ -208,6 +208,7 @@ pub fn Review.revise(
   ownership: Ownership,
   load: fn(Str) -> Int,
 ) {
+  claim if fails { identical(self, old self) }
   claim if succeeds { by == old @author }
   claim if succeeds { @keeps_unaffected_approvals(old self, changed, removed) }
 
