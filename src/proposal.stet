@@ -74,7 +74,7 @@ pub fn Proposal.apply(
     move is :comment or (by == ownership.lead and (move is :merge or move is :close))
   }
 
-  // An approval comes only from the reviewer themselves, and only a revision changes the files.
+  // An approval comes only from the reviewer themselves.
   claim if succeeds {
     every person: Person {
       if @review.has_approved(person) and not (old @review).has_approved(person) {
@@ -83,6 +83,17 @@ pub fn Proposal.apply(
     }
   }
 
+  // Only a revision, or their own objection, costs a reviewer their approval.
+  claim every person: Person {
+    if (old @review).has_approved(person) and not @review.has_approved(person) {
+      move is :revise(_, _) or (move is :object and by == person)
+    }
+  }
+
+  claim if succeeds and move is :approve(_) { @review.has_approved(by) }
+  claim if succeeds and move is :object { not @review.has_approved(by) }
+
+  // Only a revision changes the files.
   claim if move is not :revise(_, _) { @review.files == old @review.files }
   claim if succeeds and move is :revise(changed, removed) {
     @review.keeps_unaffected_approvals(old @review, changed, removed)
@@ -113,6 +124,8 @@ pub fn Proposal.reassign(
   load: fn(Str) -> Int,
 ) -> Bool {
   claim every person: Person { @keeps_time_of(person, old self, now) }
+  claim @review.moves_only_misplaced_files(old @review, ownership)
+  claim @review.keeps_approvals_without_new_files(old @review)
 
   if not @review.reassign(ownership, @last_entry + 1, load) { return false }
   @last_entry += 1

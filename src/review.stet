@@ -277,6 +277,8 @@ pub fn Review.reassign(
     }
   }
 
+  claim @moves_only_misplaced_files(old self, ownership)
+  claim @keeps_approvals_without_new_files(old self)
   claim result or identical(self, old self)
 
   if @status is not :open { return false }
@@ -287,6 +289,27 @@ pub fn Review.reassign(
   kept = @files.filter(file => @may_stay(file, ownership))
   @set_files(kept + moved, reviewers_of(moved), entry)
   true
+}
+
+// A file stays with its reviewer for as long as they may review it.
+pub spec fn Review.moves_only_misplaced_files(self, earlier: Review, ownership: Ownership) -> Bool {
+  every file in earlier.files {
+    if earlier.is_well_placed(file, ownership) { @files.has(file) }
+  }
+}
+
+// A reviewer who stays on keeps their approval, unless they're given a file that wasn't theirs.
+pub spec fn Review.keeps_approvals_without_new_files(self, earlier: Review) -> Bool {
+  every person: Person {
+    has_gained = any file in @files {
+      file.reviewer == person
+        and any was in earlier.files { was.path == file.path and was.reviewer != person }
+    }
+
+    if earlier.has_approved(person) and @reviewers.has(person) and not has_gained {
+      @has_approved(person)
+    }
+  }
 }
 
 fn Review.may_stay(self, file: File, ownership: Ownership) -> Bool {

@@ -236,3 +236,17 @@ test "a finished proposal keeps its reviewers" {
   review.merge("zed", "lea")
   expect not review.reassign(kite_with("net/", ["cy"]), 5, _ => 0)
 }
+
+test "a reviewer who only loses a file keeps their approval" {
+  var review = proposed("net/a net/tls/a")
+  review.approve("ann", 1, 2)
+  expect review.reassign(kite_with("net/tls/", ["cy"]), 3, _ => 0)
+  expect review.summary() == "cy review 3" and review.has_approved("ann")
+}
+
+test "a reviewer who drops out and comes back has to approve again" {
+  var review = approved_by_both()
+  expect review.reassign(kite_with("net/", ["cy"]), 4, _ => 0)
+  expect review.reassign(kite(), 5, _ => 0)
+  expect review.summary() == "ann review 5"
+}
