@@ -346,7 +346,10 @@ spec fn Review.reviews_any(self, person: Str, paths: Set<FilePath>) -> Bool {
 
 // The file's reviewer is one of those who may review it, and it has none only if nobody may.
 pub spec fn Review.is_well_placed(self, file: File, ownership: Ownership) -> Bool {
-  selection.suits(file.reviewer, ownership.reviewers_for(file.path, @author))
+  match file.reviewer {
+    some(person) => ownership.may_review(person, file.path, @author)
+    none => every person: Person { not ownership.may_review(person, file.path, @author) }
+  }
 }
 
 pub fn Review.merge(edit self, by: Str, lead: Str) {
