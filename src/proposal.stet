@@ -61,6 +61,9 @@ pub fn Proposal.apply(
   ownership: Ownership,
   load: fn(Str) -> Int,
 ) {
+  // Call `reassign` first, or someone who's no longer a maintainer could act as one.
+  proved require if move is not :comment and @review.status is :open { @review.follows(ownership) }
+
   claim if fails { identical(self, old self) }
   claim every person: Person { @keeps_time_of(person, old self, now) }
 
@@ -124,6 +127,7 @@ pub fn Proposal.reassign(
   load: fn(Str) -> Int,
 ) -> Bool {
   claim every person: Person { @keeps_time_of(person, old self, now) }
+  claim if @review.status is :open { @review.follows(ownership) }
   claim @review.moves_only_misplaced_files(old @review, ownership)
   claim @review.keeps_approvals_without_new_files(old @review)
 

@@ -64,7 +64,7 @@ pub fn Review.new(
     any file in result.files { file.path == path }
   }
 
-  claim every file in result.files { result.is_well_placed(file, ownership) }
+  claim result.follows(ownership)
 
   var review = Review { author }
   review.set_files(review.assign(paths.keys(), ownership, load), Set(), 1)
@@ -263,10 +263,7 @@ pub fn Review.reassign(
   entry: EntryNumber,
   load: fn(Str) -> Int,
 ) -> Bool {
-  claim if @status is :open {
-    every file in @files { @is_well_placed(file, ownership) }
-  }
-
+  claim if @status is :open { @follows(ownership) }
   claim every was in old @files {
     any file in @files { file.path == was.path }
   }
@@ -342,6 +339,10 @@ pub spec fn Review.keeps_unaffected_approvals(
 
 spec fn Review.reviews_any(self, person: Str, paths: Set<FilePath>) -> Bool {
   any file in @files { file.reviewer == person and paths.has(file.path) }
+}
+
+pub spec fn Review.follows(self, ownership: Ownership) -> Bool {
+  every file in @files { @is_well_placed(file, ownership) }
 }
 
 // The file's reviewer is one of those who may review it, and it has none only if nobody may.

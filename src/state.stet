@@ -5,6 +5,7 @@ import server/store
 import ./ownership { Ownership }
 import ./people { Person }
 import ./proposal { Move, Proposal }
+import ./proved_rules
 
 const max_projects_per_lead = 100
 const max_daily_entries = 2_000
@@ -157,5 +158,10 @@ pub State is saved_state.Stored {
       within_quota,
       message: "You have written too much in the last 24 hours.",
     )
+
+    // Only the tests that break a rule on purpose skip these.
+    if not tx.skips_proof {
+      proved require proved_rules.merges_are_approved(before, after)
+    }
   }
 }
