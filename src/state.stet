@@ -120,7 +120,8 @@ pub State is saved_state.Stored {
         project => project.ownership.lead,
         id => id == tx.user_id,
       )
-    tx.guard_rule("only its lead sets up a project", only_lead)
+    kept_only_lead = tx.keeps_rule("only its lead sets up a project", only_lead)
+    proved require kept_only_lead
 
     tx.guard_rule(
       "a person leads a limited number of projects",
@@ -132,16 +133,20 @@ pub State is saved_state.Stored {
       entries.count_under((project, number)) > before.entries.count_under((project, number))
     })
 
-    tx.guard_rule("each change to a proposal is in its discussion", is_recorded)
+    kept_is_recorded = tx.keeps_rule("each change to a proposal is in its discussion", is_recorded)
+    proved require kept_is_recorded
 
-    tx.guard_rule("an entry is never changed", entries.all_old_rows(before.entries, _ => false))
+    is_fixed = entries.all_old_rows(before.entries, _ => false)
+    kept_is_fixed = tx.keeps_rule("an entry is never changed", is_fixed)
+    proved require kept_is_fixed
 
     is_signed = entries.all_changes(before.entries, (_, _, new) => {
       entry = new else return true
       if entry.event is :reassigned { entry.by is none } else { entry.by == tx.user_id }
     })
 
-    tx.guard_rule("nobody writes in another's name", is_signed)
+    kept_is_signed = tx.keeps_rule("nobody writes in another's name", is_signed)
+    proved require kept_is_signed
 
     within_quota = entries.all_new_values(
       before.entries,
