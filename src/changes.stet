@@ -19,6 +19,7 @@ pub fn propose(
   ownership = error.found(state.projects.get(project)).ownership
   proposal = Proposal(tx.user_id, title, paths, tx.now, ownership, person => load(state, person))
   key: ProposalKey = (project, state.proposals.count_under(project) + 1)
+  if state.proposals.has(key) { panic("proposals are numbered without gaps") }
   save(edit state, key, proposal, Entry { by: tx.user_id, at: tx.now, event: :proposed, text })
   key
 }

@@ -77,7 +77,10 @@ pub fn Proposal.apply(
     move is :comment or (by == ownership.lead and (move is :merge or move is :close))
   }
 
-  // An approval comes only from the reviewer themselves.
+  claim if succeeds and (old @review).status is not :open { move is :comment }
+
+  // An approval comes only from the reviewer themselves, and never stretches to another file.
+  claim @review.approvals_cover_no_new_files(old @review)
   claim if succeeds {
     every person: Person {
       if @review.has_approved(person) and not (old @review).has_approved(person) {

@@ -27,3 +27,84 @@ spec fn is_fully_approved(review: Review, ownership: Ownership) -> Bool {
     }
   }
 }
+
+// Nobody else's change makes a file count as approved by a person.
+pub spec fn approvals_are_not_forged(before: State, after: State, by: Str) -> Bool {
+  every key: ProposalKey {
+    if after.proposals.row(key) is some(proposal) {
+      every file in proposal.review.files {
+        if file.reviewer is some(person) and person != by and proposal.review.has_approved(person) {
+          before.proposals.row(key) is some(was)
+            and was.review.files.has(file)
+            and was.review.has_approved(person)
+        }
+      }
+    }
+  }
+}
+
+// A proposal's author is the one who posted it, and nobody else takes a file out of it.
+pub spec fn authors_are_not_forged(before: State, after: State, by: Str) -> Bool {
+  every key: ProposalKey {
+    if after.proposals.row(key) is some(proposal) {
+      match before.proposals.row(key) {
+        some(was) => proposal.review.author == was.review.author
+          and (by == was.review.author or has_every_path(proposal.review, was.review))
+        none => proposal.review.author == by
+      }
+    }
+  }
+}
+
+spec fn has_every_path(review: Review, earlier: Review) -> Bool {
+  every was in earlier.files {
+    any file in review.files { file.path == was.path }
+  }
+}
+
+// Everyone's time starts at 0, and no change adds to it or takes from it.
+pub spec fn time_is_kept(before: State, after: State, now: Moment) -> Bool {
+  every key: ProposalKey {
+    if after.proposals.row(key) is some(proposal) {
+      every person: Person {
+        earlier = if before.proposals.row(key) is some(was) {
+          was.waits.of(person).total(now)
+        } else {
+          0s
+        }
+
+        proposal.waits.of(person).total(now) == earlier
+      }
+    }
+  }
+}
+
+// A change that ends with a comment leaves every turn, approval and stopwatch as it was.
+pub spec fn comments_change_nothing(before: State, after: State) -> Bool {
+  every key: ProposalKey {
+    if before.proposals.row(key) is some(was)
+        and after.proposals.row(key) is some(proposal)
+        and after.entries.row((key.0, key.1, proposal.last_entry)) is some(entry)
+        and entry.event is :moved(:comment) {
+      identical(proposal.review, was.review) and identical(proposal.waits, was.waits)
+    }
+  }
+}
+
+// A proposal is never removed, and once it's merged or closed, its review stays as it is.
+pub spec fn endings_are_final(before: State, after: State) -> Bool {
+  every key: ProposalKey {
+    if before.proposals.row(key) is some(was) {
+      after.proposals.row(key) is some(proposal)
+        and (was.review.status is :open or identical(proposal.review, was.review))
+    }
+  }
+}
+
+pub spec fn projects_keep_their_leads(before: State, after: State) -> Bool {
+  every name: Text {
+    if before.projects.row(name) is some(was) {
+      after.projects.row(name) is some(project) and project.ownership.lead == was.ownership.lead
+    }
+  }
+}

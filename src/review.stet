@@ -211,6 +211,7 @@ pub fn Review.revise(
   claim if fails { identical(self, old self) }
   claim if succeeds { by == old @author }
   claim if succeeds { @keeps_unaffected_approvals(old self, changed, removed) }
+  claim @approvals_cover_no_new_files(old self)
 
   // No file slips out of the review or changes hands, and a new one goes to a maintainer.
   claim if succeeds {
@@ -244,6 +245,10 @@ fn Review.added_paths(self, changed: Set<FilePath>, removed: Set<FilePath>) -> L
     every path in changed {
       not removed.has(path) and (result.has(path) or any file in @files { file.path == path })
     }
+  }
+
+  claim if succeeds {
+    every path in result { changed.has(path) }
   }
 
   present = Set.of(@files.map(file => file.path))
@@ -334,6 +339,12 @@ pub spec fn Review.keeps_unaffected_approvals(
   every person: Person {
     is_affected = earlier.reviews_any(person, removed) or @reviews_any(person, changed)
     @has_approved(person) == (earlier.has_approved(person) and not is_affected)
+  }
+}
+
+pub spec fn Review.approvals_cover_no_new_files(self, earlier: Review) -> Bool {
+  every file in @files {
+    if file.reviewer is some(person) and @has_approved(person) { earlier.files.has(file) }
   }
 }
 
