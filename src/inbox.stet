@@ -6,12 +6,12 @@ import server/verbs { Verbs }
 import ./paging { Paging }
 import ./people { name_of }
 import ./proposal { Proposal }
-import ./review { Task }
+import ./review { Duty, EntryNumber, Task }
 import ./state { ProposalKey, snapshot, State }
 
 pub fn add_routes(edit router: http.Router<Text>) { router.read("GET /inbox", list) }
 
-data Comment { entry: Int, by: Text?, at: Moment, kind: Text, text: Text }
+data Comment { entry: EntryNumber, by: Text?, at: Moment, kind: Text, text: Text }
 
 // A proposal appears once, with the oldest of the person's duties on it.
 data Item {
@@ -52,6 +52,21 @@ fn item(
   person: Str,
   now: Moment,
 ) -> Item {
+  // It has the oldest of the person's duties, the words that caused it, and their own time.
+  claim result.project == key.0 and result.number == key.1
+  claim proposal.review.is_owed(Duty { person, task: result.task, cause: result.comment.entry })
+  claim every duty: Duty {
+    if duty.person == person and proposal.review.is_owed(duty) {
+      result.comment.entry <= duty.cause
+    }
+  }
+
+  claim state.entries.row((key.0, key.1, result.comment.entry)) is some(cause)
+    and result.comment.text == cause.text
+    and result.comment.at == cause.at
+  claim result.this_turn_seconds == proposal.waits.of(person).this_turn(now).seconds()
+  claim result.total_seconds == proposal.waits.of(person).total(now).seconds()
+
   (project, number) = key
   duties = proposal.review.duties().filter(duty => duty.person == person)
   oldest = duties.min_by(duty => duty.cause) else panic("a turn comes from a duty")

@@ -90,6 +90,8 @@ pub fn Review.duties(self) -> List<Duty> {
     result.any(duty => duty.person == person) == @is_turn_of(person)
   }
 
+  claim every duty: Duty { result.has(duty) == @is_owed(duty) }
+
   if @status is not :open { return [] }
   if @is_ready() {
     return [Duty { person: @author, task: :merge, cause: @last_move }]
@@ -125,6 +127,32 @@ pub spec fn Review.is_turn_of(self, person: Str) -> Bool {
     and every _, reviewer in @reviewers { reviewer.has_approved }
 
   @status is :open and (is_asked or faces_objection or can_review or can_merge)
+}
+
+// The same rule task by task, with the entry that's responsible for each.
+pub spec fn Review.is_owed(self, duty: Duty) -> Bool {
+  Duty { person, task, cause } = duty
+  @status is :open and match task {
+    :answer_question => any thread in @threads {
+      thread.entry == cause and thread.kind is :question and thread.to == person
+    }
+    :address_objection => any objection in @threads {
+      objection.entry == cause
+        and objection.kind is :objection
+        and objection.to == person
+        and not any question in @threads {
+          question.kind is :question and question.by == person and question.to == objection.by
+        }
+    }
+    :review => @reviewers.get(person) is some(reviewer)
+      and reviewer.called_by == cause
+      and not reviewer.has_approved
+      and every thread in @threads { thread.by != person }
+    :merge => person == @author
+      and @last_move == cause
+      and @threads.is_empty()
+      and every _, reviewer in @reviewers { reviewer.has_approved }
+  }
 }
 
 fn Review.is_ready(self) -> Bool {

@@ -35,10 +35,26 @@ pub data ProposalIndexes {
 
 pub ProposalIndexes is store.Indexes<ProposalKey, Proposal> {
   fn add_keys(edit self, key: ProposalKey, proposal: Proposal) {
+    // A person's list is read from `turn`, which has the proposal just if it's their turn.
+    claim every person: Person {
+      every since: Moment {
+        is_listed =
+          proposal.review.is_turn_of(person) and proposal.waits.of(person).running_since == since
+        @turn.has((person, since)) == (is_listed or (old @turn).has((person, since)))
+      }
+    }
+
     @status.add((key.0, proposal.review.status.name))
     if proposal.review.status is not :open { return }
     for person, _ in proposal.review.reviewers { @reviewer.add(person) }
     for person, watch in proposal.waits.watches {
+      invariant every other: Person {
+        every since: Moment {
+          is_added = not _rest.has(other) and proposal.waits.of(other).running_since == since
+          @turn.has((other, since)) == (is_added or (old @turn).has((other, since)))
+        }
+      }
+
       if watch.running_since is some(start) { @turn.add((person, start)) }
     }
   }
