@@ -2,7 +2,7 @@
 import server/store
 import ./ownership { FilePath, Ownership }
 import ./people { Person }
-import ./review { EntryNumber, Review }
+import ./review { EntryNumber, Review, Thread }
 import ./waits { Waits }
 
 pub type Move =
@@ -28,6 +28,10 @@ pub type Proposal {
   claim follows_turn(@waits, @review, @review.author)
     and (every person, _ in @review.reviewers { follows_turn(@waits, @review, person) })
     and (every person, _ in @waits.watches { follows_turn(@waits, @review, person) })
+  // An answer names an entry, so no two threads share one.
+  claim every thread in @review.threads { thread.entry <= @last_entry }
+  // allow(slow-guard): there are at most `max_open_threads` threads.
+  claim @review.has_threads_in_order()
 
 spec fn follows_turn(waits: Waits, review: Review, person: Str) -> Bool {
   waits.is_running(person) == review.is_turn_of(person)
@@ -64,7 +68,9 @@ pub fn Proposal.apply(
   // Call `reassign` first, or someone who's no longer a maintainer could act as one.
   proved require if move is not :comment and @review.status is :open { @review.follows(ownership) }
 
+  claim succeeds == (old self).allows(by, move, ownership.lead)
   claim if fails { identical(self, old self) }
+  claim if succeeds { @last_entry == old @last_entry + 1 }
   claim every person: Person { @keeps_time_of(person, old self, now) }
 
   // Anyone may comment, and it changes nothing. That's all that a bystander can do, unless they're
@@ -105,6 +111,14 @@ pub fn Proposal.apply(
     @review.keeps_unaffected_approvals(old @review, changed, removed)
   }
 
+  // A question or an objection stays open until a move settles it.
+  claim if succeeds {
+    every thread: Thread {
+      stays = (old @review).threads.has(thread) and not @has_settled(thread, old self, by, move)
+      @review.threads.has(thread) == (stays or @has_opened(thread, by, move))
+    }
+  }
+
   entry = @last_entry + 1
   match move {
     :comment => {}
@@ -121,6 +135,49 @@ pub fn Proposal.apply(
   if move is not :comment { pass_turn(edit @waits, @review, now) }
 }
 
+// The moves that are accepted, as README.md and NOTES.md give them.
+spec fn Proposal.allows(self, by: Str, move: Move, lead: Str) -> Bool {
+  review = @review
+  if review.status is not :open { return move is :comment }
+
+  has_room = review.threads.size < 200
+  may_finish = review.involves(by) or by == lead
+  match move {
+    :comment => true
+    :ask(to) => review.involves(by) and review.involves(to) and to != by and has_room
+    :object => review.reviewers.has(by) and has_room
+    :answer(to) => any thread in review.threads {
+      thread.entry == to and (by == thread.to or by == thread.by)
+    }
+    :approve(seen) => review.reviewers.get(by) is some(reviewer)
+      and reviewer.files_changed_in <= seen <= @last_entry
+    :revise(changed, removed) => by == review.author and review.can_be_revised(changed, removed)
+    :merge => may_finish
+      and review.threads.is_empty()
+      and every _, reviewer in review.reviewers { reviewer.has_approved }
+    :close => may_finish
+  }
+}
+
+// In these two, `self` is the proposal as the move left it.
+spec fn Proposal.has_opened(self, thread: Thread, by: Str, move: Move) -> Bool {
+  thread.entry == @last_entry and thread.by == by and match thread.kind {
+    :question => move is :ask(to) and thread.to == to
+    :objection => move is :object and thread.to == @review.author
+  }
+}
+
+spec fn Proposal.has_settled(self, thread: Thread, earlier: Proposal, by: Str, move: Move) -> Bool {
+  match move {
+    :answer(to) => thread.entry == to
+    :approve(_) => thread.kind is :objection and thread.by == by
+    :revise(changed, removed) => not @review.involves_both(thread)
+      or (thread.kind is :objection
+        and @review.is_affected(thread.by, earlier.review, changed, removed))
+    :comment | :ask(_) | :object | :merge | :close => false
+  }
+}
+
 // Brings the reviewers into line with the ownership table. If that changes anything, it's the
 // discussion's next entry, and this returns true.
 pub fn Proposal.reassign(
@@ -133,6 +190,7 @@ pub fn Proposal.reassign(
   claim if @review.status is :open { @review.follows(ownership) }
   claim @review.moves_only_misplaced_files(old @review, ownership)
   claim @review.keeps_approvals_without_new_files(old @review)
+  claim @review.keeps_threads_of_those_who_stay(old @review)
 
   if not @review.reassign(ownership, @last_entry + 1, load) { return false }
   @last_entry += 1

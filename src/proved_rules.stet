@@ -49,16 +49,11 @@ pub spec fn authors_are_not_forged(before: State, after: State, by: Str) -> Bool
     if after.proposals.row(key) is some(proposal) {
       match before.proposals.row(key) {
         some(was) => proposal.review.author == was.review.author
-          and (by == was.review.author or has_every_path(proposal.review, was.review))
+          and (by == was.review.author
+            or every file in was.review.files { proposal.review.has_path(file.path) })
         none => proposal.review.author == by
       }
     }
-  }
-}
-
-spec fn has_every_path(review: Review, earlier: Review) -> Bool {
-  every was in earlier.files {
-    any file in review.files { file.path == was.path }
   }
 }
 

@@ -78,6 +78,12 @@ pub fn Review.has_approved(self, person: Str) -> Bool {
 // Everyone else is a bystander.
 pub fn Review.involves(self, person: Str) -> Bool { person == @author or @reviewers.has(person) }
 
+pub spec fn Review.has_threads_in_order(self) -> Bool {
+  every at, thread in @threads {
+    every earlier in 0..at { @threads[earlier].entry < thread.entry }
+  }
+}
+
 pub type Task = review | answer_question | address_objection | merge
 
 // A move that somebody owes, and the entry that's responsible for it.
@@ -194,6 +200,7 @@ fn Review.open_thread(edit self, take thread: Thread) {
 // Settles the question or objection in entry `to`. The one who raised it may withdraw it this way.
 pub fn Review.answer(edit self, by: Str, to: EntryNumber, entry: EntryNumber) {
   claim if succeeds { (old self).involves(by) }
+  claim if (old self).has_threads_in_order() { @has_threads_in_order() }
 
   @check_open()
   at = @threads.find_where(thread => thread.entry == to) else fail Refusal.nothing_to_answer
@@ -214,6 +221,8 @@ pub fn Review.approve(edit self, by: Str, seen: EntryNumber, entry: EntryNumber)
   claim every other: Person {
     other == by or @has_approved(other) == (old self).has_approved(other)
   }
+
+  claim if (old self).has_threads_in_order() { @has_threads_in_order() }
 
   @check_open()
   reviewer = @reviewers.get(by) else fail Refusal.not_reviewer
@@ -237,9 +246,19 @@ pub fn Review.revise(
   load: fn(Str) -> Int,
 ) {
   claim if fails { identical(self, old self) }
-  claim if succeeds { by == old @author }
+  claim succeeds
+    == (old @status is :open and by == old @author and (old self).can_be_revised(changed, removed))
   claim if succeeds { @keeps_unaffected_approvals(old self, changed, removed) }
   claim @approvals_cover_no_new_files(old self)
+  claim if (old self).has_threads_in_order() { @has_threads_in_order() }
+
+  claim if succeeds {
+    every thread: Thread {
+      is_settled = thread.kind is :objection and @is_affected(thread.by, old self, changed, removed)
+      @threads.has(thread)
+        == ((old @threads).has(thread) and @involves_both(thread) and not is_settled)
+    }
+  }
 
   // No file slips out of the review or changes hands, and a new one goes to a maintainer.
   claim if succeeds {
@@ -265,10 +284,14 @@ pub fn Review.revise(
 
   @threads.retain(thread => not (thread.kind is :objection and recalled.has(thread.by)))
   @set_files(files, recalled, entry)
+  prove every person: Person {
+    recalled.has(person) == @is_affected(person, old self, changed, removed)
+  }
 }
 
 // Returns the paths that a revision adds to the proposal, or fails if it makes no sense.
 fn Review.added_paths(self, changed: Set<FilePath>, removed: Set<FilePath>) -> List<FilePath> {
+  claim succeeds == @can_be_revised(changed, removed)
   claim if succeeds {
     every path in changed {
       not removed.has(path) and (result.has(path) or any file in @files { file.path == path })
@@ -280,12 +303,25 @@ fn Review.added_paths(self, changed: Set<FilePath>, removed: Set<FilePath>) -> L
   }
 
   present = Set.of(@files.map(file => file.path))
+  prove every path: FilePath { present.has(path) == @has_path(path) }
   if changed.is_empty() and removed.is_empty() { fail Refusal.nothing_changed }
   if not present.has_all(removed) or changed.has_any(removed) { fail Refusal.cannot_be_removed }
 
   added = changed.keys().filter(path => not present.has(path))
+  prove added.size == changed.keys().count(path => not @has_path(path))
   if not (1 <= @files.size + added.size - removed.size <= max_files) { fail Refusal.file_count }
   added
+}
+
+pub spec fn Review.can_be_revised(self, changed: Set<FilePath>, removed: Set<FilePath>) -> Bool {
+  added = changed.keys().count(path => not @has_path(path))
+  changed.size + removed.size > 0
+    and 1 <= @files.size + added - removed.size <= 1_000
+    and every path in removed { @has_path(path) and not changed.has(path) }
+}
+
+pub spec fn Review.has_path(self, path: Str) -> Bool {
+  any file in @files { file.path == path }
 }
 
 // Finds new reviewers for the files whose own no longer maintain them. Whoever gains a file has to
@@ -309,6 +345,7 @@ pub fn Review.reassign(
 
   claim @moves_only_misplaced_files(old self, ownership)
   claim @keeps_approvals_without_new_files(old self)
+  claim @keeps_threads_of_those_who_stay(old self)
   claim result or identical(self, old self)
 
   if @status is not :open { return false }
@@ -342,6 +379,16 @@ pub spec fn Review.keeps_approvals_without_new_files(self, earlier: Review) -> B
   }
 }
 
+pub spec fn Review.keeps_threads_of_those_who_stay(self, earlier: Review) -> Bool {
+  every thread: Thread {
+    @threads.has(thread) == (earlier.threads.has(thread) and @involves_both(thread))
+  }
+}
+
+pub spec fn Review.involves_both(self, thread: Thread) -> Bool {
+  @involves(thread.by) and @involves(thread.to)
+}
+
 fn Review.may_stay(self, file: File, ownership: Ownership) -> Bool {
   claim result == @is_well_placed(file, ownership)
 
@@ -365,9 +412,19 @@ pub spec fn Review.keeps_unaffected_approvals(
   removed: Set<FilePath>,
 ) -> Bool {
   every person: Person {
-    is_affected = earlier.reviews_any(person, removed) or @reviews_any(person, changed)
-    @has_approved(person) == (earlier.has_approved(person) and not is_affected)
+    @has_approved(person)
+      == (earlier.has_approved(person) and not @is_affected(person, earlier, changed, removed))
   }
+}
+
+pub spec fn Review.is_affected(
+  self,
+  person: Str,
+  earlier: Review,
+  changed: Set<FilePath>,
+  removed: Set<FilePath>,
+) -> Bool {
+  earlier.reviews_any(person, removed) or @reviews_any(person, changed)
 }
 
 pub spec fn Review.approvals_cover_no_new_files(self, earlier: Review) -> Bool {
@@ -447,6 +504,8 @@ fn Review.set_files(edit self, take files: List<File>, recalled: Set<Person>, en
   proved require @status is :open
   proved require every file in files { file.reviewer != @author }
   claim @files == old files and @author == old @author and @status == old @status
+  claim if (old self).has_threads_in_order() { @has_threads_in_order() }
+  claim @keeps_threads_of_those_who_stay(old self)
   claim every person: Person {
     @has_approved(person)
       == ((old self).has_approved(person)
