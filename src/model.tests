@@ -4,7 +4,7 @@
 import json { Json }
 import sim
 import server/scenarios { kill, Reply, start, TestClient, wait }
-import ./scenes { owners_table, post, propose, sign_up, with_server }
+import ./scenes { owners_table, propose, sign_up, with_server }
 
 type Who = ann | bo | cy | zed | lea
 
@@ -17,7 +17,7 @@ table File | path: Str     | folders: Str {
   icon     | "ui/net/icon" | "ui/ /"
 }
 
-data Project { lead: Who, maintainers: Map<Text, List<Who>> = Map() }
+data Project { name: Text, lead: Who, maintainers: Map<Text, List<Who>> = Map() }
 
 fn Project.candidates(self, file: File, author: Who) -> List<Who> {
   groups =
@@ -51,7 +51,10 @@ data Said { by: Who?, kind: Text }
 data Owed { task: Text, entry: Int }
 data Point { entry: Int, is_objection: Bool, by: Who, to: Who }
 
+// One proposal.
 type Model {
+  project: Text,
+  number: Int,
   author: Who,
   files: Map<File, Who?> = Map(),
   approved: Set<Who> = Set(),
@@ -145,10 +148,16 @@ fn Model.play(edit self, who: Who, step: Step, choice: Choice) {
 }
 
 // Whom the server chose for each file, and what it had to go by.
-data Choice { reviewers: Map<Text, Who>, project: Project }
+data Choice { reviewers: Map<Text, Who>, project: Project, loads: List<Int> }
 
-fn Model.new(author: Who, files: [File], choice: Choice) -> Model {
-  var model = Model { author, said: [Said { by: author, kind: "proposal" }] }
+fn Model.new(number: Int, author: Who, files: [File], choice: Choice) -> Model {
+  var model = Model {
+    project: choice.project.name,
+    number,
+    author,
+    said: [Said { by: author, kind: "proposal" }],
+  }
+
   model.place(files, choice)
   model
 }
@@ -164,6 +173,11 @@ fn Model.place(edit self, files: [File], choice: Choice) {
     expect match preferences.first_where(people => not people.is_empty()) {
       some(best) => best.any(who => chosen == who)
       none => chosen is none
+    }
+
+    // With only one file, all of its candidates cover as much.
+    if files.size == 1 and seated.is_empty() {
+      expect chosen == needs[at].min_by(who => choice.loads[Int(who)])
     }
 
     @files[file] = chosen
@@ -242,22 +256,27 @@ fn Model.any_step(self) -> (Who, Step) {
 
 fn paths(files: [File]) -> List<Text> { files.map<Text>(file => file.path) }
 
-fn send(client: TestClient, step: Step, text: Str) -> Reply {
-  body = json.object().put("text", text)
-  match step {
-    :comment => post(client, "comments", body.finish())
-    :ask(to) => post(client, "questions", body.put("to", to.name).finish())
-    :object => post(client, "objections", body.finish())
-    :answer(entry) => post(client, "answers", body.put("entry", entry).finish())
-    :approve(seen) => post(client, "approvals", body.put("seen", seen).finish())
-    :revise(changed, removed) => post(
-      client,
-      "revisions",
-      body.put("changed", paths(changed)).put("removed", paths(removed)).finish(),
-    )
-    :merge => post(client, "merge", body.finish())
-    :close => post(client, "close", body.finish())
+fn Model.path(self) -> Text { "/projects/{@project}/proposals/{@number}" }
+
+fn Model.send(self, client: TestClient, step: Step) -> Reply {
+  text = json.object().put("text", @text_of(@said.size + 1))
+  (route, body) = match step {
+    :comment => ("comments", text)
+    :ask(to) => ("questions", text.put("to", to.name))
+    :object => ("objections", text)
+    :answer(entry) => ("answers", text.put("entry", entry))
+    :approve(seen) => ("approvals", text.put("seen", seen))
+    :revise(changed, removed) =>
+      ("revisions", text.put("changed", paths(changed)).put("removed", paths(removed)))
+    :merge => ("merge", text)
+    :close => ("close", text)
   }
+
+  client.post("{@path()}/{route}", body.finish())
+}
+
+fn Model.text_of(self, entry: Int) -> Text {
+  if entry == 1 { "Please look." } else { "Entry {entry} of {@project} {@number}" }
 }
 
 // Gives some folders new maintainers, or none, and lets the open proposals catch up.
@@ -269,7 +288,8 @@ fn Project.change_table(edit self, lead: TestClient, draws: Int) {
 
   @maintainers.retain((_, people) => people.size > 0)
   rows = @maintainers.map((folder, people) => "{folder} {people.map(who => who.name).join(" ")}")
-  expect lead.put("/projects/kite/owners", owners_table(rows.map<Str>(row => row))).status() == 200
+  expect lead.put("/projects/{@name}/owners", owners_table(rows.map<Str>(row => row))).status()
+    == 200
   wait(5s)
 }
 
@@ -287,14 +307,6 @@ fn ShownProposal.reviewer_by_path(self) -> Map<Text, Who> {
   Map.of_pairs(
     @reviewers.flat_map(reviewer => reviewer.files.map<(Text, Who)>(path => (path, reviewer.name)))
   )
-}
-
-fn show(client: TestClient) -> ShownProposal {
-  json.decode<ShownProposal>(client.get("/projects/kite/proposals/1").body)
-}
-
-fn choice(client: TestClient, project: Project) -> Choice {
-  Choice { reviewers: show(client).reviewer_by_path(), project }
 }
 
 fn hours(seconds: Int) -> Int { (seconds + 1_800) / 3_600 }
@@ -315,65 +327,132 @@ fn Model.compare_proposal(self, shown: ShownProposal) {
   }
 }
 
-fn Model.compare(self, who: Who, inbox: Reply) {
+fn Model.compare_item(self, who: Who, inbox: Reply, at: Int) {
   duties = @duties(who)
-  expect inbox.int_at("items.size") == min(duties.size, 1)
-  Owed { task, entry } = duties.first() else return
+  Owed { task, entry } = duties[0]
   Said { by, kind } = @said[entry - 1]
-  expect inbox.text_at("items.0.task") == task
-  expect inbox.int_at("items.0.comment.entry") == entry
-  expect inbox.text_at("items.0.comment.kind") == kind
+  expect inbox.text_at("items.{at}.project") == @project
+  expect inbox.int_at("items.{at}.number") == @number
+  expect inbox.text_at("items.{at}.task") == task
+  expect inbox.int_at("items.{at}.comment.entry") == entry
+  expect inbox.text_at("items.{at}.comment.kind") == kind
   if by is some(writer) {
-    expect inbox.text_at("items.0.comment.by") == writer.name
-    expect inbox.text_at("items.0.comment.text")
-      == if entry == 1 { "Please look." } else { "Entry {entry}" }
+    expect inbox.text_at("items.{at}.comment.by") == writer.name
+    expect inbox.text_at("items.{at}.comment.text") == @text_of(entry)
   }
 
-  expect inbox.int_at("items.0.other_duties") == duties.size - 1
-  expect inbox.int_at("items.0.last_entry") == @said.size
-  expect hours(inbox.int_at("items.0.this_turn_seconds")) == @this_turn[Int(who)]
-  expect hours(inbox.int_at("items.0.total_seconds")) == @total[Int(who)]
+  expect inbox.int_at("items.{at}.other_duties") == duties.size - 1
+  expect inbox.int_at("items.{at}.last_entry") == @said.size
+  expect hours(inbox.int_at("items.{at}.this_turn_seconds")) == @this_turn[Int(who)]
+  expect hours(inbox.int_at("items.{at}.total_seconds")) == @total[Int(who)]
+}
+
+type World {
+  clients: List<TestClient>,
+  projects: Map<Text, Project> = Map(),
+  proposals: List<Model> = [],
+}
+
+fn World.show(self, path: Str) -> ShownProposal {
+  json.decode<ShownProposal>(@clients[0].get(path).body)
+}
+
+fn World.choice(self, project: Str, number: Int) -> Choice {
+  Choice {
+    reviewers: @show("/projects/{project}/proposals/{number}").reviewer_by_path(),
+    project: @projects[project],
+    loads: Who.all.map<Int>(
+      who => @proposals.count(model => model.status == "open" and model.reviews(who))
+    ),
+  }
+}
+
+fn World.add_project(edit self, name: Str, lead: Who) {
+  expect @clients[Int(lead)].post("/projects", json.object().put("name", name).finish()).status()
+    == 201
+  @projects[name] = Project { name, lead }
+  @change_table(name, 6)
+}
+
+fn World.change_table(edit self, name: Str, draws: Int) {
+  lead = @projects[name].lead
+  @projects[name].change_table(@clients[Int(lead)], draws)
+  for at in 0..@proposals.size {
+    if @proposals[at].project != name { continue }
+    choice = @choice(name, @proposals[at].number)
+    @proposals[at].follow_table(choice)
+  }
+}
+
+fn World.add_proposal(edit self, project: Str) {
+  (author, files) = (sim.one_of(Who.all), some_of(File.all, 1 + Sim.below(5)))
+  number = @proposals.count(model => model.project == project) + 1
+  expect propose(@clients[Int(author)], paths(files).join(" "), project).int_at("number") == number
+  model = Model(number, author, files, @choice(project, number))
+  @proposals.push(model)
+}
+
+fn World.make_any_move(edit self) {
+  // A second draw makes an open proposal the likelier.
+  var at = Sim.below(@proposals.size)
+  if @proposals[at].status != "open" { at = Sim.below(@proposals.size) }
+
+  model = @proposals[at]
+  (who, step) = model.any_step()
+  status = model.send(@clients[Int(who)], step).status()
+  if not model.allows(who, step, @projects[model.project].lead) {
+    expect 400 <= status < 500
+    return
+  }
+
+  expect status == 201
+  choice = @choice(model.project, model.number)
+  @proposals[at].play(who, step, choice)
+}
+
+// Each step needs an hour of its own, since the model orders a list by whole hours.
+fn World.pass_an_hour(edit self) {
+  wait(1h)
+  for edit model in @proposals { model.pass_an_hour() }
+}
+
+fn World.compare(self) {
+  for model in @proposals { model.compare_proposal(@show(model.path())) }
+  for who in Who.all {
+    inbox = @clients[Int(who)].get("/inbox")
+    waiting = @proposals.filter(model => not model.duties(who).is_empty())
+    expect inbox.int_at("items.size") == waiting.size
+    for at, model in waiting.sorted_by(model => -model.this_turn[Int(who)]) {
+      model.compare_item(who, inbox, at)
+    }
+  }
 }
 
 test "everyone's list agrees with a plain model" (_seed: u32) with scenarios {
   set_time_limit(5m)
   with_server(() => {
-    clients = Who.all.map(who => sign_up(who.name))
-    lead = clients[Int(Who.lea)]
-    var project = Project { lead: :lea }
-    _ = lead.post("/projects", `{"name":"kite"}`)
-    project.change_table(lead, 6)
-    (author, files) = (sim.one_of(Who.all), some_of(File.all, 1 + Sim.below(5)))
-    _ = propose(clients[Int(author)], paths(files).join(" "))
-    var model = Model(author, files, choice(lead, project))
+    var world = World { clients: Who.all.map(who => sign_up(who.name)) }
+    world.add_project("kite", :lea)
+    world.add_project("kite2", :ann)
+    for project in ["kite", "kite2", "kite"] {
+      world.add_proposal(project)
+      world.pass_an_hour()
+    }
 
-    for _ in 0..30 {
-      match Sim.below(20) {
+    for _ in 0..60 {
+      project = sim.one_of(world.projects.keys())
+      match Sim.below(25) {
         0 => {
           kill()
           start([])
         }
-        1 | 2 => {
-          project.change_table(lead, 2)
-          model.follow_table(choice(lead, project))
-        }
-        else => {
-          (who, step) = model.any_step()
-          status = send(clients[Int(who)], step, "Entry {model.said.size + 1}").status()
-          expect if model.allows(who, step, project.lead) {
-            status == 201
-          } else {
-            400 <= status < 500
-          }
-
-          if status == 201 { model.play(who, step, choice(lead, project)) }
-        }
+        1 => world.add_proposal(project)
+        2..=4 => world.change_table(project, 2)
+        else => world.make_any_move()
       }
 
-      wait(1h)
-      model.pass_an_hour()
-      model.compare_proposal(show(lead))
-      for who in Who.all { model.compare(who, clients[Int(who)].get("/inbox")) }
+      world.pass_an_hour()
+      world.compare()
     }
   })
 }
