@@ -1,5 +1,6 @@
 // These tests run the real server on a simulated network, disk and clock.
 import json
+import tasks
 import server/access_test { Customer }
 import server/request_search
 import server/scenarios { TestClient, anonymous, kill, start, wait }
@@ -15,6 +16,20 @@ test "a project's name is taken once, and stays taken after a crash" with scenar
     kill()
     start([])
     expect bo.post("/projects", `{"name":"kite"}`).status() == 409
+  })
+}
+
+test "of those who race for a project's name, just one becomes its lead" with scenarios {
+  with_server(() => {
+    names = ["lea", "ann", "bo"]
+    clients = names.map(name => sign_up(name))
+    statuses = simulate(only: [], () => {
+      tasks.map_index(3, i => clients[i].post("/projects", `{"name":"kite"}`).status())
+    })
+
+    expect statuses.sorted() == [201, 409, 409]
+    winner = statuses.find(201) else panic("one of them won")
+    expect clients[0].get("/projects/kite").text_at("lead") == names[winner]
   })
 }
 
@@ -74,9 +89,12 @@ test "those who maintain a folder share its reviews, which are listed in pages" 
 // A customer is one project. Its first proposal goes through each kind of move and stays open.
 fn set_up_customer(name: Str) -> Customer {
   (lead, author, spare) = (sign_up(name), sign_up("{name}-author"), log_in(name))
-  _ = lead.post("/projects", json.object().put("name", name).finish())
-  _ = lead.put("/projects/{name}/owners", owners_table(["src/ {name}"]))
-  for _ in 0..3 { _ = propose(author, "src/a src/b", project: name) }
+
+  // If the project has the same name as its lead, the access test can't make POST /projects work.
+  project = "{name}-project"
+  _ = lead.post("/projects", json.object().put("name", project).finish())
+  _ = lead.put("/projects/{project}/owners", owners_table(["src/ {name}"]))
+  for _ in 0..3 { _ = propose(author, "src/a src/b", project) }
 
   question = json.object().put("to", "{name}-author").put("text", "Why, {name}?").finish()
   moves: List<(TestClient, Str, Str)> = [
@@ -91,10 +109,14 @@ fn set_up_customer(name: Str) -> Customer {
   ]
 
   for (client, route, body) in moves {
-    expect client.post("/projects/{name}/proposals/{route}", body).status() == 201
+    expect client.post("/projects/{project}/proposals/{route}", body).status() == 201
   }
 
-  Customer { people: [lead, author], leavers: [(spare, spare.new_request("POST", "/logout", ""))] }
+  Customer {
+    people: [lead, author],
+    refused: [(author, "PUT /projects/:project/owners")],
+    leavers: [(spare, spare.new_request("POST", "/logout", ""))],
+  }
 }
 
 // Projects are open, so anyone who's signed in may read one, post a proposal or a comment to it,
