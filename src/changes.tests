@@ -1,3 +1,4 @@
+import tasks
 import server/saved_state
 import server/scenarios { becomes_true, TestClient, wait }
 import ./people { Person }
@@ -42,6 +43,43 @@ test "whatever fails, a table that was saved reaches each proposal once" with sc
     expect (inbox_size(ann), inbox_size(bo)) == if is_saved { (0, 3) } else { (3, 0) }
     expect zed.get("/projects/kite/proposals/3").int_at("last_entry")
       == if is_saved { 2 } else { 1 }
+  })
+}
+
+test "a merge that races with a new table comes before it, or waits for the new maintainer"
+    with scenarios {
+  with_server(() => {
+    Kite { lea, ann, bo, zed } = set_up_kite()
+    _ = scenes.propose(zed, "net/a")
+    _ = post(ann, "approvals", `{"seen":1}`)
+    statuses = simulate(only: [], () => tasks.map_index(2, i => if i == 0 {
+      lea.put("/projects/kite/owners", owners_table(["net/ bo"])).status()
+    } else {
+      post(zed, "merge", `{}`).status()
+    }))
+
+    wait(5s)
+    shown = zed.get("/projects/kite/proposals/1")
+    outcome = "{statuses[1]} {shown.text_at("status")} {shown.text_at("reviewers.0.name")}"
+    expect statuses[0] == 200
+    expect outcome == if inbox_size(bo) == 0 { "201 merged ann" } else { "409 open bo" }
+  })
+}
+
+test "a table that's replaced partway through its sweep leaves no proposal behind" with scenarios {
+  with_server(() => {
+    Kite { lea, ann, bo, zed } = set_up_kite()
+    for _ in 0..40 { _ = scenes.propose(zed, "net/a") }
+    _ = lea.put("/projects/kite/owners", owners_table(["net/ bo"]))
+    wait(50ms)
+    _ = lea.put("/projects/kite/owners", owners_table(["net/ lea"]))
+    wait(5s)
+
+    expect (inbox_size(ann), inbox_size(bo), inbox_size(lea)) == (0, 0, 40)
+
+    // The first sweep had reached the first proposal, but not the last.
+    expect zed.get("/projects/kite/proposals/1").int_at("last_entry") == 3
+    expect zed.get("/projects/kite/proposals/40").int_at("last_entry") == 2
   })
 }
 

@@ -96,6 +96,17 @@ pub spec fn endings_are_final(before: State, after: State) -> Bool {
   }
 }
 
+// The sweep starts from the first proposal, even if an earlier one was partway through.
+pub spec fn new_tables_start_a_sweep(before: State, after: State, now: Moment) -> Bool {
+  every name: Text {
+    if before.projects.row(name) is some(was)
+        and after.projects.row(name) is some(project)
+        and not identical(project.ownership, was.ownership) {
+      after.sweeps.row(name) is some(sweep) and sweep.after == 0 and sweep.due <= now
+    }
+  }
+}
+
 pub spec fn projects_keep_their_leads(before: State, after: State) -> Bool {
   every name: Text {
     if before.projects.row(name) is some(was) {

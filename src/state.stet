@@ -188,6 +188,7 @@ pub State is saved_state.Stored {
       proved require proved_rules.time_is_kept(before, after, tx.now)
       proved require proved_rules.comments_change_nothing(before, after)
       proved require proved_rules.endings_are_final(before, after)
+      proved require proved_rules.new_tables_start_a_sweep(before, after, tx.now)
       proved require proved_rules.projects_keep_their_leads(before, after)
     }
   }
