@@ -42,11 +42,11 @@ pub fn make_move(edit state: State, tx: Tx, key: ProposalKey, move: Move, text: 
 // One step of a project's Sweep. Other writers wait for a step, so it takes just one proposal.
 pub fn sweep(edit state: State, edit tx: Tx, project: Str) {
   Sweep { due, after } = state.sweeps.get(project) else panic("a row that's due is there")
-  ownership = (state.projects.get(project) else panic("projects are never removed")).ownership
   open = state.proposals.all_with_key(it => it.status, (project, Status.open.name))
   [key] =
     open.after(some((project, after))).limit(1).keys() else return state.sweeps.remove(project)
 
+  ownership = (state.projects.get(key.0) else panic("projects are never removed")).ownership
   var proposal = state.proposals.get(key) else panic("proposals are never removed")
   reassign(edit state, tx, key, edit proposal, ownership)
   state.sweeps.put(project, Sweep { due: due + 1ms, after: key.1 })

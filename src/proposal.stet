@@ -188,6 +188,7 @@ pub fn Proposal.reassign(
 ) -> Bool {
   claim every person: Person { @keeps_time_of(person, old self, now) }
   claim if @review.status is :open { @review.follows(ownership) }
+  claim if (old @review).follows(ownership) { not result and identical(self, old self) }
   claim @review.moves_only_misplaced_files(old @review, ownership)
   claim @review.keeps_approvals_without_new_files(old @review)
   claim @review.keeps_threads_of_those_who_stay(old @review)

@@ -43,6 +43,30 @@ pub spec fn approvals_are_not_forged(before: State, after: State, by: Str) -> Bo
   }
 }
 
+// Unless the table has moved a file, only a revision or their own objection costs a person their
+// approval.
+pub spec fn approvals_are_not_lost(before: State, after: State) -> Bool {
+  every key: ProposalKey {
+    if before.proposals.row(key) is some(was)
+        and after.proposals.row(key) is some(proposal)
+        and before.projects.row(key.0) is some(project)
+        and was.review.follows(project.ownership) {
+      every person: Person {
+        if was.review.has_approved(person) and not proposal.review.has_approved(person) {
+          proposal.last_entry > was.last_entry
+            and after.entries.row((key.0, key.1, proposal.last_entry)) is some(entry)
+            and match entry.event {
+              :moved(:object) => entry.by == person
+              :moved(:revise(changed, removed)) =>
+                proposal.review.is_affected(person, was.review, changed, removed)
+              else => false
+            }
+        }
+      }
+    }
+  }
+}
+
 // A proposal's author is the one who posted it, and nobody else takes a file out of it.
 pub spec fn authors_are_not_forged(before: State, after: State, by: Str) -> Bool {
   every key: ProposalKey {

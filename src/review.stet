@@ -346,6 +346,7 @@ pub fn Review.reassign(
   claim @moves_only_misplaced_files(old self, ownership)
   claim @keeps_approvals_without_new_files(old self)
   claim @keeps_threads_of_those_who_stay(old self)
+  claim if (old self).follows(ownership) { not result }
   claim result or identical(self, old self)
 
   if @status is not :open { return false }

@@ -184,6 +184,7 @@ pub State is saved_state.Stored {
     if not tx.skips_proof {
       proved require proved_rules.merges_are_approved(before, after)
       proved require proved_rules.approvals_are_not_forged(before, after, tx.user_id)
+      proved require proved_rules.approvals_are_not_lost(before, after)
       proved require proved_rules.authors_are_not_forged(before, after, tx.user_id)
       proved require proved_rules.time_is_kept(before, after, tx.now)
       proved require proved_rules.comments_change_nothing(before, after)
