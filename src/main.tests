@@ -86,6 +86,37 @@ test "those who maintain a folder share its reviews, which are listed in pages" 
   })
 }
 
+test "a name, a title, a text and a list of files stop at their limits" with scenarios {
+  with_server(() => {
+    zed = set_up_kite().zed
+    for (over, status) in [(0, 201), (1, 400)] {
+      project = json.object().put("name", "a".repeat(64 + over))
+      expect zed.post("/projects", project.finish()).status() == status
+
+      titled = json.object().put("title", "é".repeat(200 + over)).put("files", ["a"])
+      expect zed.post("/projects/kite/proposals", titled.finish()).status() == status
+      expect propose(zed, "a".repeat(1_024 + over)).status() == status
+      expect propose(zed, List.filled_by(1_000 + over, i => "{i}").join(" ")).status() == status
+
+      comment = json.object().put("text", "a".repeat(16_000 + over))
+      expect scenes.post(zed, "comments", comment.finish()).status() == status
+    }
+  })
+}
+
+test "a table stops at 2,000 folders, and 20 names for each" with scenarios {
+  with_server(() => {
+    lea = set_up_kite().lea
+    for (over, status) in [(0, 200), (1, 400)] {
+      rows = List.filled_by(2_000 + over, i => "{i}/ ann")
+      (long, wide) =
+        (owners_table(rows.map<Str>(row => row)), owners_table(["/" + " ann".repeat(20 + over)]))
+      expect lea.put("/projects/kite/owners", long).status() == status
+      expect lea.put("/projects/kite/owners", wide).status() == status
+    }
+  })
+}
+
 // A customer is one project. Its first proposal goes through each kind of move and stays open.
 fn set_up_customer(name: Str) -> Customer {
   (lead, author, spare) = (sign_up(name), sign_up("{name}-author"), log_in(name))
