@@ -141,10 +141,12 @@ spec fn Proposal.allows(self, by: Str, move: Move, lead: Str) -> Bool {
   if review.status is not :open { return move is :comment }
 
   has_room = review.threads.size < 200
-  may_finish = review.involves(by) or by == lead
+  takes_part = by == review.author or review.reviewers.has(by)
+  may_finish = takes_part or by == lead
   match move {
     :comment => true
-    :ask(to) => review.involves(by) and review.involves(to) and to != by and has_room
+    :ask(to) =>
+      takes_part and (to == review.author or review.reviewers.has(to)) and to != by and has_room
     :object => review.reviewers.has(by) and has_room
     :answer(to) => any thread in review.threads {
       thread.entry == to and (by == thread.to or by == thread.by)
