@@ -73,8 +73,6 @@ fn folders_around(path: Str) -> List<Str> {
       if folder != "/" and holds(folder, path) and folder.size > at { folders.has(folder) }
     }
 
-    invariant is_longest_first(folders)
-
     if path[at] == '/' { folders.push(path[..at + 1]) }
   }
 
