@@ -5,6 +5,8 @@
   reviewers and the project's lead may record the merge too.
 - **Which are a reviewer's files, if a folder has several maintainers?** Each file is given to one
   reviewer, and theirs are the ones that they were given.
+- **Does an approval outlast a table that takes away all of a reviewer's files?** No. They drop
+  out, and have to approve again if a later table gives the files back.
 - **Who is a bystander?** Anyone but the author and the chosen reviewers, even a maintainer of the
   same folder. A bystander can comment, but can't ask, object or approve.
 - **How does the service know what a revision changed?** The author lists the files. The service
@@ -15,7 +17,8 @@
 ## Rules that must always hold
 1. An open proposal is always waiting on somebody by name, and a finished one on nobody.
 2. My list has every proposal where the next move is mine, and no others.
-3. A revision cancels my approval if it changes one of my files, and only then.
+3. A revision cancels my approval if it changes one of my files, and only then. Nothing else does,
+   but my own objection, or a new table that gives me another file or leaves me with none.
 4. My waiting time builds up only during my own turn, and nothing takes away what has built up.
 5. A bystander's comment changes nobody's turn and nobody's time.
 6. Nothing is merged until each file is approved by one of its maintainers, as it is now, unless

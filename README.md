@@ -79,24 +79,50 @@ A list takes `limit`, and `from` with the previous page's `next`. A write may ha
 
 ## How far it's checked
 
-**Proved,** of the code that follows one proposal:
-- An open proposal is waiting on at least one person, and a finished one on nobody. They are exactly
-  the people whom the table above names, given its approvals and open questions and objections.
+**Proved of every proposal,** and tested again whenever a saved one is read from disk:
+- A person's stopwatch runs exactly when it's their turn.
+- The author isn't a reviewer. A merged proposal has every reviewer's approval, and no open
+  question or objection.
+
+**Proved of the code that follows one proposal:**
+- An open proposal is waiting on at least one person, and a finished one on nobody. The people and
+  their tasks are exactly those of the table under "Whose turn it is".
+- A move is accepted exactly when the rules allow it, and a refused one changes nothing. It opens
+  and settles just the questions and objections that it should. The reason that a refusal gives is
+  only tested.
+- Each file goes to a maintainer of the nearest folder that has any besides the author, or else to
+  the lead, and never to the author. Which of them gets it is only tested.
 - A revision cancels a reviewer's approval if it edits, adds or removes a file of theirs, and only
-  then. An approval comes only from the reviewer's own move.
-- A person's stopwatch runs exactly when it's their turn, and their time stands still when it's
-  stopped. No move adds time, takes any away, or restarts a turn that goes on.
-- A comment, from anyone, changes no turn, approval or time.
-- Each file that's listed goes to one of those who may review it, and never to the author. A merge
-  needs every file's reviewer to have approved, and no open question or objection.
+  then. The only other move that cancels it is their own objection.
+- A new table moves only the files whose reviewer may no longer review them. It leaves an approval
+  alone, unless its reviewer gains a file or is left with none.
+- A person's time stands still outside their turn, and no move restarts a turn that goes on.
+- A proposal is indexed under just those whose turn it is. An item of a list has the person's oldest
+  task, the text of the entry that's recorded as its cause, and their time. Reading a page from
+  that index is only tested, and so is which entry is recorded for a review or a merge.
 
-**Checked on every write:** only the lead changes a project, nobody writes in another's name, no
-entry is changed or removed, and each change to a proposal has an entry. That the chosen reviewers
-cover every file is checked each time that they're chosen.
+**Proved of every route and job,** including any that are added (src/proved_rules.stet, src/state.stet):
+- Nothing is merged unless each file is approved by someone whom the project's table, as it is at
+  that moment, lets review it. A file that nobody may review needs no approval.
+- Only a person's own request makes a file count as approved by them. Unless the table has moved a
+  file, they lose that only to their own objection, or to a revision of their files.
+- Nothing that's saved adds to anyone's time or takes any away. A comment, from anyone, changes no
+  turn, approval or stopwatch.
+- A proposal's author is the one who posted it, and nobody else takes a file out of it. It's never
+  removed or reopened. A project is never removed, and keeps its lead.
+- Only the lead changes a project, nobody writes in another's name, no entry is changed or removed,
+  and each change to a proposal has an entry. These four are also checked on every write.
+- A new table reaches a proposal before any move but a comment, and starts a pass over the project's
+  open proposals. That the pass reaches them all is only tested.
 
-**Only tested:** finding a file's nearest folder; that the set of reviewers is small (nobody who's
-added is spare, but it may not be the smallest); which moves are accepted, including a late
-approval, and which questions and objections they open and settle; that a new ownership table
-reaches each open proposal; the routes and lists, with the task and comment that they show; and what
-happens in races, crashes and disk faults. Random discussions are played against a plain model of
-the rules, and test/run.stet sends the built server its largest inputs.
+The proofs are about calls that return, so they don't rule out a request that fails with a 500. They
+take the library's word for the store and for who is signed in.
+
+**Checked as it runs:** the two quotas, on every write, and that the chosen reviewers cover every
+file, each time that they're chosen.
+
+**Only tested,** besides what's named above: that the set of reviewers is small (nobody who's added
+is spare, but it may not be the smallest); how a request is read and a reply is written, including
+the size limits; and what happens in races, crashes and disk faults. Random discussions of several
+proposals in two projects are played against a plain model of the rules, and test/run.stet sends
+the built server its largest inputs. The limit of 1,000 people in a table has no test.
