@@ -88,8 +88,9 @@ A list takes `limit`, and `from` with the previous page's `next`. A write may ha
 - An open proposal is waiting on at least one person, and a finished one on nobody. The people and
   their tasks are exactly those of the table under "Whose turn it is".
 - A move is accepted exactly when the rules allow it, and a refused one changes nothing. It opens
-  and settles just the questions and objections that it should. The reason that a refusal gives is
-  only tested.
+  and settles just the questions and objections that it should. An approval is refused if its
+  reviewer's files were revised, or they gained one, after the entry that they had seen. That a new
+  table leaves that cut-off alone for the others is only tested, and so is a refusal's reason.
 - Each file goes to a maintainer of the nearest folder that has any besides the author, or else to
   the lead, and never to the author. Which of them gets it is only tested.
 - A revision cancels a reviewer's approval if it edits, adds or removes a file of theirs, and only

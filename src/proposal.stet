@@ -2,7 +2,7 @@
 import server/store
 import ./ownership { FilePath, Ownership }
 import ./people { Person }
-import ./review { EntryNumber, Review, Thread }
+import ./review { EntryNumber, Review, Status, Thread }
 import ./waits { Waits }
 
 pub type Move =
@@ -111,6 +111,27 @@ pub fn Proposal.apply(
     @review.keeps_unaffected_approvals(old @review, changed, removed)
   }
 
+  // An approval has to have seen the last revision of its reviewer's files.
+  claim if succeeds {
+    every person, reviewer in @review.reviewers {
+      is_affected = move is :revise(changed, removed)
+        and @review.is_affected(person, old @review, changed, removed)
+      if is_affected {
+        reviewer.files_changed_in == @last_entry
+      } else {
+        reviewer.files_changed_in == (old @review).files_changed_in(person)
+      }
+    }
+  }
+
+  claim if succeeds {
+    @review.status == match move {
+      :merge => Status.merged
+      :close => :closed
+      else => (old @review).status
+    }
+  }
+
   // A question or an objection stays open until a move settles it.
   claim if succeeds {
     every thread: Thread {
@@ -193,6 +214,7 @@ pub fn Proposal.reassign(
   claim if (old @review).follows(ownership) { not result and identical(self, old self) }
   claim @review.moves_only_misplaced_files(old @review, ownership)
   claim @review.keeps_approvals_without_new_files(old @review)
+  claim @review.dates_new_files(old @review, @last_entry)
   claim @review.keeps_threads_of_those_who_stay(old @review)
 
   if not @review.reassign(ownership, @last_entry + 1, load) { return false }

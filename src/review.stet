@@ -75,6 +75,10 @@ pub fn Review.has_approved(self, person: Str) -> Bool {
   @reviewers.get(person) is some(reviewer) and reviewer.has_approved
 }
 
+pub spec fn Review.files_changed_in(self, person: Str) -> EntryNumber? {
+  @reviewers.get(person)?.files_changed_in
+}
+
 // Everyone else is a bystander.
 pub fn Review.involves(self, person: Str) -> Bool { person == @author or @reviewers.has(person) }
 
@@ -260,6 +264,16 @@ pub fn Review.revise(
     }
   }
 
+  claim if succeeds {
+    every person, reviewer in @reviewers {
+      if @is_affected(person, old self, changed, removed) {
+        reviewer.files_changed_in == entry
+      } else {
+        reviewer.files_changed_in == (old self).files_changed_in(person)
+      }
+    }
+  }
+
   // No file slips out of the review or changes hands, and a new one goes to a maintainer.
   claim if succeeds {
     every file in old @files { removed.has(file.path) or @files.has(file) }
@@ -346,6 +360,7 @@ pub fn Review.reassign(
   claim @moves_only_misplaced_files(old self, ownership)
   claim @keeps_approvals_without_new_files(old self)
   claim @keeps_threads_of_those_who_stay(old self)
+  claim @dates_new_files(old self, entry)
   claim if (old self).follows(ownership) { not result }
   claim result or identical(self, old self)
 
@@ -376,6 +391,15 @@ pub spec fn Review.keeps_approvals_without_new_files(self, earlier: Review) -> B
 
     if earlier.has_approved(person) and @reviewers.has(person) and not has_gained {
       @has_approved(person)
+    }
+  }
+}
+
+// Whoever has gained a file has to have seen `entry` before they approve.
+pub spec fn Review.dates_new_files(self, earlier: Review, entry: Int) -> Bool {
+  every file in @files {
+    if file.reviewer is some(person) and not earlier.files.has(file) {
+      @files_changed_in(person) is some(changed) and changed == entry
     }
   }
 }
@@ -514,6 +538,11 @@ fn Review.set_files(edit self, take files: List<File>, recalled: Set<Person>, en
         and any file in @files { file.reviewer == person })
   }
 
+  claim every person, reviewer in @reviewers {
+    reviewer.files_changed_in
+      == if recalled.has(person) { entry } else { (old self).files_changed_in(person) else entry }
+  }
+
   var reviewers = Map<Person, Reviewer>()
   for at, file in files {
     invariant every person: Person {
@@ -522,6 +551,11 @@ fn Review.set_files(edit self, take files: List<File>, recalled: Set<Person>, en
 
     invariant every person, reviewer in reviewers {
       reviewer.has_approved == (@has_approved(person) and not recalled.has(person))
+    }
+
+    invariant every person, reviewer in reviewers {
+      reviewer.files_changed_in
+        == if recalled.has(person) { entry } else { @files_changed_in(person) else entry }
     }
 
     person = file.reviewer else continue
