@@ -204,6 +204,10 @@ fn Review.open_thread(edit self, take thread: Thread) {
 // Settles the question or objection in entry `to`. The one who raised it may withdraw it this way.
 pub fn Review.answer(edit self, by: Str, to: EntryNumber, entry: EntryNumber) {
   claim if succeeds { (old self).involves(by) }
+  claim if succeeds {
+    any thread in old @threads { thread.entry == to and (by == thread.to or by == thread.by) }
+  }
+
   claim if (old self).has_threads_in_order() { @has_threads_in_order() }
 
   @check_open()
@@ -328,6 +332,7 @@ fn Review.added_paths(self, changed: Set<FilePath>, removed: Set<FilePath>) -> L
 }
 
 pub spec fn Review.can_be_revised(self, changed: Set<FilePath>, removed: Set<FilePath>) -> Bool {
+  opaque  // Its callers only need to know that two calls agree.
   added = changed.keys().count(path => not @has_path(path))
   changed.size + removed.size > 0
     and 1 <= @files.size + added - removed.size <= 1_000
