@@ -52,6 +52,17 @@ test "only the lead sets the ownership table, and it has to name real people and
   })
 }
 
+test "a person whose name is an e-mail address can be asked a question, and be a maintainer"
+    with scenarios {
+  with_server(() => {
+    Kite { lea, ann, zed, .. } = set_up_kite()
+    _ = propose(sign_up("cy@example.org"), "net/a")
+    expect scenes.post(ann, "questions", `{"to":"cy@example.org","text":"Why?"}`).status() == 201
+    expect lea.put("/projects/kite/owners", owners_table(["ui/ cy@example.org"])).status() == 200
+    expect propose(zed, "ui/a").text_at("reviewers.0.name") == "cy@example.org"
+  })
+}
+
 test "a proposal gets reviewers for its files, and waits on them" with scenarios {
   with_server(() => {
     Kite { lea, zed, .. } = set_up_kite()
