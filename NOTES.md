@@ -13,6 +13,9 @@
   never sees the code, so it takes their word.
 - **Who may take part?** Anyone may join, read every project and post to it. A lead may name anyone
   as a maintainer without asking them, which puts proposals in that person's list. They can close those.
+- **Should a name prove who someone is?** It doesn't. Whoever asks first gets it, even if it's an
+  e-mail address or looks like another's, so a lead has to check with the person before naming them.
+  The alternative is to sign in by a confirmed address, or through the code's host.
 
 ## Rules that must always hold
 1. An open proposal is always waiting on somebody by name, and a finished one on nobody.

@@ -11,6 +11,7 @@ pub fn name_of(members: Members, person: Str) -> Text {
 
 // If nobody has that name, this fails with a 400 that points to the request's `field`.
 pub fn named(members: Members, name: Str, field: Str) -> Person {
-  member = error.check_field(field, members.by_name(name), "is nobody's name")
+  // The service sends no mail, so a name that's an e-mail address is never confirmed.
+  member = error.check_field(field, members.any_by_name(name), "is nobody's name")
   member.id
 }
