@@ -124,6 +124,17 @@ test "at most 200 questions and objections are open" {
   review.object("ann", 203)
 }
 
+test "an author who asks 200 questions can't keep a reviewer from objecting or asking" {
+  var review = proposed("net/a ui/a")
+  review.approve("ann", 1, 2)
+  for entry in 3..203 { review.ask("zed", "bo", entry) }
+  review.ask("ann", "zed", 203)
+  review.object("ann", 204)
+  expect not review.has_approved("ann")
+  expect review.ask("ann", "zed", 205) fails :too_many_open
+  expect review.object("ann", 205) fails :too_many_open
+}
+
 fn Review.push(edit self, changed: Str, removed: Str, entry: EntryNumber) {
   @revise("zed", paths(changed), paths(removed), entry, kite(), _ => 0)
 }
