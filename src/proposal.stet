@@ -105,6 +105,18 @@ pub fn Proposal.apply(
   claim if succeeds and move is :approve(_) { @review.has_approved(by) }
   claim if succeeds and move is :object { not @review.has_approved(by) }
 
+  // Nothing that others do can silence someone who takes part. If their objection or question is
+  // refused, they already have one open, which holds up the merge.
+  claim if move is :object and (old @review).status is :open and (old @review).reviewers.has(by) {
+    any thread in @review.threads { thread.by == by and thread.kind is :objection }
+  }
+
+  claim if move is :ask(to) and (old @review).status is :open and to != by {
+    if (old @review).involves(by) and (old @review).involves(to) {
+      any thread in @review.threads { thread.by == by and thread.kind is :question }
+    }
+  }
+
   // Only a revision changes the files.
   claim if move is not :revise(_, _) { @review.files == old @review.files }
   claim if succeeds and move is :revise(changed, removed) {
