@@ -27,6 +27,7 @@
 6. Nothing is merged until each file is approved by one of its maintainers, as it is now, unless
    the author is the only one who maintains it. I never review my own work.
 7. Nobody speaks in my name, and what was said is never changed or lost.
+8. While I'm a reviewer, other people's questions and objections can't crowd out mine.
 
 ## Other rules
 - A new ownership table reaches open proposals one at a time, just after it's saved, and always
@@ -47,7 +48,9 @@
   the clock is set back, only the turn that's under way gets shorter.
 - Accounts and projects can't be renamed or deleted, and a project's lead doesn't change.
 - A path is relative, with no `.`, `..`, empty part, backslash or byte below a space. Case matters.
-- Sizes: 1,000 files and 200 open questions and objections in a proposal; 1,024 bytes in a path,
-  16,000 in a text and 200 characters in a title; 2,000 folders and 1,000 people in a table, with 20
-  for a folder. A project's name is up to 64 lower-case letters, digits, dashes or underscores.
+- Once a proposal has 200 open questions and objections, a person may ask only if they have no
+  question open, and object only if they have no objection open.
+- Sizes: 1,000 files in a proposal; 1,024 bytes in a path, 16,000 in a text and 200 characters in a
+  title; 2,000 folders and 1,000 people in a table, with 20 for a folder. A project's name is up to
+  64 lower-case letters, digits, dashes or underscores.
 - Quotas: a person may lead 100 projects, and write 2,000 entries in 24 hours.

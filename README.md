@@ -91,6 +91,8 @@ A list takes `limit`, and `from` with the previous page's `next`. A write may ha
   and settles just the questions and objections that it should. An approval is refused if its
   reviewer's files were revised, or they gained one, after the entry that they had seen. That a new
   table leaves that cut-off alone for the others is only tested, and so is a refusal's reason.
+- While a proposal is open, a reviewer's objection is refused only if they already have one open.
+  So is a question between two who take part. The daily quota comes on top of that.
 - Each file goes to a maintainer of the nearest folder that has any besides the author, or else to
   the lead, and never to the author. Which of them gets it is only tested.
 - A revision cancels a reviewer's approval if it edits, adds or removes a file of theirs, and only

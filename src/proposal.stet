@@ -24,13 +24,13 @@ pub type Proposal {
   // A person's stopwatch is running just if it's their turn.
   claim every person: Person { follows_turn(@waits, @review, person) }
   // The same, in a form that can be tested when a saved proposal is read.
-  // allow(slow-guard): there are at most `max_open_threads` threads.
+  // allow(slow-guard): `Review.open_thread` limits the threads.
   claim follows_turn(@waits, @review, @review.author)
     and (every person, _ in @review.reviewers { follows_turn(@waits, @review, person) })
     and (every person, _ in @waits.watches { follows_turn(@waits, @review, person) })
   // An answer names an entry, so no two threads share one.
   claim every thread in @review.threads { thread.entry <= @last_entry }
-  // allow(slow-guard): there are at most `max_open_threads` threads.
+  // allow(slow-guard): `Review.open_thread` limits the threads.
   claim @review.has_threads_in_order()
 
 spec fn follows_turn(waits: Waits, review: Review, person: Str) -> Bool {
@@ -173,7 +173,10 @@ spec fn Proposal.allows(self, by: Str, move: Move, lead: Str) -> Bool {
   review = @review
   if review.status is not :open { return move is :comment }
 
-  has_room = review.threads.size < 200
+  has_room = review.threads.size < 200 or not any thread in review.threads {
+    thread.by == by and (thread.kind is :objection) == (move is :object)
+  }
+
   takes_part = by == review.author or review.reviewers.has(by)
   may_finish = takes_part or by == lead
   match move {

@@ -6,7 +6,9 @@ import ./refusal { Refusal }
 import ./selection
 
 pub const max_files = 1_000
-const max_open_threads = 200
+
+// Past this, each person can still have one question and one objection open.
+const max_shared_threads = 200
 
 // The place of an entry in its discussion. The proposal itself is entry 1.
 pub type EntryNumber = Int where it >= 1
@@ -196,7 +198,8 @@ pub fn Review.object(edit self, by: Str, entry: EntryNumber) {
 fn Review.open_thread(edit self, take thread: Thread) {
   proved require @status is :open and @involves(thread.by) and @involves(thread.to)
 
-  if @threads.size >= max_open_threads { fail Refusal.too_many_open }
+  has_one = @threads.any(other => other.by == thread.by and other.kind == thread.kind)
+  if has_one and @threads.size >= max_shared_threads { fail Refusal.too_many_open }
   @last_move = thread.entry
   @threads.push(thread)
 }

@@ -116,9 +116,10 @@ test "questions, objections and answers stay among those involved" {
   expect review.answer("zed", 1, 3) fails :nothing_to_answer
 }
 
-test "at most 200 questions and objections are open" {
+test "a second objection is refused while 200 questions and objections are open" {
   var review = proposed("net/a")
-  for entry in 2..202 { review.ask("ann", "zed", entry) }
+  review.object("ann", 2)
+  for entry in 3..202 { review.ask("ann", "zed", entry) }
   expect review.object("ann", 202) fails :too_many_open
   review.answer("zed", 2, 202)
   review.object("ann", 203)
