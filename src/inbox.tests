@@ -65,3 +65,21 @@ test "an item has the comment responsible, and a time that a bystander's comment
     expect back.int_at("items.0.total_seconds") / 60 == 90
   })
 }
+
+test "if the one whom I asked drops out, my item has the entry that gave me the turn back" {
+  with_server(() => {
+    Kite { lea, ann, zed, .. } = set_up_kite()
+    _ = propose(zed, "net/a ui/a")
+    _ = post(ann, "questions", `{"to":"bo","text":"Is it safe?"}`)
+    expect numbers(ann).is_empty()
+
+    _ = if each(true, false) {
+      post(zed, "revisions", `{"removed":["ui/a"]}`)
+    } else {
+      lea.put("/projects/kite/owners", scenes.owners_table(["net/ ann"]))
+    }
+
+    wait(5s)
+    expect ann.get("/inbox").int_at("items.0.comment.entry") == 3
+  })
+}
