@@ -144,6 +144,8 @@ pub fn Proposal.apply(
     }
   }
 
+  claim @review.blames_new_duties_on(@last_entry, old @review)
+
   // A question or an objection stays open until a move settles it.
   claim if succeeds {
     every thread: Thread {
@@ -231,6 +233,7 @@ pub fn Proposal.reassign(
   claim @review.keeps_approvals_without_new_files(old @review)
   claim @review.dates_new_files(old @review, @last_entry)
   claim @review.keeps_threads_of_those_who_stay(old @review)
+  claim @review.blames_new_duties_on(@last_entry, old @review)
 
   if not @review.reassign(ownership, @last_entry + 1, load) { return false }
   @last_entry += 1

@@ -167,6 +167,15 @@ pub spec fn Review.is_owed(self, duty: Duty) -> Bool {
   }
 }
 
+// A review or a merge is put down to `entry`, unless it was already owed for the same cause.
+pub spec fn Review.blames_new_duties_on(self, entry: Int, earlier: Review) -> Bool {
+  every duty: Duty {
+    if duty.task is :review | :merge and @is_owed(duty) {
+      duty.cause == entry or earlier.is_owed(duty)
+    }
+  }
+}
+
 fn Review.is_ready(self) -> Bool {
   @threads.is_empty() and @reviewers.all((_, reviewer) => reviewer.has_approved)
 }
