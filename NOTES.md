@@ -42,7 +42,8 @@
   `unreviewed_files`.
 - An objection takes back its reviewer's approval. Neither an approval nor a revision settles a question.
 - A proposal is in a person's list once, with their oldest duty. For a review, the comment is the
-  latest entry that called for it, and for a merge it's the latest that wasn't a plain comment.
+  latest entry that gave them a file, changed one, or answered or dropped something that they had
+  raised. For a merge it's the latest that wasn't a plain comment.
 - A merged or closed proposal can't be reopened, but still takes comments.
 - Time is the machine's clock, and includes nights, weekends and time when the server was down. If
   the clock is set back, only the turn that's under way gets shorter.

@@ -101,8 +101,9 @@ A list takes `limit`, and `from` with the previous page's `next`. A write may ha
   alone, unless its reviewer gains a file or is left with none.
 - A person's time stands still outside their turn, and no move restarts a turn that goes on.
 - A proposal is indexed under just those whose turn it is. An item of a list has the person's oldest
-  task, the text of the entry that's recorded as its cause, and their time. Reading a page from
-  that index is only tested, and so is which entry is recorded for a review or a merge.
+  task, the text of the entry that's recorded as its cause, and their time. A review or a merge
+  is put down to the entry that made it due. Which later entries take its place is only tested, and
+  so is reading a page from that index.
 
 **Proved of every route and job,** including any that are added (src/proved_rules.stet, src/state.stet):
 - Nothing is merged unless each file is approved by someone whom the project's table, as it is at

@@ -213,6 +213,10 @@ fn Model.start_again(edit self, people: [Who]) {
     @called_by[Int(who)] = @said.size
   }
 
+  for point in @points {
+    if not @takes_part(point.to) { @called_by[Int(point.by)] = @said.size }
+  }
+
   @points = @points.filter(point => @takes_part(point.by) and @takes_part(point.to))
 }
 

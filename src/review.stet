@@ -270,6 +270,7 @@ pub fn Review.revise(
     == (old @status is :open and by == old @author and (old self).can_be_revised(changed, removed))
   claim if succeeds { @keeps_unaffected_approvals(old self, changed, removed) }
   claim @approvals_cover_no_new_files(old self)
+  claim @blames_new_duties_on(entry, old self)
   claim if (old self).has_threads_in_order() { @has_threads_in_order() }
 
   claim if succeeds {
@@ -378,6 +379,7 @@ pub fn Review.reassign(
   claim @keeps_approvals_without_new_files(old self)
   claim @keeps_threads_of_those_who_stay(old self)
   claim @dates_new_files(old self, entry)
+  claim @blames_new_duties_on(entry, old self)
   claim if (old self).follows(ownership) { not result }
   claim result or identical(self, old self)
 
@@ -541,7 +543,7 @@ fn Review.assign(
 }
 
 // Makes the reviewers those of `files`. Any who are new or `recalled` have to review from the
-// start.
+// start. A question is dropped if it's for one who leaves, which calls its asker back.
 fn Review.set_files(edit self, take files: List<File>, recalled: Set<Person>, entry: EntryNumber) {
   proved require @status is :open
   proved require every file in files { file.reviewer != @author }
@@ -560,6 +562,12 @@ fn Review.set_files(edit self, take files: List<File>, recalled: Set<Person>, en
       == if recalled.has(person) { entry } else { (old self).files_changed_in(person) else entry }
   }
 
+  claim @blames_new_duties_on(entry, old self) and @last_move == entry
+  claim every person, reviewer in @reviewers {
+    if recalled.has(person) { reviewer.called_by == entry }
+  }
+
+  staying = reviewers_of(files)
   var reviewers = Map<Person, Reviewer>()
   for at, file in files {
     invariant every person: Person {
@@ -575,9 +583,19 @@ fn Review.set_files(edit self, take files: List<File>, recalled: Set<Person>, en
         == if recalled.has(person) { entry } else { @files_changed_in(person) else entry }
     }
 
+    invariant every person, reviewer in reviewers {
+      reviewer.called_by == entry
+        or (reviewer.called_by == @reviewers.get(person)?.called_by
+          and not recalled.has(person)
+          and not @has_asked_outside(person, staying))
+    }
+
     person = file.reviewer else continue
     reviewers[person] = match @reviewers.get(person) {
-      some(reviewer) if not recalled.has(person) => reviewer
+      some(reviewer) if not recalled.has(person) => Reviewer {
+        ..reviewer,
+        called_by: if @has_asked_outside(person, staying) { entry } else { reviewer.called_by },
+      }
       else => Reviewer { files_changed_in: entry, called_by: entry }
     }
   }
@@ -589,4 +607,10 @@ fn Review.set_files(edit self, take files: List<File>, recalled: Set<Person>, en
   @files = files
   @reviewers = reviewers
   @last_move = entry
+}
+
+fn Review.has_asked_outside(self, person: Str, reviewers: Set<Person>) -> Bool {
+  @threads.any(
+    thread => thread.by == person and thread.to != @author and not reviewers.has(thread.to)
+  )
 }

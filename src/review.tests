@@ -172,7 +172,7 @@ test "a reviewer whose last file is removed leaves, with their questions" {
   review.ask("bo", "zed", 2)
   review.ask("ann", "bo", 3)
   review.push("", "ui/a", 4)
-  expect review.summary() == "ann review 1" and not review.involves("bo")
+  expect review.summary() == "ann review 4" and not review.involves("bo")
 }
 
 test "a revision settles only the objections of those whose files it changes" {
