@@ -167,6 +167,12 @@ test "a new file goes to a reviewer who hasn't approved, if there's a choice" {
   expect review.summary() == "bo review 3" and review.has_approved("ann")
 }
 
+test "a new file costs no approval if it can go to someone who has to review anyway" {
+  var review = approved_by_both()
+  review.push(each("ui/a docs/a", "ui/new docs/a"), "", 4)
+  expect review.summary() == "bo review 4" and review.has_approved("ann")
+}
+
 test "a reviewer whose last file is removed leaves, with their questions" {
   var review = proposed("net/a ui/a")
   review.ask("bo", "zed", 2)
