@@ -1,3 +1,5 @@
+import sim
+
 fn kite() -> Ownership {
   Ownership {
     lead: "lea",
@@ -267,4 +269,52 @@ test "a reviewer who drops out and comes back has to approve again" {
   expect review.reassign(kite_with("net/", ["cy"]), 4, _ => 0)
   expect review.reassign(kite(), 5, _ => 0)
   expect review.summary() == "ann review 5"
+}
+
+// The folders 0/ to 5/ each get one to three of five maintainers.
+fn any_table() -> Ownership {
+  var ownership = Ownership { lead: "lea" }
+  for folder in 0..6 {
+    drawn = List.filled_by(1 + Sim.below(3), _ => sim.one_of<Person>(["a", "b", "c", "d", "e"]))
+    ownership.folders["{folder}/"] = Set.of(drawn).keys()
+  }
+
+  ownership
+}
+
+fn any_paths() -> Set<FilePath> {
+  Set.of(List.filled_by(1 + Sim.below(5), _ => FilePath("{Sim.below(6)}/{Sim.below(2)}")))
+}
+
+test "a new file costs an approval only if nobody else who has to review could take it" (
+  _seed: u32,
+) {
+  for _ in 0..20 {
+    table = any_table()
+    var earlier = Review("zed", any_paths(), table, _ => 0)
+    for person in earlier.reviewers.keys() {
+      if Sim.below(4) > 0 { earlier.approve(person, 1, 2) }
+    }
+
+    var review = copy earlier, ownership = table, touched = Set<FilePath>()
+    if Sim.below(2) == 0 {
+      ownership = any_table()
+      _ = review.reassign(ownership, 3, _ => 0)
+    } else {
+      changed = any_paths()
+      removed =
+        Set.of(earlier.files.map(file => file.path)).intersection(any_paths()).difference(changed)
+      review.revise("zed", changed, removed, 3, ownership, _ => 0)
+      touched = changed.union(removed)
+    }
+
+    pending = review.reviewers.keys().filter(person => not review.has_approved(person))
+    for person in pending.filter(person => earlier.has_approved(person)) {
+      was_touched = earlier.files.any(file => file.reviewer == person and touched.has(file.path))
+      expect was_touched or review.files.any(file => {
+        takers = ownership.reviewers_for(file.path, "zed").filter(other => pending.has(other))
+        not earlier.files.has(file) and takers == [person]
+      })
+    }
+  }
 }
