@@ -35,8 +35,9 @@
   Whoever gains a file has to approve again. The move is a `reassignment` entry, with no `by`.
 - A reviewer who is left with no files drops out, along with their open questions and objections
   and the questions put to them. Their time is kept.
-- A file that a revision adds goes to a present reviewer if one maintains it, and preferably to one
-  who hasn't approved.
+- A file that a revision adds, or a table moves, goes to someone who has to review anyway, if one
+  maintains it. That includes a reviewer whose files the same revision removes, as in a rename.
+  Otherwise a reviewer who has approved is asked again, sooner than a new one is added.
 - "Least busy" means reviewing the fewest open proposals, in all projects. Then the table's order decides.
 - If the lead is the author, and nobody else maintains a file, it needs no review, and is listed in
   `unreviewed_files`.

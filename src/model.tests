@@ -136,7 +136,9 @@ fn Model.play(edit self, who: Who, step: Step, choice: Choice) {
       @drop_objections(who)
     }
     :revise(changed, removed) => {
-      @place(changed.filter(file => not @files.has(file)), choice)
+      touched =
+        (changed + removed).filter(file => @files.has(file)).filter_map(file => @files[file])
+      @place(changed.filter(file => not @files.has(file)), choice, touched)
       affected = (changed + removed).filter_map(file => @files[file])
       @files.retain((file, _) => not removed.has(file))
       for reviewer in affected { @drop_objections(reviewer) }
@@ -162,13 +164,18 @@ fn Model.new(number: Int, author: Who, files: [File], choice: Choice) -> Model {
   model
 }
 
-// Gives these files to those whom the server chose, if the rules allow that.
-fn Model.place(edit self, files: [File], choice: Choice) {
+// Gives these files to those whom the server chose, if the rules allow that. The same revision
+// edits or removes a file of each of those in `touched`.
+fn Model.place(edit self, files: [File], choice: Choice, touched: [Who] = []) {
   present = Who.all.filter(who => @reviews(who))
   needs = files.map(file => choice.project.candidates(file, @author))
   for at, file in files {
     seated = needs[at].filter(who => present.has(who))
-    preferences = [seated.filter(who => not @approved.has(who)), seated, needs[at]]
+    preferences = [
+      seated.filter(who => not @approved.has(who)),
+      seated.filter(who => touched.has(who)),
+      needs[at],
+    ]
     chosen: Who? = choice.reviewers.get(file.path)
     expect match preferences.first_where(people => not people.is_empty()) {
       some(best) => best.any(who => chosen == who)
@@ -187,6 +194,13 @@ fn Model.place(edit self, files: [File], choice: Choice) {
   team = Who.all.filter(who => present.has(who) or @reviews(who))
   for newcomer in team.filter(who => not present.has(who)) {
     expect needs.any(people => people.filter(who => team.has(who)) == [newcomer])
+  }
+
+  // One who loses their approval has a file that nobody else who has to review could have taken.
+  at_ease = present.filter(who => @approved.has(who) and not touched.has(who))
+  at_work = team.filter(who => not at_ease.has(who) or files.any(file => @files[file] == who))
+  for recalled in at_ease.filter(who => at_work.has(who)) {
+    expect needs.any(people => people.filter(who => at_work.has(who)) == [recalled])
   }
 }
 

@@ -69,7 +69,7 @@ pub fn Review.new(
   claim result.follows(ownership)
 
   var review = Review { author }
-  review.set_files(review.assign(paths.keys(), ownership, load), Set(), 1)
+  review.set_files(review.assign(paths.keys(), Set(), ownership, load), Set(), 1)
   review
 }
 
@@ -308,7 +308,8 @@ pub fn Review.revise(
 
   @check_open()
   if by != @author { fail Refusal.not_author }
-  added = @assign(@added_paths(changed, removed), ownership, load)
+  touched = @files.filter(file => changed.has(file.path) or removed.has(file.path))
+  added = @assign(@added_paths(changed, removed), reviewers_of(touched), ownership, load)
   files = (@files + added).filter(file => not removed.has(file.path))
   recalled = reviewers_of(@files.filter(file => removed.has(file.path)))
     .union(reviewers_of(files.filter(file => changed.has(file.path))))
@@ -387,7 +388,7 @@ pub fn Review.reassign(
   misplaced = @files.filter(file => not @may_stay(file, ownership))
   if misplaced.is_empty() { return false }
 
-  moved = @assign(misplaced.map(file => file.path), ownership, load)
+  moved = @assign(misplaced.map(file => file.path), Set(), ownership, load)
   kept = @files.filter(file => @may_stay(file, ownership))
   @set_files(kept + moved, reviewers_of(moved), entry)
   true
@@ -520,10 +521,12 @@ fn Review.check_may_finish(self, by: Str, lead: Str) {
   if not @involves(by) and by != lead { fail Refusal.bystander }
 }
 
-// Finds a reviewer for each of these paths, among the present ones if it can.
+// Finds a reviewer for each of these paths, among the present ones if it can. Those who are
+// `recalled` are about to lose their approval in any case.
 fn Review.assign(
   self,
   paths: [FilePath],
+  recalled: Set<Person>,
   ownership: Ownership,
   load: fn(Str) -> Int,
 ) -> List<File> {
@@ -536,9 +539,11 @@ fn Review.assign(
   claim every file in result { @is_well_placed(file, ownership) }
 
   // Another file would cancel an approval, so those who haven't given one come first.
-  seated = @reviewers.keys().sorted_by(person => @has_approved(person))
+  present = @reviewers.keys().sorted_by(person => @has_approved(person))
+  approved = Set.of(present.filter(person => @has_approved(person) and not recalled.has(person)))
+  seated = present.filter(person => not approved.has(person))
   candidates = paths.map(path => ownership.reviewers_for(path, @author))
-  chosen = selection.choose(candidates, seated, load)
+  chosen = selection.choose(candidates, seated, approved, load)
   List.filled_by(paths.size, at => File { path: paths[at], reviewer: chosen[at] })
 }
 

@@ -5,15 +5,23 @@ import ./people { Person }
 // Those who may review one file.
 pub type Candidates = List<Person>
 
-// Returns a reviewer for each file, or none for one that has no candidates. Those in `seated` are
-// already reviewing, so they take all that they can. `load` counts a person's other reviews.
-pub fn choose(files: [Candidates], seated: [Person], load: fn(Str) -> Int) -> List<Person?> {
+// Returns a reviewer for each file, or none for one that has no candidates. Those in `seated` have
+// to review anyway, so they take all that they can. A file costs those in `approved` their
+// approval, so they take one only to save adding a reviewer. `load` counts a person's other
+// reviews.
+pub fn choose(
+  files: [Candidates],
+  seated: [Person],
+  approved: Set<Person>,
+  load: fn(Str) -> Int,
+) -> List<Person?> {
   claim result.size == files.size
   claim every at in 0..files.size { suits(result[at], files[at]) }
 
-  already = Set.of(seated)
-  uncovered = files.filter(file => not file.is_empty() and not is_covered(file, already))
-  team = already.union(without_spares(uncovered, cover(uncovered, load)))
+  var team = Set.of(seated)
+  team.add_all(small_team(not_covered(files, team.union(approved)), load))
+  left = not_covered(files, team).map(file => file.filter(person => approved.has(person)))
+  team.add_all(small_team(left, load))
   files.map(file => first_on_team(file, team))
 }
 
@@ -21,7 +29,13 @@ pub spec fn suits(reviewer: Person?, file: [Person]) -> Bool {
   if reviewer is some(person) { file.has(person) } else { file.is_empty() }
 }
 
-fn is_covered(file: [Person], team: Set<Person>) -> Bool { file.any(person => team.has(person)) }
+fn not_covered(files: [Candidates], team: Set<Person>) -> List<Candidates> {
+  files.filter(file => not file.is_empty() and not file.any(person => team.has(person)))
+}
+
+fn small_team(files: [Candidates], load: fn(Str) -> Int) -> Set<Person> {
+  without_spares(files, cover(files, load))
+}
 
 // Preferring those who joined the team first keeps files with the seated reviewers.
 fn first_on_team(file: [Person], team: Set<Person>) -> Person? {

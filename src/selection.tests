@@ -1,6 +1,8 @@
 // Each file's candidates are written as one word, with a letter for each person.
-fn chosen(files: Str, seated: Str = "", busy: Str = "") -> Text {
-  reviewers = choose(files.split(' ').map(letters), letters(seated), person => busy.count(person))
+fn chosen(files: Str, seated: Str = "", approved: Str = "", busy: Str = "") -> Text {
+  candidates = files.split(' ').map(letters)
+  reviewers =
+    choose(candidates, letters(seated), Set.of(letters(approved)), person => busy.count(person))
   reviewers.map(reviewer => reviewer else "-").join("")
 }
 
@@ -21,6 +23,12 @@ test "a seated reviewer takes what they can" {
   expect chosen("ab ac", seated: "cb") == "bc"
 }
 
+test "one who has approved takes a file only to save adding a reviewer" {
+  expect chosen("ba", approved: "a") == "a"
+  expect chosen("ab b", approved: "a") == "bb"
+  expect chosen("ab b", approved: "ab") == "bb"
+}
+
 test "a first choice that turns out to be spare is dropped" {
   expect chosen("ab ab ac ac b c") == "bbccbc"
 }
@@ -30,7 +38,7 @@ type Maintainer = a | b | c | d | e
 test "everyone who's added is needed" (names: List<List<Maintainer>>, seats: List<Maintainer>) {
   files = names.map(file => file.map<Person>(maintainer => maintainer.name))
   seated = seats.first_items(2).map<Person>(maintainer => maintainer.name)
-  added = choose(files, seated, _ => 0)
+  added = choose(files, seated, Set(), _ => 0)
     .filter_map(reviewer => reviewer)
     .filter(person => not seated.has(person))
 
