@@ -1,11 +1,9 @@
 import json
-import server/scenarios { Reply }
-import ./scenes { Kite, post, propose, set_up_kite, with_server }
+import server/scenarios { Reply, TestClient, wait }
+import ./scenes { Kite, owners_table, post, propose, set_up_kite, with_server }
 
 // Returns a megabyte of paths.
-fn long_paths(folder: Int) -> List<Text> {
-  List.filled_by(1_000, i => "{folder}/{i}".pad_end(1_000, 'a'))
-}
+fn long_paths() -> List<Text> { List.filled_by(1_000, i => "{i}/".pad_end(1_000, 'a')) }
 
 // Sends requests until one is refused by a quota, and returns how many were accepted.
 fn count_accepted(most: Int, send: fn(Int) -> Reply) -> Int {
@@ -20,16 +18,34 @@ fn count_accepted(most: Int, send: fn(Int) -> Reply) -> Int {
   most
 }
 
-fn revision(count: Int) -> Text {
-  json.object().put("removed", long_paths(count)).put("changed", long_paths(count + 1)).finish()
+// One for each table that a request can make much larger.
+type Grows = entries | proposals | projects
+
+// Each of these stores a megabyte.
+fn send_large(client: TestClient, table: Grows, count: Int) -> Reply {
+  match table {
+    :entries => post(client, "revisions", json.object().put("changed", long_paths()).finish())
+    :proposals => propose(client, long_paths().join(" "))
+    :projects => {
+      _ = client.post("/projects", json.object().put("name", "p{count}").finish())
+      rows = long_paths().map(path => "{path}/ ann")
+      client.put("/projects/p{count}/owners", owners_table(rows.map<Str>(row => row)))
+    }
+  }
 }
 
-test "one person can't store more than 50 MB in a day" with scenarios {
+test "one person can't store more than 50 MB in a day, by any mix of requests" with scenarios {
   set_time_limit(5m)
+  mix = each<List<Grows>>([:entries], [:proposals], [:projects], [:entries, :proposals, :projects])
   with_server(() => {
-    Kite { lea, zed, .. } = set_up_kite()
-    _ = propose(zed, long_paths(0).join(" "))
-    expect 20 <= count_accepted(26, count => post(zed, "revisions", revision(count))) <= 25
-    expect post(lea, "close", `{}`).status() == 201
+    Kite { bo, zed, .. } = set_up_kite()
+    _ = propose(zed, long_paths().join(" "))
+    expect 35 <= count_accepted(50, count => send_large(zed, mix[count % mix.size], count)) < 50
+    expect send_large(bo, :proposals, 0).status() == 201
+
+    wait(23h)
+    expect send_large(zed, :proposals, 0).status() == 409
+    wait(1h)
+    expect send_large(zed, :proposals, 0).status() == 201
   })
 }
