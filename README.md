@@ -122,7 +122,7 @@ A list takes `limit`, and `from` with the previous page's `next`. A write may ha
 The proofs are about calls that return, so they don't rule out a request that fails with a 500. They
 take the library's word for the store and for who is signed in.
 
-**Checked as it runs:** the two quotas, on every write, and that the chosen reviewers cover every
+**Checked as it runs:** the three quotas, on every write, and that the chosen reviewers cover every
 file, each time that they're chosen.
 
 **Only tested,** besides what's named above: that the set of reviewers is small (nobody who's added

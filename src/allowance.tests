@@ -49,3 +49,20 @@ test "one person can't store more than 50 MB in a day, by any mix of requests" w
     expect send_large(zed, :proposals, 0).status() == 201
   })
 }
+
+test "a day has room for 2,000 entries, of the longest text or of 1,000 ordinary paths"
+    with scenarios {
+  set_time_limit(5m)
+  with_server(() => {
+    zed = set_up_kite().zed
+    paths = List.filled_by(1_000, i => "net/{i}/".pad_end(60, 'a'))
+    revision = json.object().put("changed", paths).finish()
+    for _ in 0..50 {
+      expect propose(zed, paths.join(" ")).status() == 201
+      expect post(zed, "revisions", revision).status() == 201
+    }
+
+    comment = json.object().put("text", "a".repeat(16_000)).finish()
+    expect count_accepted(2_000, _ => post(zed, "comments", comment)) == 1_900
+  })
+}

@@ -2,6 +2,7 @@
 import server/members { Members }
 import server/saved_state { Tx }
 import server/store
+import ./allowance { Usage }
 import ./ownership { Ownership }
 import ./people { Person }
 import ./proposal { Move, Proposal }
@@ -108,6 +109,7 @@ pub type State {
     store.Table(),
   pub entries: store.Table<EntryKey, Entry, store.InMemory, EntryIndexes> = store.Table(),
   pub sweeps: store.Table<Text, Sweep, store.InMemory, SweepIndexes> = store.Table(),
+  pub usage: store.Table<Person, Usage, store.Unsaved> = store.Table(),
 }
 
 pub State is store.Tables
@@ -123,9 +125,13 @@ pub fn snapshot() -> (Frozen<State>, Frozen<Members>) {
 pub State is saved_state.Stored {
   keeps_members = true
 
+  fn add_to_change(before: State, edit after: State, edit tx: Tx) {
+    allowance.charge(before, edit after, tx)
+  }
+
   fn rules(before: State, after: State, edit tx: Tx) {
     // A new table won't compile until it's listed here.
-    State { projects, proposals, entries, sweeps: _ } = after
+    State { projects, proposals, entries, sweeps: _, usage } = after
 
     only_lead = projects.all_old_rows(
       before.projects,
@@ -178,6 +184,12 @@ pub State is saved_state.Stored {
       "a person writes a limited number of entries a day",
       within_quota,
       message: "You have written too much in the last 24 hours.",
+    )
+
+    tx.guard_rule(
+      "a person stores a limited number of bytes a day",
+      usage.all_new_values(before.usage, it => it.bytes, used => used <= allowance.max_daily_bytes),
+      message: "You have stored too much today.",
     )
 
     // Only the tests that break a rule on purpose skip these.
