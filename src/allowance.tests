@@ -66,3 +66,25 @@ test "a day has room for 2,000 entries, of the longest text or of 1,000 ordinary
     expect count_accepted(2_000, _ => post(zed, "comments", comment)) == 1_900
   })
 }
+
+test "a lead can't add entries without end by changing the table" with scenarios {
+  set_time_limit(5m)
+  with_server(() => {
+    Kite { lea, zed, .. } = set_up_kite()
+    _ = propose(lea, long_paths().join(" "))
+    for _ in 0..300 { _ = propose(zed, "net/a") }
+
+    // About 1 MB is left at most.
+    _ = count_accepted(50, count => send_large(lea, :entries, count))
+
+    tables = count_accepted(40, count => {
+      reply = lea.put("/projects/kite/owners", owners_table([["/ bo", "/ ann"][count % 2]]))
+      wait(1m)
+      reply
+    })
+
+    // Each table that was accepted has still reached the last proposal.
+    expect 1 <= tables < 40
+    expect zed.get("/projects/kite/proposals/301").int_at("last_entry") == 1 + tables
+  })
+}
