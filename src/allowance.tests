@@ -1,6 +1,11 @@
 import json
+import sim
+import server/saved_state
 import server/scenarios { Reply, TestClient, wait }
+import ./changes
+import ./ownership { FilePath, Ownership }
 import ./scenes { Kite, owners_table, post, propose, set_up_kite, with_server }
+import ./state { Project, Sweep }
 
 // Returns a megabyte of paths.
 fn long_paths() -> List<Text> { List.filled_by(1_000, i => "{i}/".pad_end(1_000, 'a')) }
@@ -87,4 +92,41 @@ test "a lead can't add entries without end by changing the table" with scenarios
     expect 1 <= tables < 40
     expect zed.get("/projects/kite/proposals/301").int_at("last_entry") == 1 + tables
   })
+}
+
+fn State.change(edit self, by: Str, make_edit: fn(edit State, edit Tx)) {
+  var tx = saved_state.fake_tx(by, Moment.epoch())
+  before = copy self
+  make_edit(edit self, edit tx)
+  charge(before, edit self, tx)
+}
+
+type Maintainer = ann | bo | lea | zed
+type Action = propose(by: Maintainer) | comment(by: Maintainer) | give_to(Maintainer) | sweep
+
+test "whatever is stored, by a request or a job, counts against somebody" (actions: List<Action>) {
+  var state = State {}
+  for action in [Action.give_to(:ann), :propose(:zed)] + actions {
+    match action {
+      :propose(by) => state.change(by.name, (it, tx) => {
+        _ = changes.propose(edit it, tx, "kite", "Retry", "", Set.of<FilePath>(["a"]))
+      })
+      :comment(by) => state.change(by.name, (it, tx) => {
+        _ = changes.make_move(edit it, tx, ("kite", 1), :comment, "Hello")
+      })
+      :give_to(who) => state.change("lea", (it, tx) => {
+        ownership = Ownership { lead: "lea", folders: Map.of_pairs([("/", [who.name])]) }
+        it.projects.put("kite", Project { ownership })
+        it.sweeps.put("kite", Sweep { due: tx.now })
+      })
+      :sweep => if state.sweeps.has("kite") {
+        state.change("", (it, tx) => changes.sweep(edit it, edit tx, "kite"))
+      }
+    }
+  }
+
+  stored = state.projects.all().values().sum(row => size_of(row))
+    + state.proposals.all().values().sum(row => size_of(row))
+    + state.entries.all().values().sum(row => size_of(row))
+  expect stored <= Maintainer.all.sum(who => state.usage.get(who.name)?.bytes else 0)
 }
