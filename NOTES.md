@@ -56,4 +56,5 @@
   title; 2,000 folders and 1,000 people in a table, with 20 for a folder. A project's name is up to
   64 lower-case letters, digits, dashes or underscores.
 - Quotas: a person may lead 100 projects, and write 2,000 entries in 24 hours. They may also store
-  50 MB in a day, which starts with their first write. A restart of the server clears that count.
+  50 MB in a day, which starts with their first write. What a new table adds to open proposals counts
+  against the lead. A restart of the server clears that count.

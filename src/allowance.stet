@@ -2,6 +2,7 @@
 // that's full, nobody can write.
 import bytes
 import server/saved_state { Tx }
+import ./people { Person }
 import ./state { State }
 
 pub const max_daily_bytes = 50_000_000
@@ -10,16 +11,27 @@ pub const max_daily_bytes = 50_000_000
 pub data Usage { since: Moment, bytes: Int = 0 }
 
 pub fn charge(before: State, edit after: State, tx: Tx) {
-  // A sweep's steps are made by nobody.
-  if tx.user_id == "" { return }
-
-  var usage = match after.usage.get(tx.user_id) {
+  payer = payer_of(before, after, tx) else return
+  var usage = match after.usage.get(payer) {
     some(today) if today.since <= tx.now < today.since + 24h => today
     else => Usage { since: tx.now }
   }
 
   usage.bytes += max(bytes_added(before, after), 0)
-  after.usage.put(tx.user_id, usage)
+  after.usage.put(payer, usage)
+}
+
+// A step of a sweep is made by nobody, so it counts against the lead whose table started it.
+fn payer_of(before: State, after: State, tx: Tx) -> Person? {
+  if tx.user_id != "" { return tx.user_id }
+
+  var lead: Person? = none
+  _ = after.sweeps.all_changes(before.sweeps, (project, _, _) => {
+    lead = after.projects.read(project, it => it.ownership.lead)
+    true
+  })
+
+  lead
 }
 
 fn bytes_added(before: State, after: State) -> Int {

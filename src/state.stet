@@ -186,9 +186,10 @@ pub State is saved_state.Stored {
       message: "You have written too much in the last 24 hours.",
     )
 
+    // A sweep has no user, so it runs to its end even if that takes its lead over the limit.
     tx.guard_rule(
       "a person stores a limited number of bytes a day",
-      usage.all_new_values(before.usage, it => it.bytes, used => used <= allowance.max_daily_bytes),
+      (usage.get(tx.user_id)?.bytes else 0) <= allowance.max_daily_bytes,
       message: "You have stored too much today.",
     )
 
