@@ -83,6 +83,31 @@ test "a table that's replaced partway through its sweep leaves no proposal behin
   })
 }
 
+type Mishap = power_cut | closing | clock_set_back
+
+test "a sweep that's disturbed partway through still reaches every open proposal" with scenarios {
+  mishap = each(Mishap.all)
+  with_server(() => {
+    Kite { lea, ann, bo, zed } = set_up_kite()
+    for _ in 0..40 { _ = scenes.propose(zed, "net/a") }
+    _ = lea.put("/projects/kite/owners", owners_table(["net/ bo"]))
+    wait(50ms)
+    expect 0 < inbox_size(bo) < 40
+
+    match mishap {
+      :power_cut => {
+        scenarios.power_loss()
+        scenarios.start([])
+      }
+      :closing => expect post(zed, "close", `{}`).status() == 201
+      :clock_set_back => scenarios.move_clock(-1h)
+    }
+
+    wait(2m)
+    expect (inbox_size(ann), inbox_size(bo)) == (0, if mishap is :closing { 39 } else { 40 })
+  })
+}
+
 fn as_person(person: Str) -> Tx { saved_state.fake_tx(person, Moment.epoch()) }
 
 fn set_maintainer(edit state: State, person: Person) {
