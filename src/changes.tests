@@ -83,28 +83,35 @@ test "a table that's replaced partway through its sweep leaves no proposal behin
   })
 }
 
-type Mishap = power_cut | closing | clock_set_back
+type Hours = Int where -48 <= it <= 48
+type Mishap = power_cut | closing | clock_moved(Hours) | table_saved_again
 
-test "a sweep that's disturbed partway through still reaches every open proposal" with scenarios {
-  mishap = each(Mishap.all)
+test "a sweep that's disturbed partway through still reaches every open proposal" (
+  mishaps: [Mishap; 3],
+) with scenarios {
+  set_time_limit(5m)
   with_server(() => {
     Kite { lea, ann, bo, zed } = set_up_kite()
     for _ in 0..40 { _ = scenes.propose(zed, "net/a") }
-    _ = lea.put("/projects/kite/owners", owners_table(["net/ bo"]))
+    table = owners_table(["net/ bo"])
+    _ = lea.put("/projects/kite/owners", table)
     wait(50ms)
     expect 0 < inbox_size(bo) < 40
 
-    match mishap {
-      :power_cut => {
-        scenarios.power_loss()
-        scenarios.start([])
+    for mishap in mishaps {
+      match mishap {
+        :power_cut => {
+          scenarios.power_loss()
+          scenarios.start([])
+        }
+        :closing => _ = post(zed, "close", `{}`)
+        :clock_moved(hours) => scenarios.move_clock(1h * hours)
+        :table_saved_again => expect lea.put("/projects/kite/owners", table).status() == 200
       }
-      :closing => expect post(zed, "close", `{}`).status() == 201
-      :clock_set_back => scenarios.move_clock(-1h)
     }
 
     wait(2m)
-    expect (inbox_size(ann), inbox_size(bo)) == (0, if mishap is :closing { 39 } else { 40 })
+    expect (inbox_size(ann), inbox_size(bo)) == (0, if mishaps.has(:closing) { 39 } else { 40 })
   })
 }
 
