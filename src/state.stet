@@ -100,7 +100,13 @@ pub data Sweep { due: Moment, after: Int = 0 }
 pub data SweepIndexes { due: store.Due }
 
 pub SweepIndexes is store.Indexes<Text, Sweep> {
-  fn add_keys(edit self, _project: Text, sweep: Sweep) { @due.add(sweep.due) }
+  fn add_keys(edit self, _project: Text, sweep: Sweep) {
+    @due.add(sweep.due)
+
+    // This time is long past, so the sweep goes on even if the clock is set back. It's not enough
+    // alone, since `jobs.when_due` is slow to notice a time that's before those it has run.
+    @due.add(Moment.epoch() + Duration.from_ms(sweep.after))
+  }
 }
 
 pub type State {
