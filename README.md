@@ -129,4 +129,4 @@ file, each time that they're chosen.
 is spare, but it may not be the smallest); how a request is read and a reply is written, including
 the size limits; and what happens in races, crashes and disk faults. Random discussions of several
 proposals in two projects are played against a plain model of the rules, and test/run.stet sends
-the built server its largest inputs. The limit of 1,000 people in a table has no test.
+the built server its largest inputs.

@@ -1,3 +1,4 @@
+import tasks
 import server/scenarios { anonymous, kill, start, TestClient, wait }
 import ./scenes { Kite, post, propose, set_up_kite, with_server }
 
@@ -81,5 +82,28 @@ test "if the one whom I asked drops out, my item has the entry that gave me the 
 
     wait(5s)
     expect ann.get("/inbox").int_at("items.0.comment.entry") == 3
+  })
+}
+
+test "the pages of a list have each proposal once, even if their turns began together" {
+  limit = each(1, 5, 12)
+  with_server(() => {
+    Kite { ann, zed, .. } = set_up_kite()
+    _ = tasks.map_index(12, _ => propose(zed, "net/a ui/a").status())
+
+    var seen = List<Int>(), starts = Set<Text>(), from = ""
+    loop {
+      page = ann.get("/inbox?limit={limit}&from={from}")
+      for at in 0..page.int_at("items.size") {
+        seen.push(page.int_at("items.{at}.number"))
+        starts.add(page.text_at("items.{at}.since"))
+      }
+
+      if page.json_at("next") == "null" { break }
+      from = page.text_at("next")
+    }
+
+    expect starts.size < 12
+    expect seen == List.filled_by(12, i => i + 1)
   })
 }

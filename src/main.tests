@@ -128,6 +128,23 @@ test "a table stops at 2,000 folders, and 20 names for each" with scenarios {
   })
 }
 
+test "a table stops at 1,000 people" with scenarios {
+  set_time_limit(5m)
+  with_server(() => {
+    lea = set_up_kite().lea
+    for i in 0..=1_000 {
+      if i == 500 { wait(1h) }  // One address may only sign up 600 in an hour.
+      _ = sign_up("p{i}")
+    }
+
+    for (over, status) in [(0, 200), (1, 400)] {
+      rows = List.filled_by(1_000 + over, i => "{i}/ p{i}")
+      table = owners_table(rows.map<Str>(row => row))
+      expect lea.put("/projects/kite/owners", table).status() == status
+    }
+  })
+}
+
 // A customer is one project. Its first proposal goes through each kind of move and stays open.
 fn set_up_customer(name: Str) -> Customer {
   (lead, author, spare) = (sign_up(name), sign_up("{name}-author"), log_in(name))
