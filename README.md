@@ -99,7 +99,8 @@ A list takes `limit`, and `from` with the previous page's `next`. A write may ha
   then. The only other move that cancels it is their own objection.
 - A new table moves only the files whose reviewer may no longer review them. It leaves an approval
   alone, unless its reviewer gains a file or is left with none.
-- A person's time stands still outside their turn, and no move restarts a turn that goes on.
+- A person's time keeps pace with the clock during their turn, and stands still outside it. No move
+  restarts a turn that goes on.
 - A proposal is indexed under just those whose turn it is. An item of a list has the person's oldest
   task, the text of the entry that's recorded as its cause, and their time. A review or a merge
   is put down to the entry that made it due. Which later entries take its place is only tested, and
@@ -116,8 +117,9 @@ A list takes `limit`, and `from` with the previous page's `next`. A write may ha
   removed or reopened. A project is never removed, and keeps its lead.
 - Only the lead changes a project, nobody writes in another's name, no entry is changed or removed,
   and each change to a proposal has an entry. These four are also checked on every write.
-- A new table reaches a proposal before any move but a comment, and starts a pass over the project's
-  open proposals. That the pass reaches them all is only tested.
+- A proposal's reviewers are ones that its project's table allows, when it's posted and after any
+  move but a comment. A new table starts a pass over the project's open proposals. That the pass
+  reaches them all is only tested.
 
 The proofs are about calls that return, so they don't rule out a request that fails with a 500. They
 take the library's word for the store and for who is signed in.

@@ -28,6 +28,17 @@ spec fn is_fully_approved(review: Review, ownership: Ownership) -> Bool {
   }
 }
 
+// Whatever starts or changes a review leaves it in line with the project's own table.
+pub spec fn reviews_follow_the_table(before: State, after: State) -> Bool {
+  every key: ProposalKey {
+    if after.proposals.row(key) is some(proposal)
+        and not (before.proposals.row(key) is some(was)
+          and identical(proposal.review, was.review)) {
+      before.projects.row(key.0) is some(project) and proposal.review.follows(project.ownership)
+    }
+  }
+}
+
 // Nobody else's change makes a file count as approved by a person.
 pub spec fn approvals_are_not_forged(before: State, after: State, by: Str) -> Bool {
   every key: ProposalKey {

@@ -202,6 +202,7 @@ pub State is saved_state.Stored {
     // Only the tests that break a rule on purpose skip these.
     if not tx.skips_proof {
       proved require proved_rules.merges_are_approved(before, after)
+      proved require proved_rules.reviews_follow_the_table(before, after)
       proved require proved_rules.approvals_are_not_forged(before, after, tx.user_id)
       proved require proved_rules.approvals_are_not_lost(before, after)
       proved require proved_rules.authors_are_not_forged(before, after, tx.user_id)

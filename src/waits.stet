@@ -24,6 +24,7 @@ pub proof fn time_builds_up_only_in_a_turn(watch: Stopwatch, from: Moment, until
   claim if watch.running_since is none { watch.total(until) == watch.total(from) }
   claim if watch.running_since is some(start) and start <= from {
     watch.this_turn(until) == watch.this_turn(from) + (until - from)
+      and watch.total(until) == watch.total(from) + (until - from)
   }
 
   claim watch.total(until) >= watch.total(from)
