@@ -1,6 +1,14 @@
 # Notes
 
 ## Open questions about the spec
+- **May an author get rid of a reviewer who objects?** They can. Removing that reviewer's files drops
+  them and their objection, and if the files are added again they may go to another maintainer, who
+  can approve. The alternative is to give a file that comes back to the reviewer who last had it.
+- **May a lead merge their own work unreviewed?** They can, by emptying the table first, which drops
+  any objections too. The alternative is that an objection outlasts its reviewer's files.
+- **Should signing up stay open to all?** It is, at 600 accounts an hour from one address. Quotas are
+  per account, so many accounts can still fill the server's memory, or a maintainer's list faster
+  than their own quota lets them close it. The alternative is invitations, or letting a lead ban.
 - **Who has the last move?** Once all have approved, it's the author's turn to merge. Their
   reviewers and the project's lead may record the merge too.
 - **Which are a reviewer's files, if a folder has several maintainers?** Each file is given to one
@@ -28,6 +36,7 @@
    the author is the only one who maintains it. I never review my own work.
 7. Nobody speaks in my name, and what was said is never changed or lost.
 8. While I'm a reviewer, other people's questions and objections can't crowd out mine.
+9. Whatever is stored for a project or a discussion counts against somebody's daily quota.
 
 ## Other rules
 - A new ownership table reaches open proposals one at a time, just after it's saved, and always

@@ -128,7 +128,8 @@ take the library's word for the store and for who is signed in.
 file, each time that they're chosen.
 
 **Only tested,** besides what's named above: that the set of reviewers is small (nobody who's added
-is spare, but it may not be the smallest); how a request is read and a reply is written, including
-the size limits; and what happens in races, crashes and disk faults. Random discussions of several
-proposals in two projects are played against a plain model of the rules, and test/run.stet sends
-the built server its largest inputs.
+is spare, but it may not be the smallest); that a new file costs no approval if it could go to
+someone who has to review anyway; the count of the bytes that a person stores; how a request is read
+and a reply is written, including the size limits; and what happens in races, crashes and disk
+faults. Random discussions of several proposals in two projects are played against a plain model of
+the rules, and test/run.stet sends the built server its largest inputs.
