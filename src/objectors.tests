@@ -1,0 +1,77 @@
+// An author can't shed a reviewer who objects by taking a file out and adding it again.
+import json
+import server/scenarios { TestClient }
+import ./scenes { Kite, owners_table, post, propose, set_up_kite, with_server }
+
+with scenarios
+
+fn set_owners(lea: TestClient, net: Str) {
+  owners = owners_table(["net/ {net}", "doc/ ann", "ui/ bo"])
+  expect lea.put("/projects/kite/owners", owners).status() == 200
+}
+
+// Zed proposes these files. Ann has those in net/, but Bo would now be the first choice for them.
+fn set_up(files: Str = "ui/b.c net/a.c") -> Kite {
+  kite = set_up_kite()
+  set_owners(kite.lea, net: "ann")
+  expect propose(kite.zed, files).status() == 201
+  set_owners(kite.lea, net: "bo ann")
+  kite
+}
+
+fn object(reviewer: TestClient) {
+  expect post(reviewer, "objections", `{"text":"It leaks."}`).status() == 201
+}
+
+fn approve(reviewer: TestClient, seen: Int) {
+  expect post(reviewer, "approvals", json.object().put("seen", seen).finish()).status() == 201
+}
+
+fn revise(author: TestClient, add: Str = "", remove: Str = "") {
+  body = json.object().put("changed", add.words().list()).put("removed", remove.words().list())
+  expect post(author, "revisions", body.finish()).status() == 201
+}
+
+data Reviewer { name: Text, approved: Bool, files: List<Text> }
+data Duty { name: Text, task: Text, entry: Int }
+data Shown is json.Json { reviewers: List<Reviewer>, duties: List<Duty> }
+
+fn show(client: TestClient) -> Shown {
+  json.decode<Shown>(client.get("/projects/kite/proposals/1").body)
+}
+
+fn reviewers(client: TestClient) -> Text {
+  show(client).reviewers
+    .map(it => "{it.name}{if it.approved { " approved" } else { "" }}: {it.files.join(" ")}")
+    .join(", ")
+}
+
+test "a file that's removed and added again goes back to the one who objected" {
+  with_server(() => {
+    Kite { ann, bo, zed, .. } = set_up()
+    object(ann)
+    revise(zed, remove: "net/a.c")
+    expect ann.get("/inbox").int_at("items.size") == 0
+
+    revise(zed, add: "net/a.c")
+    expect reviewers(zed) == "bo: ui/b.c, ann: net/a.c"
+    inbox = ann.get("/inbox")
+    expect inbox.text_at("items.0.task") == "review" and inbox.int_at("items.0.comment.entry") == 4
+
+    approve(bo, seen: 4)
+    expect post(zed, "merge", `{}`).text_at("error") == "not_ready"
+    expect post(ann, "approvals", `{"seen":3}`).text_at("error") == "files_changed"
+    approve(ann, seen: 5)
+    expect post(zed, "merge", `{}`).text_at("status") == "merged"
+  })
+}
+
+test "a file that's renamed, in one revision or two, stays with the one who objected" {
+  revisions = each<List<(Str, Str)>>([("net/a2.c", "net/a.c")], [("net/a2.c", ""), ("", "net/a.c")])
+  with_server(() => {
+    Kite { ann, zed, .. } = set_up()
+    object(ann)
+    for (add, remove) in revisions { revise(zed, add, remove) }
+    expect reviewers(zed) == "bo: ui/b.c, ann: net/a2.c"
+  })
+}
