@@ -60,6 +60,7 @@ type Model {
   approved: Set<Who> = Set(),
   changed_in: List<Int> = [1, 1, 1, 1, 1],
   points: List<Point> = [],
+  objections: List<Who> = [],  // Who made each one, settled or not.
   called_by: List<Int> = [1, 1, 1, 1, 1],
   said: List<Said>,
   status: Text = "open",
@@ -124,6 +125,7 @@ fn Model.play(edit self, who: Who, step: Step, choice: Choice) {
     :ask(to) => @points.push(Point { entry: @said.size, is_objection: false, by: who, to })
     :object => {
       @points.push(Point { entry: @said.size, is_objection: true, by: who, to: @author })
+      @objections.push(who)
       @approved.swap_remove(who)
     }
     :answer(entry) => {
@@ -138,7 +140,13 @@ fn Model.play(edit self, who: Who, step: Step, choice: Choice) {
     :revise(changed, removed) => {
       touched =
         (changed + removed).filter(file => @files.has(file)).filter_map(file => @files[file])
-      @place(changed.filter(file => not @files.has(file)), choice, touched)
+      added = changed.filter(file => not @files.has(file))
+      objectors = Map.of(added, file => (file, @objector_for(file, removed, choice.project)))
+      @place(added.filter(file => objectors[file] is none), choice, touched)
+      for file, objector in objectors {
+        if objector is not none { @files[file] = objector }
+      }
+
       affected = (changed + removed).filter_map(file => @files[file])
       @files.retain((file, _) => not removed.has(file))
       for reviewer in affected { @drop_objections(reviewer) }
@@ -147,6 +155,13 @@ fn Model.play(edit self, who: Who, step: Step, choice: Choice) {
     :merge => @status = "merged"
     :close => @status = "closed"
   }
+}
+
+// Returns the objector who gets a file that a revision adds, if any may review it.
+fn Model.objector_for(self, added: File, removed: [File], project: Project) -> Who? {
+  able = @objections.filter(who => project.candidates(added, @author).has(who))
+  able.first_where(who => @files.all((file, reviewer) => reviewer != who or removed.has(file)))
+    else able.first()
 }
 
 // Whom the server chose for each file, and what it had to go by.
@@ -269,6 +284,18 @@ fn Model.any_step(self) -> (Who, Step) {
     }
     10 | 11 if @is_ready() => (author, :merge)
     else => (reviewer, :approve(@said.size))
+  }
+}
+
+// A step that keeps the proposal open, and is likely to be an objection or to add or remove a file.
+fn Model.any_step_of_a_dispute(self) -> (Who, Step) {
+  reviewer = sim.one_of(@files.values()) else @author
+  removed = some_of(@files.keys(), Sim.below(4))
+  match Sim.below(6) {
+    0 => (reviewer, :object)
+    1 => (reviewer, :approve(@said.size))
+    else =>
+      (@author, :revise(some_of(File.all, Sim.below(4)).filter(it => not removed.has(it)), removed))
   }
 }
 
@@ -415,8 +442,12 @@ fn World.make_any_move(edit self) {
   var at = Sim.below(@proposals.size)
   if @proposals[at].status != "open" { at = Sim.below(@proposals.size) }
 
+  (who, step) = @proposals[at].any_step()
+  @make_move(at, who, step)
+}
+
+fn World.make_move(edit self, at: Int, who: Who, step: Step) {
   model = @proposals[at]
-  (who, step) = model.any_step()
   status = model.send(@clients[Int(who)], step).status()
   if not model.allows(who, step, @projects[model.project].lead) {
     expect 400 <= status < 500
@@ -467,6 +498,27 @@ test "everyone's list agrees with a plain model" (_seed: u32) with scenarios {
         1 => world.add_proposal(project)
         2..=4 => world.change_table(project, 2)
         else => world.make_any_move()
+      }
+
+      world.pass_an_hour()
+      world.compare()
+    }
+  })
+}
+
+test "files that come and go while reviewers object are placed as the model says" (_seed: u32)
+    with scenarios {
+  set_time_limit(5m)
+  with_server(() => {
+    var world = World { clients: Who.all.map(who => sign_up(who.name)) }
+    world.add_project("kite", :lea)
+    world.add_proposal("kite")
+    for _ in 0..60 {
+      if Sim.below(5) == 0 {
+        world.change_table("kite", 2)
+      } else {
+        (who, step) = world.proposals[0].any_step_of_a_dispute()
+        world.make_move(0, who, step)
       }
 
       world.pass_an_hour()
