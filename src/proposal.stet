@@ -117,6 +117,15 @@ pub fn Proposal.apply(
     }
   }
 
+  // A person is an objector from their first objection on.
+  claim if succeeds {
+    every person: Person {
+      first = (old @review).objectors.get(person)
+      is_new = first is none and move is :object and by == person
+      @review.objectors.get(person) == if is_new { some(@last_entry) } else { first }
+    }
+  }
+
   // Only a revision changes the files.
   claim if move is not :revise(_, _) { @review.files == old @review.files }
   claim if succeeds and move is :revise(changed, removed) {
@@ -234,6 +243,7 @@ pub fn Proposal.reassign(
   claim @review.dates_new_files(old @review, @last_entry)
   claim @review.keeps_threads_of_those_who_stay(old @review)
   claim @review.blames_new_duties_on(@last_entry, old @review)
+  claim identical(@review.objectors, old @review.objectors)
 
   if not @review.reassign(ownership, @last_entry + 1, load) { return false }
   @last_entry += 1

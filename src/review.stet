@@ -35,6 +35,51 @@ pub type Review {
   pub readonly files: List<File> = [],
   pub readonly reviewers: Map<Person, Reviewer> = Map(),
   pub readonly threads: List<Thread> = [],
+  // All who have ever objected, each with their first objection.
+  pub readonly objectors: Map<Person, EntryNumber> = Map(),
+  last_move: EntryNumber = 1,
+}
+  claim not @reviewers.has(@author)
+  claim every file in @files {
+    if file.reviewer is some(person) { @reviewers.has(person) }
+  }
+  // allow(slow-guard): there are at most `max_files` of each.
+  claim every person, _ in @reviewers {
+    any file in @files { file.reviewer == person }
+  }
+  claim every thread in @threads { thread.by == @author or @reviewers.has(thread.by) }
+  claim every thread in @threads { thread.to == @author or @reviewers.has(thread.to) }
+  claim every thread in @threads {
+    if thread.kind is :objection { @objectors.has(thread.by) }
+  }
+  claim if @status is :merged {
+    @threads.is_empty() and every _, reviewer in @reviewers { reviewer.has_approved }
+  }
+
+pub Review is store.Row {
+  version = 2
+
+  // The first version kept an objection only while it was open.
+  fn upgrade(take old: ReviewV1) -> Review {
+    ReviewV1 { author, status, files, reviewers, threads, last_move } = take old
+    var objectors = Map<Person, EntryNumber>()
+    for thread in threads {
+      if thread.kind is :objection and not objectors.has(thread.by) {
+        objectors[thread.by] = thread.entry
+      }
+    }
+
+    Review { author, status, files, reviewers, threads, objectors, last_move }
+  }
+}
+
+// A Review as it was saved before it had `objectors`.
+type ReviewV1 {
+  author: Person,
+  status: Status = :open,
+  files: List<File> = [],
+  reviewers: Map<Person, Reviewer> = Map(),
+  threads: List<Thread> = [],
   last_move: EntryNumber = 1,
 }
   claim not @reviewers.has(@author)
@@ -51,7 +96,7 @@ pub type Review {
     @threads.is_empty() and every _, reviewer in @reviewers { reviewer.has_approved }
   }
 
-pub Review is store.Row
+pub ReviewV1 is store.Row
 
 // `load` counts the other proposals that a person is reviewing.
 pub fn Review.new(
@@ -60,7 +105,7 @@ pub fn Review.new(
   ownership: Ownership,
   load: fn(Str) -> Int,
 ) -> Review {
-  claim result.author == author and result.status is :open
+  claim result.author == author and result.status is :open and result.objectors.is_empty()
   claim every person: Person { not result.has_approved(person) }
   claim every path in paths {
     any file in result.files { file.path == path }
@@ -209,6 +254,10 @@ fn Review.open_thread(edit self, take thread: Thread) {
 
   has_one = @threads.any(other => other.by == thread.by and other.kind == thread.kind)
   if has_one and @threads.size >= max_shared_threads { fail Refusal.too_many_open }
+  if thread.kind is :objection and not @objectors.has(thread.by) {
+    @objectors[thread.by] = thread.entry
+  }
+
   @last_move = thread.entry
   @threads.push(thread)
 }
@@ -271,6 +320,7 @@ pub fn Review.revise(
   claim if succeeds { @keeps_unaffected_approvals(old self, changed, removed) }
   claim @approvals_cover_no_new_files(old self)
   claim @blames_new_duties_on(entry, old self)
+  claim identical(@objectors, old @objectors)
   claim if (old self).has_threads_in_order() { @has_threads_in_order() }
 
   claim if succeeds {
@@ -381,6 +431,7 @@ pub fn Review.reassign(
   claim @keeps_threads_of_those_who_stay(old self)
   claim @dates_new_files(old self, entry)
   claim @blames_new_duties_on(entry, old self)
+  claim identical(@objectors, old @objectors)
   claim if (old self).follows(ownership) { not result }
   claim result or identical(self, old self)
 
