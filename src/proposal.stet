@@ -130,6 +130,7 @@ pub fn Proposal.apply(
   claim if move is not :revise(_, _) { @review.files == old @review.files }
   claim if succeeds and move is :revise(changed, removed) {
     @review.keeps_unaffected_approvals(old @review, changed, removed)
+      and @review.gives_new_files_to_objectors(old @review, removed, ownership)
   }
 
   // An approval has to have seen the last revision of its reviewer's files.

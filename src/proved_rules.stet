@@ -78,6 +78,41 @@ pub spec fn approvals_are_not_lost(before: State, after: State) -> Bool {
   }
 }
 
+// Whoever's objection is saved becomes an objector, and stays one. Nobody else can make them one.
+pub spec fn objectors_are_remembered(before: State, after: State, by: Str) -> Bool {
+  every key: ProposalKey {
+    if after.proposals.row(key) is some(proposal) {
+      every person: Person {
+        has_objected = before.proposals.row(key) is some(was) and was.review.objectors.has(person)
+        entry_key = (key.0, key.1, proposal.last_entry)
+        objects_now = person == by
+          and before.entries.row(entry_key) is none
+          and after.entries.row(entry_key) is some(entry)
+          and entry.event is :moved(:object)
+        proposal.review.objectors.has(person) == (has_objected or objects_now)
+      }
+    }
+  }
+}
+
+// A new file that an objector may review never goes to someone who hasn't objected.
+pub spec fn objectors_are_not_shed(before: State, after: State) -> Bool {
+  every key: ProposalKey {
+    if before.proposals.row(key) is some(was)
+        and after.proposals.row(key) is some(proposal)
+        and before.projects.row(key.0) is some(project) {
+      every file in proposal.review.files {
+        every objector, _ in was.review.objectors {
+          if not was.review.has_path(file.path)
+              and project.ownership.may_review(objector, file.path, was.review.author) {
+            file.reviewer is some(person) and was.review.objectors.has(person)
+          }
+        }
+      }
+    }
+  }
+}
+
 // A proposal's author is the one who posted it, and nobody else takes a file out of it.
 pub spec fn authors_are_not_forged(before: State, after: State, by: Str) -> Bool {
   every key: ProposalKey {

@@ -356,6 +356,8 @@ pub fn Review.revise(
     every file in @files { (old @files).has(file) or @is_well_placed(file, ownership) }
   }
 
+  claim @gives_new_files_to_objectors(old self, removed, ownership)
+
   @check_open()
   if by != @author { fail Refusal.not_author }
   touched = @files.filter(file => changed.has(file.path) or removed.has(file.path))
@@ -369,6 +371,35 @@ pub fn Review.revise(
   prove every person: Person {
     recalled.has(person) == @is_affected(person, old self, changed, removed)
   }
+}
+
+// The rule for objectors, as README.md gives it. `removed` is the revision's.
+pub spec fn Review.gives_new_files_to_objectors(
+  self,
+  earlier: Review,
+  removed: Set<FilePath>,
+  ownership: Ownership,
+) -> Bool {
+  every file in @files {
+    every objector, _ in earlier.objectors {
+      if not earlier.has_path(file.path) and ownership.may_review(objector, file.path, @author) {
+        file.reviewer is some(person) and earlier.ranks_no_lower(person, objector, removed)
+      }
+    }
+  }
+}
+
+// Both are objectors. One who's left with no file comes first, and then the first to object.
+spec fn Review.ranks_no_lower(self, person: Str, other: Str, removed: Set<FilePath>) -> Bool {
+  has_file = any file in @files { file.reviewer == person and not removed.has(file.path) }
+  other_has_file = any file in @files { file.reviewer == other and not removed.has(file.path) }
+  @objectors.has(person)
+    and @objectors.has(other)
+    and if has_file == other_has_file {
+      @objectors[person] <= @objectors[other]
+    } else {
+      other_has_file
+    }
 }
 
 // Returns the paths that a revision adds to the proposal, or fails if it makes no sense.
