@@ -1,9 +1,6 @@
 # Notes
 
 ## Open questions about the spec
-- **May an author get rid of a reviewer who objects?** They can. Removing that reviewer's files drops
-  them and their objection, and if the files are added again they may go to another maintainer, who
-  can approve. The alternative is to give a file that comes back to the reviewer who last had it.
 - **May a lead merge their own work unreviewed?** They can, by emptying the table first, which drops
   any objections too. The alternative is that an objection outlasts its reviewer's files.
 - **Should signing up stay open to all?** It is, at 600 accounts an hour from one address. Quotas are
@@ -37,6 +34,9 @@
 7. Nobody speaks in my name, and what was said is never changed or lost.
 8. While I'm a reviewer, other people's questions and objections can't crowd out mine.
 9. Whatever is stored for a project or a discussion counts against somebody's daily quota.
+10. Once I've objected to a proposal, a file that a revision adds to it, and that I may review,
+    never goes to someone who hasn't objected.
+11. Having objected never gives me a file that the table doesn't let me review.
 
 ## Other rules
 - A new ownership table reaches open proposals one at a time, just after it's saved, and always
@@ -44,9 +44,12 @@
   Whoever gains a file has to approve again. The move is a `reassignment` entry, with no `by`.
 - A reviewer who is left with no files drops out, along with their open questions and objections
   and the questions put to them. Their time is kept.
-- A file that a revision adds, or a table moves, goes to someone who has to review anyway, if one
-  maintains it. That includes a reviewer whose files the same revision removes, as in a rename.
-  Otherwise a reviewer who has approved is asked again, sooner than a new one is added.
+- A file that a table moves, or that a revision adds and no objector may review, goes to someone who
+  has to review anyway, if one maintains it. That includes a reviewer whose files the same revision
+  removes, as in a rename. Otherwise a reviewer who has approved is asked again, sooner than a new
+  one is added. The files that go to objectors don't count in that choice.
+- In data that was saved before objectors were recorded, they're those whose objections were open,
+  in the order of those objections. One that had been settled by then doesn't count.
 - "Least busy" means reviewing the fewest open proposals, in all projects. Then the table's order decides.
 - If the lead is the author, and nobody else maintains a file, it needs no review, and is listed in
   `unreviewed_files`.

@@ -50,6 +50,21 @@ An open proposal can be waiting on several people at once:
 An answer settles one question or objection. A reviewer's objections are also settled when they
 approve, or when a revision changes their files. A plain comment never passes the turn.
 
+### After an objection
+
+An *objector* is anyone who has ever objected to the proposal, even if that's settled or withdrawn,
+or they have since approved or dropped out. The service can't tell a renamed file from a new one, so
+**a file that a revision adds goes to an objector, if the table lets one review it.** That comes
+before every other preference, even if it adds a reviewer or costs the objector their approval.
+
+If several may review it, those who have no file come first, not counting the files that the
+revision adds or removes. Among equals, it goes to the one who objected first. An objector who comes
+back is an ordinary reviewer who hasn't approved, and their old objections stay settled.
+
+The rule doesn't follow work into a file that the proposal already has, into a folder that the
+objector doesn't maintain, or into a new proposal. An author may still remove a file for good, and a
+file that a new table moves is placed without regard to objectors.
+
 ## Routes
 
 Bodies are JSON, and a field with a `?` may be left out. `P` is `/projects/:project/proposals/:number`.
@@ -83,6 +98,7 @@ A list takes `limit`, and `from` with the previous page's `next`. A write may ha
 - A person's stopwatch runs exactly when it's their turn.
 - The author isn't a reviewer. A merged proposal has every reviewer's approval, and no open
   question or objection.
+- Whoever has an objection open is an objector, even in data that an older version saved.
 
 **Proved of the code that follows one proposal:**
 - An open proposal is waiting on at least one person, and a finished one on nobody. The people and
@@ -94,7 +110,9 @@ A list takes `limit`, and `from` with the previous page's `next`. A write may ha
 - While a proposal is open, a reviewer's objection is refused only if they already have one open.
   So is a question between two who take part. The daily quota comes on top of that.
 - Each file goes to a maintainer of the nearest folder that has any besides the author, or else to
-  the lead, and never to the author. Which of them gets it is only tested.
+  the lead, and never to the author. That holds for objectors too.
+- A file that a revision adds goes to an objector if one may review it, in the order given under
+  "After an objection". Which maintainer gets any other file is only tested.
 - A revision cancels a reviewer's approval if it edits, adds or removes a file of theirs, and only
   then. The only other move that cancels it is their own objection.
 - A new table moves only the files whose reviewer may no longer review them. It leaves an approval
@@ -111,6 +129,8 @@ A list takes `limit`, and `from` with the previous page's `next`. A write may ha
   that moment, lets review it. A file that nobody may review needs no approval.
 - Only a person's own request makes a file count as approved by them. Unless the table has moved a
   file, they lose that only to their own objection, or to a revision of their files.
+- Whoever objects stays an objector, and nobody else becomes one. A new file that an objector may
+  review never goes to someone who isn't one.
 - Nothing that's saved adds to anyone's time or takes any away. A comment, from anyone, changes no
   turn, approval or stopwatch.
 - A proposal's author is the one who posted it, and nobody else takes a file out of it. It's never
@@ -128,8 +148,9 @@ take the library's word for the store and for who is signed in.
 file, each time that they're chosen.
 
 **Only tested,** besides what's named above: that the set of reviewers is small (nobody who's added
-is spare, but it may not be the smallest); that a new file costs no approval if it could go to
-someone who has to review anyway; the count of the bytes that a person stores; how a request is read
-and a reply is written, including the size limits; and what happens in races, crashes and disk
-faults. Random discussions of several proposals in two projects are played against a plain model of
-the rules, and test/run.stet sends the built server its largest inputs.
+is spare, but it may not be the smallest); that a new file which no objector may review costs no
+approval if it could go to someone who has to review anyway; the order of the objectors in older
+data; the count of the bytes that a person stores; how a request is read and a reply is written,
+including the size limits; and what happens in races, crashes and disk faults. Random discussions of
+several proposals in two projects are played against a plain model of the rules, and test/run.stet
+sends the built server its largest inputs.

@@ -1,6 +1,6 @@
 // An author can't shed a reviewer who objects by taking a file out and adding it again.
 import json
-import server/scenarios { TestClient }
+import server/scenarios { kill, start, TestClient, wait }
 import ./scenes { Kite, owners_table, post, propose, set_up_kite, with_server }
 
 with scenarios
@@ -46,6 +46,10 @@ fn reviewers(client: TestClient) -> Text {
     .join(", ")
 }
 
+fn duties(client: TestClient) -> Text {
+  show(client).duties.map(it => "{it.name} {it.task} {it.entry}").join(", ")
+}
+
 test "a file that's removed and added again goes back to the one who objected" {
   with_server(() => {
     Kite { ann, bo, zed, .. } = set_up()
@@ -73,5 +77,97 @@ test "a file that's renamed, in one revision or two, stays with the one who obje
     object(ann)
     for (add, remove) in revisions { revise(zed, add, remove) }
     expect reviewers(zed) == "bo: ui/b.c, ann: net/a2.c"
+  })
+}
+
+test "an objector comes back after an answer and a restart, with their earlier time" {
+  with_server(() => {
+    Kite { ann, bo, zed, .. } = set_up()
+    approve(bo, seen: 1)
+    wait(1h)
+    object(ann)
+    wait(2h)
+    expect post(zed, "answers", `{"entry":3,"text":"It doesn't."}`).status() == 201
+    wait(4h)
+    revise(zed, remove: "net/a.c")
+    kill()
+    start([])
+    wait(8h)
+    revise(zed, add: "net/a.c")
+    wait(16h)
+
+    expect reviewers(zed) == "bo approved: ui/b.c, ann: net/a.c"
+    expect duties(zed) == "ann review 6"
+    expect ann.get("/inbox").int_at("items.0.total_seconds") / 60 == (1 + 4 + 16) * 60
+  })
+}
+
+test "an objector gets a new file even if it costs their approval" {
+  with_server(() => {
+    Kite { ann, zed, .. } = set_up("ui/b.c net/a.c doc/c.md")
+    object(ann)
+    revise(zed, remove: "net/a.c")
+    approve(ann, seen: 3)
+    revise(zed, add: "net/a.c")
+    expect reviewers(zed) == "bo: ui/b.c, ann: doc/c.md net/a.c"
+  })
+}
+
+test "an objector who has no file comes first, not counting what the revision adds or removes" {
+  revisions =
+    each<List<(Str, Str)>>([("", "net/a.c"), ("net/a.c", "")], [("net/b.c net/c.c", "net/a.c")])
+  with_server(() => {
+    Kite { ann, bo, zed, .. } = set_up()
+    object(bo)
+    object(ann)
+    for (add, remove) in revisions { revise(zed, add, remove) }
+    expect reviewers(zed) == "bo: ui/b.c, ann: {revisions[revisions.size - 1].0}"
+    expect duties(zed) == "zed address_objection 2, ann review {3 + revisions.size}"
+  })
+}
+
+test "among objectors who both have a file, the first to object gets a new one" {
+  with_server(() => {
+    Kite { ann, bo, zed, .. } = set_up()
+    object(bo)
+    object(ann)
+    revise(zed, add: "net/c.c")
+    expect reviewers(zed) == "bo: ui/b.c net/c.c, ann: net/a.c"
+    expect duties(zed) == "zed address_objection 3, bo review 4"
+  })
+}
+
+test "an objector gets no file that the table doesn't let them review" {
+  with_server(() => {
+    Kite { lea, ann, zed, .. } = set_up()
+    object(ann)
+    revise(zed, remove: "net/a.c")
+    set_owners(lea, net: "bo")
+    revise(zed, add: "net/a.c")
+    expect reviewers(zed) == "bo: ui/b.c net/a.c"
+  })
+}
+
+test "an objection to another proposal doesn't count" {
+  with_server(() => {
+    Kite { ann, zed, .. } = set_up()
+    _ = propose(zed, "doc/c.md")
+    expect ann.post("/projects/kite/proposals/2/objections", `{"text":"No."}`).status() == 201
+    revise(zed, remove: "net/a.c")
+    revise(zed, add: "net/a.c")
+    expect reviewers(zed) == "bo: ui/b.c net/a.c"
+  })
+}
+
+test "a file that a new table moves doesn't prefer an objector" {
+  with_server(() => {
+    Kite { lea, ann, zed, .. } = set_up()
+    object(ann)
+    for net in ["lea", "ann bo"] {
+      set_owners(lea, net)
+      wait(5s)
+    }
+
+    expect reviewers(zed) == "bo: ui/b.c net/a.c"
   })
 }

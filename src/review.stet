@@ -3,7 +3,7 @@ import server/store
 import ./ownership { FilePath, Ownership }
 import ./people { Person }
 import ./refusal { Refusal }
-import ./selection
+import ./selection { Rank }
 
 pub const max_files = 1_000
 
@@ -114,7 +114,7 @@ pub fn Review.new(
   claim result.follows(ownership)
 
   var review = Review { author }
-  review.set_files(review.assign(paths.keys(), Set(), ownership, load), Set(), 1)
+  review.set_files(review.assign(paths.keys(), Map(), Set(), ownership, load), Set(), 1)
   review
 }
 
@@ -361,7 +361,9 @@ pub fn Review.revise(
   @check_open()
   if by != @author { fail Refusal.not_author }
   touched = @files.filter(file => changed.has(file.path) or removed.has(file.path))
-  added = @assign(@added_paths(changed, removed), reviewers_of(touched), ownership, load)
+  ranks = @rank_objectors(removed)
+  added = @assign(@added_paths(changed, removed), ranks, reviewers_of(touched), ownership, load)
+  prove every file in added { @passes_over_no_objector(file, removed, ownership) }
   files = (@files + added).filter(file => not removed.has(file.path))
   recalled = reviewers_of(@files.filter(file => removed.has(file.path)))
     .union(reviewers_of(files.filter(file => changed.has(file.path))))
@@ -373,6 +375,20 @@ pub fn Review.revise(
   }
 }
 
+// A file that's added may be one that was objected to, under its old name or a new one. An objector
+// who's left with no file comes first, since they would otherwise be out of the review.
+fn Review.rank_objectors(self, removed: Set<FilePath>) -> Map<Person, Rank> {
+  claim every person: Person { result.has(person) == @objectors.has(person) }
+  claim every person, rank in result {
+    rank.0 == @keeps_a_file(person, removed) and rank.1 == @objectors[person]
+  }
+
+  staying = reviewers_of(@files.filter(file => not removed.has(file.path)))
+  Map.of_pairs(
+    @objectors.map<(Person, Rank)>((person, first) => (person, (staying.has(person), first)))
+  )
+}
+
 // The rule for objectors, as README.md gives it. `removed` is the revision's.
 pub spec fn Review.gives_new_files_to_objectors(
   self,
@@ -381,18 +397,26 @@ pub spec fn Review.gives_new_files_to_objectors(
   ownership: Ownership,
 ) -> Bool {
   every file in @files {
-    every objector, _ in earlier.objectors {
-      if not earlier.has_path(file.path) and ownership.may_review(objector, file.path, @author) {
-        file.reviewer is some(person) and earlier.ranks_no_lower(person, objector, removed)
-      }
+    earlier.has_path(file.path) or earlier.passes_over_no_objector(file, removed, ownership)
+  }
+}
+
+spec fn Review.passes_over_no_objector(
+  self,
+  file: File,
+  removed: Set<FilePath>,
+  ownership: Ownership,
+) -> Bool {
+  every objector, _ in @objectors {
+    if ownership.may_review(objector, file.path, @author) {
+      file.reviewer is some(person) and @ranks_no_lower(person, objector, removed)
     }
   }
 }
 
 // Both are objectors. One who's left with no file comes first, and then the first to object.
 spec fn Review.ranks_no_lower(self, person: Str, other: Str, removed: Set<FilePath>) -> Bool {
-  has_file = any file in @files { file.reviewer == person and not removed.has(file.path) }
-  other_has_file = any file in @files { file.reviewer == other and not removed.has(file.path) }
+  (has_file, other_has_file) = (@keeps_a_file(person, removed), @keeps_a_file(other, removed))
   @objectors.has(person)
     and @objectors.has(other)
     and if has_file == other_has_file {
@@ -400,6 +424,10 @@ spec fn Review.ranks_no_lower(self, person: Str, other: Str, removed: Set<FilePa
     } else {
       other_has_file
     }
+}
+
+spec fn Review.keeps_a_file(self, person: Str, removed: Set<FilePath>) -> Bool {
+  any file in @files { file.reviewer == person and not removed.has(file.path) }
 }
 
 // Returns the paths that a revision adds to the proposal, or fails if it makes no sense.
@@ -451,6 +479,8 @@ pub fn Review.reassign(
     any file in @files { file.path == was.path }
   }
 
+  claim every file in @files { (old self).has_path(file.path) }
+
   claim every file in @files {
     if file.reviewer is some(person) and @has_approved(person) {
       (old @files).has(file) and (old self).has_approved(person)
@@ -470,7 +500,7 @@ pub fn Review.reassign(
   misplaced = @files.filter(file => not @may_stay(file, ownership))
   if misplaced.is_empty() { return false }
 
-  moved = @assign(misplaced.map(file => file.path), Set(), ownership, load)
+  moved = @assign(misplaced.map(file => file.path), Map(), Set(), ownership, load)
   kept = @files.filter(file => @may_stay(file, ownership))
   @set_files(kept + moved, reviewers_of(moved), entry)
   true
@@ -603,11 +633,12 @@ fn Review.check_may_finish(self, by: Str, lead: Str) {
   if not @involves(by) and by != lead { fail Refusal.bystander }
 }
 
-// Finds a reviewer for each of these paths, among the present ones if it can. Those who are
-// `recalled` are about to lose their approval in any case.
+// Finds a reviewer for each of these paths: one who has a rank if it can, or else a present one.
+// Those who are `recalled` are about to lose their approval in any case.
 fn Review.assign(
   self,
   paths: [FilePath],
+  ranks: Map<Person, Rank>,
   recalled: Set<Person>,
   ownership: Ownership,
   load: fn(Str) -> Int,
@@ -619,12 +650,19 @@ fn Review.assign(
   }
 
   claim every file in result { @is_well_placed(file, ownership) }
+  claim every file in result {
+    every other, rank in ranks {
+      if ownership.may_review(other, file.path, @author) {
+        file.reviewer is some(person) and ranks.has(person) and ranks[person] <= rank
+      }
+    }
+  }
 
   // Another file would cancel an approval, so those who haven't given one come first.
   present = @reviewers.keys().sorted_by(person => @has_approved(person))
   approved = Set.of(present.filter(person => @has_approved(person) and not recalled.has(person)))
   seated = present.filter(person => not approved.has(person))
-  candidates = paths.map(path => ownership.reviewers_for(path, @author))
+  candidates = paths.map(path => selection.narrow(ownership.reviewers_for(path, @author), ranks))
   chosen = selection.choose(candidates, seated, approved, load)
   List.filled_by(paths.size, at => File { path: paths[at], reviewer: chosen[at] })
 }

@@ -5,6 +5,23 @@ import ./people { Person }
 // Those who may review one file.
 pub type Candidates = List<Person>
 
+// A person's right to a file ahead of other candidates. The lowest comes first.
+pub type Rank = (Bool, Int)
+
+// Leaves only the first in rank, or all of them if none has a rank.
+pub fn narrow(file: Candidates, ranks: Map<Person, Rank>) -> Candidates {
+  claim result.is_empty() == file.is_empty()
+  claim every person in result { file.has(person) }
+  claim every person in result {
+    every other in file {
+      if ranks.has(other) { ranks.has(person) and ranks[person] <= ranks[other] }
+    }
+  }
+
+  first = file.filter(person => ranks.has(person)).min_by(person => ranks[person]) else return file
+  [first]
+}
+
 // Returns a reviewer for each file, or none for one that has no candidates. Those in `seated` have
 // to review anyway, so they take all that they can. A file costs those in `approved` their
 // approval, so they take one only to save adding a reviewer. `load` counts a person's other
