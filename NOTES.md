@@ -1,26 +1,7 @@
 # Notes
 
 ## Open questions about the spec
-- **May a lead merge their own work unreviewed?** They can, by emptying the table first, which drops
-  any objections too. The alternative is that an objection outlasts its reviewer's files.
-- **Should signing up stay open to all?** It is, at 600 accounts an hour from one address. Quotas are
-  per account, so many accounts can still fill the server's memory, or a maintainer's list faster
-  than their own quota lets them close it. The alternative is invitations, or letting a lead ban.
-- **Who has the last move?** Once all have approved, it's the author's turn to merge. Their
-  reviewers and the project's lead may record the merge too.
-- **Which are a reviewer's files, if a folder has several maintainers?** Each file is given to one
-  reviewer, and theirs are the ones that they were given.
-- **Does an approval outlast a table that takes away all of a reviewer's files?** No. They drop
-  out, and have to approve again if a later table gives the files back.
-- **Who is a bystander?** Anyone but the author and the chosen reviewers, even a maintainer of the
-  same folder. A bystander can comment, but can't ask, object or approve.
-- **How does the service know what a revision changed?** The author lists the files. The service
-  never sees the code, so it takes their word.
-- **Who may take part?** Anyone may join, read every project and post to it. A lead may name anyone
-  as a maintainer without asking them, which puts proposals in that person's list. They can close those.
-- **Should a name prove who someone is?** It doesn't. Whoever asks first gets it, even if it's an
-  e-mail address or looks like another's, so a lead has to check with the person before naming them.
-  The alternative is to sign in by a confirmed address, or through the code's host.
+None.
 
 ## Rules that must always hold
 1. An open proposal is always waiting on somebody by name, and a finished one on nobody.
@@ -39,6 +20,25 @@
 11. Having objected never gives me a file that the table doesn't let me review.
 
 ## Other rules
+The owner has decided these:
+- A lead may merge their own work by emptying the table, which drops any objections too. The project
+  is theirs, and the discussion shows the reassignment.
+- A reviewer who is left with no files loses their approval, and has to approve again if they get
+  the files back.
+- Signing up is open to all, at 600 accounts an hour from one address, and quotas are per account.
+- A name proves nothing about who holds it. Whoever asks first gets it.
+- Anyone who has joined may read every project and post to it. A lead may name anyone as a
+  maintainer without asking them, which puts proposals in that person's list. They can close those.
+- Once all have approved, it's the author's turn to merge. Their reviewers and the project's lead
+  may record the merge too.
+- If a folder has several maintainers, each file is given to one, and a reviewer's files are the
+  ones that they were given.
+- A bystander is anyone but the author and the chosen reviewers, even a maintainer of the same
+  folder. A bystander can comment, but can't ask, object or approve.
+- The author lists the files that a revision changed. The service never sees the code, so it takes
+  their word.
+
+And these are the smaller ones:
 - A new ownership table reaches open proposals one at a time, just after it's saved, and always
   before any move but a comment. A file moves only if its reviewer may no longer review it.
   Whoever gains a file has to approve again. The move is a `reassignment` entry, with no `by`.

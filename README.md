@@ -34,6 +34,12 @@ Ann's list is now empty, and Zed's has her question:
       "other_duties": 0, "last_entry": 2, "since": "…", "this_turn_seconds": 0, "total_seconds": 0}],
      "next": null}
 
+Before you let others reach it:
+- **Signing up is open to all.** Quotas are per account, so many accounts can still fill the
+  server's memory, or a maintainer's list.
+- **A name proves nothing about who holds it.** Whoever asks first gets it, even if it's an e-mail
+  address or looks like another's. A lead should check with a person before naming them.
+
 ## Whose turn it is
 
 Each file goes to one maintainer of the nearest folder that has any besides the author, or else to
