@@ -7,7 +7,8 @@ None.
 1. An open proposal is always waiting on somebody by name, and a finished one on nobody.
 2. My list has every proposal where the next move is mine, and no others.
 3. A revision cancels my approval if it changes one of my files, and only then. Nothing else does,
-   but my own objection, or a new table that gives me another file or leaves me with none.
+   but my own objection, or a new table or a handover that gives me another file or leaves me with
+   none.
 4. My waiting time builds up only during my own turn, and nothing takes away what has built up.
 5. A bystander's comment changes nobody's turn and nobody's time.
 6. Nothing is merged until each file is approved by one of its maintainers, as it is now, unless
@@ -16,8 +17,13 @@ None.
 8. While I'm a reviewer, other people's questions and objections can't crowd out mine.
 9. Whatever is stored for a project or a discussion counts against somebody's daily quota.
 10. Once I've objected to a proposal, a file that a revision adds to it, and that I may review,
-    never goes to someone who hasn't objected.
+    never goes to someone who has neither objected nor taken over from an objector.
 11. Having objected never gives me a file that the table doesn't let me review.
+12. The service never picks me for a file while I'm away, if someone present may review it, unless
+    it's due to me as an objector.
+13. Only I say whether I'm away, and that moves no file and changes no turn, approval or time.
+14. A handover never settles an objection, and never makes a file count as approved.
+15. A handover moves only `from`'s files, and only to someone whom the table lets review them.
 
 ## Other rules
 The owner has decided these:
@@ -34,7 +40,8 @@ The owner has decided these:
 - If a folder has several maintainers, each file is given to one, and a reviewer's files are the
   ones that they were given.
 - A bystander is anyone but the author and the chosen reviewers, even a maintainer of the same
-  folder. A bystander can comment, but can't ask, object or approve.
+  folder. A bystander can comment, or take over from a reviewer who is away, but can't ask, object
+  or approve.
 - The author lists the files that a revision changed. The service never sees the code, so it takes
   their word.
 
@@ -42,12 +49,14 @@ And these are the smaller ones:
 - A new ownership table reaches open proposals one at a time, just after it's saved, and always
   before any move but a comment. A file moves only if its reviewer may no longer review it.
   Whoever gains a file has to approve again. The move is a `reassignment` entry, with no `by`.
-- A reviewer who is left with no files drops out, along with their open questions and objections
-  and the questions put to them. Their time is kept.
+  It passes over those who are away when it reaches the proposal.
+- A reviewer whom a revision or a table leaves with no files drops out, along with their open
+  questions and objections and the questions put to them. Their time is kept.
 - A file that a table moves, or that a revision adds and no objector may review, goes to someone who
-  has to review anyway, if one maintains it. That includes a reviewer whose files the same revision
-  removes, as in a rename. Otherwise a reviewer who has approved is asked again, sooner than a new
-  one is added. The files that go to objectors don't count in that choice.
+  has to review anyway, if one maintains it and isn't passed over as away. That includes a reviewer
+  whose files the same revision removes, as in a rename. Otherwise a reviewer who has approved is
+  asked again, sooner than a new one is added. The files that go to objectors don't count in that
+  choice.
 - In data that was saved before objectors were recorded, they're those whose objections were open,
   in the order of those objections. One that had been settled by then doesn't count.
 - "Least busy" means reviewing the fewest open proposals, in all projects. Then the table's order decides.
@@ -63,10 +72,12 @@ And these are the smaller ones:
 - Accounts and projects can't be renamed or deleted, and a project's lead doesn't change.
 - A path is relative, with no `.`, `..`, empty part, backslash or byte below a space. Case matters.
 - Once a proposal has 200 open questions and objections, a person may ask only if they have no
-  question open, and object only if they have no objection open.
+  question open, and object only if they have no objection open. Those that a handover gave them count
+  as theirs, and they may withdraw them.
 - Sizes: 1,000 files in a proposal; 1,024 bytes in a path, 16,000 in a text and 200 characters in a
   title; 2,000 folders and 1,000 people in a table, with 20 for a folder. A project's name is up to
   64 lower-case letters, digits, dashes or underscores.
 - Quotas: a person may lead 100 projects, and write 2,000 entries in 24 hours. They may also store
   50 MB in a day, which starts with their first write. What a new table adds to open proposals counts
-  against the lead. A restart of the server clears that count.
+  against the lead. A restart of the server clears that count. No quota keeps a person from going
+  away or coming back.
