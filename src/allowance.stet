@@ -35,8 +35,8 @@ fn payer_of(before: State, after: State, tx: Tx) -> Person? {
 }
 
 fn bytes_added(before: State, after: State) -> Int {
-  // A new table won't compile until it's listed here.
-  State { projects, proposals, entries, sweeps: _, usage: _ } = after
+  // A new table won't compile until it's listed here. `away` can't outgrow the accounts.
+  State { projects, proposals, entries, sweeps: _, away: _, usage: _ } = after
 
   Int(
     projects.total_change(before.projects, row => size_of(row))

@@ -92,6 +92,7 @@ test "a lead can't add entries without end by changing the table" with scenarios
     expect 1 <= tables < 40
     expect zed.get("/projects/kite/proposals/301").int_at("last_entry") == 1 + tables
     expect scenes.log_in("lea").post("/logout", "").status() == 204
+    for is_away in [true, false] { scenes.set_away(lea, is_away) }
   })
 }
 

@@ -10,6 +10,7 @@ import server/http
 import server/members
 import server/saved_state
 import ./accounts
+import ./away
 import ./discussion
 import ./inbox
 import ./moves
@@ -19,6 +20,7 @@ import ./state { database }
 
 fn add_routes(edit router: http.Router<Text>) {
   accounts.add_routes(edit router)
+  away.add_routes(edit router)
   projects.add_routes(edit router)
   proposals.add_routes(edit router)
   moves.add_routes(edit router)

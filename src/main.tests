@@ -71,7 +71,7 @@ test "a proposal gets reviewers for its files, and waits on them" with scenarios
 
     shown = lea.get("/projects/kite/proposals/1")
     expect shown.json_at("reviewers.0")
-      == `{"name":"ann","approved":false,"files":["net/a","docs/a"]}`
+      == `{"name":"ann","away":false,"approved":false,"files":["net/a","docs/a"]}`
     expect shown.json_at("duties.1") == `{"name":"lea","task":"review","entry":1}`
     expect shown.int_at("reviewers.size") == 2 and shown.int_at("times.0.total_seconds") == 7_200
     expect propose(lea, "README").json_at("unreviewed_files") == `["README"]`

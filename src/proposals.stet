@@ -11,7 +11,7 @@ import ./paging { Paging }
 import ./people { name_of }
 import ./proposal { Proposal }
 import ./review { max_files, Status, Task }
-import ./state { database, EntryText, ProposalKey, snapshot }
+import ./state { database, EntryText, ProposalKey, snapshot, State }
 
 pub fn add_routes(edit router: http.Router<Text>) {
   router.read("GET /projects/:project/proposals", list)
@@ -29,18 +29,18 @@ fn create(caller: SignedIn<Text>, request: Request, project: Str, new: NewPropos
   database.write(request, caller, (state, tx) => {
     key = changes.propose(edit state, tx, project, new.title, new.text, Set.of(new.files))
     proposal = state.proposals.get(key) else panic("it was just saved")
-    Created(view(tx.members, key, proposal, tx.now)).respond()
+    Created(view(state, tx.members, key, proposal, tx.now)).respond()
   })
 }
 
 fn show(_: SignedIn<Text>, project: Str, number: Int) -> ProposalView {
   (state, members) = snapshot()
   key: ProposalKey = (project, number)
-  view(members, key, error.found(state.proposals.get(key)), Clock.now())
+  view(state, members, key, error.found(state.proposals.get(key)), Clock.now())
 }
 
 data DutyView { name: Text, task: Task, entry: Int }
-data ReviewerView { name: Text, approved: Bool, files: List<Text> }
+data ReviewerView { name: Text, away: Bool, approved: Bool, files: List<Text> }
 data TimeView { name: Text, this_turn_seconds: Int, total_seconds: Int }
 
 data ProposalView is Json {
@@ -55,7 +55,13 @@ data ProposalView is Json {
   times: List<TimeView>,
 }
 
-fn view(members: Members, key: ProposalKey, proposal: Proposal, now: Moment) -> ProposalView {
+fn view(
+  state: State,
+  members: Members,
+  key: ProposalKey,
+  proposal: Proposal,
+  now: Moment,
+) -> ProposalView {
   review = proposal.review
   ProposalView {
     number: key.1,
@@ -68,6 +74,7 @@ fn view(members: Members, key: ProposalKey, proposal: Proposal, now: Moment) -> 
     }),
     reviewers: review.reviewers.map((person, reviewer) => ReviewerView {
       name: name_of(members, person),
+      away: state.away.has(person),
       approved: reviewer.has_approved,
       files: review.files.filter_map(file => if file.reviewer == person {
         file.path
@@ -85,7 +92,15 @@ fn view(members: Members, key: ProposalKey, proposal: Proposal, now: Moment) -> 
 }
 
 data Filter is http.Query { status: Status = :open }
-data Summary { number: Int, title: Text, author: Text, waiting_on: List<Text> }
+
+data Summary {
+  number: Int,
+  title: Text,
+  author: Text,
+  waiting_on: List<Text>,
+  waiting_on_away: List<Text>,
+}
+
 data Summaries { proposals: List<Summary>, next: Text? }
 Summaries is Json { writes_null = true }
 
@@ -99,6 +114,9 @@ fn list(_: SignedIn<Text>, project: Str, filter: Filter, paging: Paging) -> Summ
     title: proposal.title,
     author: name_of(members, proposal.review.author),
     waiting_on: proposal.waits.people().map(person => name_of(members, person)),
+    waiting_on_away: proposal.waits.people()
+      .filter(person => state.away.has(person))
+      .map(person => name_of(members, person)),
   })
 
   Summaries { proposals: page.items, next: page.next }

@@ -51,3 +51,41 @@ pub fn propose(author: TestClient, files: Str, project: Str = "kite") -> Reply {
 pub fn post(client: TestClient, route: Str, body: Str) -> Reply {
   client.post("/projects/kite/proposals/1/{route}", body)
 }
+
+pub data Team {
+  lea: TestClient,
+  ann: TestClient,
+  bob: TestClient,
+  cyd: TestClient,
+  zed: TestClient,
+}
+
+// Sets up another "kite", to which Zed has proposed these files. Ann has those in net/ and doc/,
+// and Cyd those in ui/. Bob and Cyd have since become maintainers of net/ too.
+pub fn set_up_team(files: Str = "net/a.c ui/b.c") -> Team {
+  lea = sign_up("lea")
+  team = Team {
+    lea,
+    ann: sign_up("ann"),
+    bob: sign_up("bob"),
+    cyd: sign_up("cyd"),
+    zed: sign_up("zed"),
+  }
+
+  expect lea.post("/projects", `{"name":"kite"}`).status() == 201
+  set_net_maintainers(lea, "ann")
+  expect propose(team.zed, files).status() == 201
+  set_net_maintainers(lea, "ann bob cyd")
+  team
+}
+
+pub fn set_net_maintainers(lea: TestClient, names: Str) {
+  owners = owners_table(["net/ {names}", "doc/ ann", "ui/ cyd"])
+  expect lea.put("/projects/kite/owners", owners).status() == 200
+}
+
+pub fn set_away(client: TestClient, is_away: Bool) {
+  body = json.object().put("away", is_away).finish()
+  reply = client.put("/away", body)
+  expect reply.status() == 200 and reply.body == body
+}

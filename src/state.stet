@@ -109,12 +109,16 @@ pub SweepIndexes is store.Indexes<Text, Sweep> {
   }
 }
 
+// A person has one of these for as long as they're away.
+pub data Absence {}
+
 pub type State {
   pub projects: store.Table<Text, Project, store.InMemory, ProjectIndexes> = store.Table(),
   pub proposals: store.Table<ProposalKey, Proposal, store.InMemory, ProposalIndexes> =
     store.Table(),
   pub entries: store.Table<EntryKey, Entry, store.InMemory, EntryIndexes> = store.Table(),
   pub sweeps: store.Table<Text, Sweep, store.InMemory, SweepIndexes> = store.Table(),
+  pub away: store.Table<Person, Absence> = store.Table(),
   pub usage: store.Table<Person, Usage, store.Unsaved> = store.Table(),
 }
 
@@ -137,7 +141,7 @@ pub State is saved_state.Stored {
 
   fn rules(before: State, after: State, edit tx: Tx) {
     // A new table won't compile until it's listed here.
-    State { projects, proposals, entries, sweeps: _, usage } = after
+    State { projects, proposals, entries, sweeps, away, usage } = after
 
     only_lead = projects.all_old_rows(
       before.projects,
@@ -176,6 +180,10 @@ pub State is saved_state.Stored {
     kept_is_signed = tx.keeps_rule("nobody writes in another's name", is_signed)
     proved require kept_is_signed
 
+    is_own = away.all_changes(before.away, (person, _, _) => person == tx.user_id)
+    kept_is_own = tx.keeps_rule("nobody says whether another is away", is_own)
+    proved require kept_is_own
+
     within_quota = entries.all_new_values(
       before.entries,
       entry => entry.by,
@@ -192,10 +200,15 @@ pub State is saved_state.Stored {
       message: "You have written too much in the last 24 hours.",
     )
 
-    // A sweep has no user, so it runs to its end even if that takes its lead over the limit.
+    // A sweep has no user, so it runs to its end even if that takes its lead over the limit. They
+    // may still go away or come back.
+    touches_no_project = projects.all_changes(before.projects, (_, _, _) => false)
+      and proposals.all_changes(before.proposals, (_, _, _) => false)
+      and entries.all_changes(before.entries, (_, _, _) => false)
+      and sweeps.all_changes(before.sweeps, (_, _, _) => false)
     tx.guard_rule(
       "a person stores a limited number of bytes a day",
-      (usage.get(tx.user_id)?.bytes else 0) <= allowance.max_daily_bytes,
+      touches_no_project or (usage.get(tx.user_id)?.bytes else 0) <= allowance.max_daily_bytes,
       message: "You have stored too much today.",
     )
 

@@ -66,6 +66,11 @@ test "nobody writes in another's name" {
   expect not is_allowed("bo", state => state.entries.put(("kite", 1, 2), forged))
 }
 
+test "nobody says whether another is away" {
+  expect is_allowed("bo", state => state.away.put("bo", Absence {}))
+  expect not is_allowed(each("lea", ""), state => state.away.put("bo", Absence {}))
+}
+
 fn add_entries(edit state: State, count: Int, age: Duration) {
   for i in 0..count { add_entry(edit state, 1, 2 + i, "bo", age) }
 }
