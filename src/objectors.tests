@@ -1,7 +1,9 @@
 // An author can't shed a reviewer who objects by taking a file out and adding it again.
-import json
 import server/scenarios { kill, start, TestClient, wait }
-import ./scenes { Kite, owners_table, post, propose, set_up_kite, with_server }
+import ./scenes {
+  approve, duties, Kite, object, owners_table, post, propose, reviewers, revise, set_up_kite,
+  with_server,
+}
 
 with scenarios
 
@@ -17,37 +19,6 @@ fn set_up(files: Str = "ui/b.c net/a.c") -> Kite {
   expect propose(kite.zed, files).status() == 201
   set_owners(kite.lea, net: "bo ann")
   kite
-}
-
-fn object(reviewer: TestClient) {
-  expect post(reviewer, "objections", `{"text":"It leaks."}`).status() == 201
-}
-
-fn approve(reviewer: TestClient, seen: Int) {
-  expect post(reviewer, "approvals", json.object().put("seen", seen).finish()).status() == 201
-}
-
-fn revise(author: TestClient, add: Str = "", remove: Str = "") {
-  body = json.object().put("changed", add.words().list()).put("removed", remove.words().list())
-  expect post(author, "revisions", body.finish()).status() == 201
-}
-
-data Reviewer { name: Text, approved: Bool, files: List<Text> }
-data Duty { name: Text, task: Text, entry: Int }
-data Shown is json.Json { reviewers: List<Reviewer>, duties: List<Duty> }
-
-fn show(client: TestClient) -> Shown {
-  json.decode<Shown>(client.get("/projects/kite/proposals/1").body)
-}
-
-fn reviewers(client: TestClient) -> Text {
-  show(client).reviewers
-    .map(it => "{it.name}{if it.approved { " approved" } else { "" }}: {it.files.join(" ")}")
-    .join(", ")
-}
-
-fn duties(client: TestClient) -> Text {
-  show(client).duties.map(it => "{it.name} {it.task} {it.entry}").join(", ")
 }
 
 test "a file that's removed and added again goes back to the one who objected" {

@@ -52,6 +52,37 @@ pub fn post(client: TestClient, route: Str, body: Str) -> Reply {
   client.post("/projects/kite/proposals/1/{route}", body)
 }
 
+pub fn object(reviewer: TestClient) {
+  expect post(reviewer, "objections", `{"text":"It leaks."}`).status() == 201
+}
+
+pub fn approve(reviewer: TestClient, seen: Int) {
+  expect post(reviewer, "approvals", json.object().put("seen", seen).finish()).status() == 201
+}
+
+pub fn revise(author: TestClient, add: Str = "", remove: Str = "") {
+  body = json.object().put("changed", add.words().list()).put("removed", remove.words().list())
+  expect post(author, "revisions", body.finish()).status() == 201
+}
+
+data Reviewer { name: Text, approved: Bool, files: List<Text> }
+data Duty { name: Text, task: Text, entry: Int }
+data Shown is Json { reviewers: List<Reviewer>, duties: List<Duty> }
+
+fn show(client: TestClient) -> Shown {
+  json.decode<Shown>(client.get("/projects/kite/proposals/1").body)
+}
+
+pub fn reviewers(client: TestClient) -> Text {
+  show(client).reviewers
+    .map(it => "{it.name}{if it.approved { " approved" } else { "" }}: {it.files.join(" ")}")
+    .join(", ")
+}
+
+pub fn duties(client: TestClient) -> Text {
+  show(client).duties.map(it => "{it.name} {it.task} {it.entry}").join(", ")
+}
+
 pub data Team {
   lea: TestClient,
   ann: TestClient,
