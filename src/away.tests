@@ -1,5 +1,8 @@
 import server/scenarios { anonymous, kill, start, wait }
-import ./scenes { set_away, set_up_team, Team, with_server }
+import ./scenes {
+  approve, duties, object, propose, reviewers, revise, set_away, set_net_maintainers, set_up_team,
+  Team, with_server,
+}
 
 with scenarios
 
@@ -43,5 +46,49 @@ test "a person who is signed in says true or false, as often as they like" {
     expect anonymous().put("/away", `{"away":false}`).status() == 401
     expect anonymous().get("/away").status() == 401
     expect ann.get("/away").body == `{"away":true}`
+  })
+}
+
+test "a revision or a proposal passes over those who are away, unless there's nobody else" {
+  with_server(() => {
+    Team { ann, cyd, zed, .. } = set_up_team()
+    set_away(ann, true)
+    revise(zed, add: "net/c.c doc/d.md")
+    expect reviewers(zed) == "ann: net/a.c doc/d.md, cyd: ui/b.c net/c.c"
+
+    set_away(cyd, true)
+    _ = propose(zed, "net/e.c doc/f.md")
+    expect reviewers(zed, number: 2) == "bob: net/e.c, ann: doc/f.md"
+
+    set_away(ann, false)
+    _ = propose(zed, "net/e.c doc/f.md")
+    expect reviewers(zed, number: 3) == "ann: net/e.c doc/f.md"
+  })
+}
+
+test "a new table passes over a reviewer who is away, and they can still approve" {
+  with_server(() => {
+    Team { lea, cyd, zed, .. } = set_up_team()
+    set_away(cyd, true)
+    set_net_maintainers(lea, "cyd bob")
+    wait(5s)
+    expect duties(zed) == "cyd review 1, bob review 2"
+
+    approve(cyd, seen: 1)
+    expect reviewers(zed) == "cyd approved: ui/b.c, bob: net/a.c"
+  })
+}
+
+test "an objector who is away gives way only to an objector who is present" {
+  with_server(() => {
+    Team { ann, cyd, zed, .. } = set_up_team()
+    object(ann)
+    set_away(ann, true)
+    revise(zed, add: "net/c.c")
+    expect reviewers(zed) == "ann: net/a.c net/c.c, cyd: ui/b.c"
+
+    object(cyd)
+    revise(zed, add: "net/d.c", remove: "net/a.c net/c.c")
+    expect reviewers(zed) == "cyd: ui/b.c net/d.c"
   })
 }

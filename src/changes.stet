@@ -17,7 +17,15 @@ pub fn propose(
   paths: Set<FilePath>,
 ) -> ProposalKey {
   ownership = error.found(state.projects.get(project)).ownership
-  proposal = Proposal(tx.user_id, title, paths, tx.now, ownership, person => load(state, person))
+  proposal = Proposal(
+    tx.user_id,
+    title,
+    paths,
+    tx.now,
+    ownership,
+    person => load(state, person),
+    person => state.away.has(person),
+  )
   key: ProposalKey = (project, state.proposals.count_under(project) + 1)
   if state.proposals.has(key) { panic("proposals are numbered without gaps") }
   save(edit state, key, proposal, Entry { by: tx.user_id, at: tx.now, event: :proposed, text })
@@ -31,7 +39,14 @@ pub fn make_move(edit state: State, tx: Tx, key: ProposalKey, move: Move, text: 
 
   // The sweep may not have got here yet, and a maintainer who was removed mustn't act meanwhile.
   if move is not :comment { reassign(edit state, tx, key, edit proposal, ownership) }
-  proposal.apply(tx.user_id, move, tx.now, ownership, person => load(state, person)) catch refusal {
+  proposal.apply(
+    tx.user_id,
+    move,
+    tx.now,
+    ownership,
+    person => load(state, person),
+    person => state.away.has(person),
+  ) catch refusal {
     fail error.new(refusal.status, "{refusal.message}", code: "{refusal}")
   }
 
@@ -59,7 +74,15 @@ fn reassign(
   edit proposal: Proposal,
   ownership: Ownership,
 ) {
-  if not proposal.reassign(tx.now, ownership, person => load(state, person)) { return }
+  if not proposal.reassign(
+    tx.now,
+    ownership,
+    person => load(state, person),
+    person => state.away.has(person),
+  ) {
+    return
+  }
+
   text = "Files changed hands, because the ownership table changed."
   save(edit state, key, proposal, Entry { by: none, at: tx.now, event: :reassigned, text })
 }

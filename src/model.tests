@@ -141,7 +141,7 @@ fn Model.play(edit self, who: Who, step: Step, choice: Choice) {
       touched =
         (changed + removed).filter(file => @files.has(file)).filter_map(file => @files[file])
       added = changed.filter(file => not @files.has(file))
-      objectors = Map.of(added, file => (file, @objector_for(file, removed, choice.project)))
+      objectors = Map.of(added, file => (file, @objector_for(file, removed, choice)))
       @place(added.filter(file => objectors[file] is none), choice, touched)
       for file, objector in objectors {
         if objector is not none { @files[file] = objector }
@@ -158,14 +158,21 @@ fn Model.play(edit self, who: Who, step: Step, choice: Choice) {
 }
 
 // Returns the objector who gets a file that a revision adds, if any may review it.
-fn Model.objector_for(self, added: File, removed: [File], project: Project) -> Who? {
-  able = @objections.filter(who => project.candidates(added, @author).has(who))
+fn Model.objector_for(self, added: File, removed: [File], choice: Choice) -> Who? {
+  candidates = choice.project.candidates(added, @author)
+  able = choice.without_away(@objections.filter(who => candidates.has(who)))
   able.first_where(who => @files.all((file, reviewer) => reviewer != who or removed.has(file)))
     else able.first()
 }
 
 // Whom the server chose for each file, and what it had to go by.
-data Choice { reviewers: Map<Text, Who>, project: Project, loads: List<Int> }
+data Choice { reviewers: Map<Text, Who>, project: Project, loads: List<Int>, away: Set<Who> }
+
+// Nobody is passed over if they're all away.
+fn Choice.without_away(self, people: List<Who>) -> List<Who> {
+  if people.all(who => @away.has(who)) { return people }
+  people.filter(who => not @away.has(who))
+}
 
 fn Model.new(number: Int, author: Who, files: [File], choice: Choice) -> Model {
   var model = Model {
@@ -183,7 +190,7 @@ fn Model.new(number: Int, author: Who, files: [File], choice: Choice) -> Model {
 // edits or removes a file of each of those in `touched`.
 fn Model.place(edit self, files: [File], choice: Choice, touched: [Who] = []) {
   present = Who.all.filter(who => @reviews(who))
-  needs = files.map(file => choice.project.candidates(file, @author))
+  needs = files.map(file => choice.without_away(choice.project.candidates(file, @author)))
   for at, file in files {
     seated = needs[at].filter(who => present.has(who))
     preferences = [
@@ -338,7 +345,7 @@ fn Project.change_table(edit self, lead: TestClient, draws: Int) {
   wait(5s)
 }
 
-data ShownReviewer { name: Who, approved: Bool, files: List<Text> }
+data ShownReviewer { name: Who, away: Bool, approved: Bool, files: List<Text> }
 data ShownTime { name: Who, total_seconds: Int }
 
 data ShownProposal is Json {
@@ -356,7 +363,7 @@ fn ShownProposal.reviewer_by_path(self) -> Map<Text, Who> {
 
 fn hours(seconds: Int) -> Int { (seconds + 1_800) / 3_600 }
 
-fn Model.compare_proposal(self, shown: ShownProposal) {
+fn Model.compare_proposal(self, shown: ShownProposal, away: Set<Who>) {
   reviewers = shown.reviewer_by_path()
   expect shown.status == @status
   expect reviewers.size + shown.unreviewed_files.size == @files.size
@@ -365,7 +372,11 @@ fn Model.compare_proposal(self, shown: ShownProposal) {
     expect shown.unreviewed_files.has(file.path) == (reviewer is none)
   }
 
-  for reviewer in shown.reviewers { expect reviewer.approved == @approved.has(reviewer.name) }
+  for reviewer in shown.reviewers {
+    expect reviewer.approved == @approved.has(reviewer.name)
+    expect reviewer.away == away.has(reviewer.name)
+  }
+
   for who in Who.all {
     seconds = shown.times.filter(time => time.name == who).sum(time => time.total_seconds)
     expect hours(seconds) == @total[Int(who)]
@@ -396,6 +407,7 @@ type World {
   clients: List<TestClient>,
   projects: Map<Text, Project> = Map(),
   proposals: List<Model> = [],
+  away: Set<Who> = Set(),
 }
 
 fn World.show(self, path: Str) -> ShownProposal {
@@ -409,6 +421,7 @@ fn World.choice(self, project: Str, number: Int) -> Choice {
     loads: Who.all.map<Int>(
       who => @proposals.count(model => model.status == "open" and model.reviews(who))
     ),
+    away: @away,
   }
 }
 
@@ -435,6 +448,12 @@ fn World.add_proposal(edit self, project: Str) {
   expect propose(@clients[Int(author)], paths(files).join(" "), project).int_at("number") == number
   model = Model(number, author, files, @choice(project, number))
   @proposals.push(model)
+}
+
+fn World.set_anyone_away_or_back(edit self) {
+  (who, is_away) = (sim.one_of(Who.all), sim.one_of([true, false]))
+  scenes.set_away(@clients[Int(who)], is_away)
+  if is_away { _ = @away.add(who) } else { _ = @away.swap_remove(who) }
 }
 
 fn World.make_any_move(edit self) {
@@ -466,7 +485,7 @@ fn World.pass_an_hour(edit self) {
 }
 
 fn World.compare(self) {
-  for model in @proposals { model.compare_proposal(@show(model.path())) }
+  for model in @proposals { model.compare_proposal(@show(model.path()), @away) }
   for who in Who.all {
     inbox = @clients[Int(who)].get("/inbox")
     waiting = @proposals.filter(model => not model.duties(who).is_empty())
@@ -489,6 +508,7 @@ test "everyone's list agrees with a plain model" (_seed: u32) with scenarios {
     }
 
     for _ in 0..60 {
+      if Sim.below(4) == 0 { world.set_anyone_away_or_back() }
       project = sim.one_of(world.projects.keys())
       match Sim.below(25) {
         0 => {
@@ -514,6 +534,7 @@ test "files that come and go while reviewers object are placed as the model says
     world.add_project("kite", :lea)
     world.add_proposal("kite")
     for _ in 0..60 {
+      if Sim.below(4) == 0 { world.set_anyone_away_or_back() }
       if Sim.below(5) == 0 {
         world.change_table("kite", 2)
       } else {

@@ -47,10 +47,11 @@ pub fn Proposal.new(
   now: Moment,
   ownership: Ownership,
   load: fn(Str) -> Int,
+  is_away: fn(Str) -> Bool,
 ) -> Proposal {
   claim every person: Person { result.waits.of(person).total(now) == 0s }
 
-  review = Review(author, paths, ownership, load)
+  review = Review(author, paths, ownership, load, is_away)
   var waits = Waits()
   pass_turn(edit waits, review, now)
   Proposal { title, review, waits }
@@ -64,6 +65,7 @@ pub fn Proposal.apply(
   now: Moment,
   ownership: Ownership,
   load: fn(Str) -> Int,
+  is_away: fn(Str) -> Bool,
 ) {
   // Call `reassign` first, or someone who's no longer a maintainer could act as one.
   proved require if move is not :comment and @review.status is :open { @review.follows(ownership) }
@@ -130,7 +132,7 @@ pub fn Proposal.apply(
   claim if move is not :revise(_, _) { @review.files == old @review.files }
   claim if succeeds and move is :revise(changed, removed) {
     @review.keeps_unaffected_approvals(old @review, changed, removed)
-      and @review.gives_new_files_to_objectors(old @review, removed, ownership)
+      and @review.gives_new_files_to_objectors(old @review, removed, ownership, is_away)
   }
 
   // An approval has to have seen the last revision of its reviewer's files.
@@ -171,7 +173,8 @@ pub fn Proposal.apply(
     :object => @review.object(by, entry)
     :answer(to) => @review.answer(by, to, entry)
     :approve(seen) => @review.approve(by, seen, entry)
-    :revise(changed, removed) => @review.revise(by, changed, removed, entry, ownership, load)
+    :revise(changed, removed) =>
+      @review.revise(by, changed, removed, entry, ownership, load, is_away)
     :merge => @review.merge(by, ownership.lead)
     :close => @review.close(by, ownership.lead)
   }
@@ -235,6 +238,7 @@ pub fn Proposal.reassign(
   now: Moment,
   ownership: Ownership,
   load: fn(Str) -> Int,
+  is_away: fn(Str) -> Bool,
 ) -> Bool {
   claim every person: Person { @keeps_time_of(person, old self, now) }
   claim if @review.status is :open { @review.follows(ownership) }
@@ -246,7 +250,7 @@ pub fn Proposal.reassign(
   claim @review.blames_new_duties_on(@last_entry, old @review)
   claim identical(@review.objectors, old @review.objectors)
 
-  if not @review.reassign(ownership, @last_entry + 1, load) { return false }
+  if not @review.reassign(ownership, @last_entry + 1, load, is_away) { return false }
   @last_entry += 1
   pass_turn(edit @waits, @review, now)
   true

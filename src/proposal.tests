@@ -8,11 +8,11 @@ fn kite() -> Ownership {
 fn at(hours: Int) -> Moment { Moment.from_seconds(hours * 3_600) }
 
 fn proposed() -> Proposal {
-  Proposal("zed", "Retry", Set.of<FilePath>(["net/a", "ui/a"]), at(0), kite(), _ => 0)
+  Proposal("zed", "Retry", Set.of<FilePath>(["net/a", "ui/a"]), at(0), kite(), _ => 0, _ => false)
 }
 
 fn Proposal.play(edit self, hours: Int, by: Str, move: Move) {
-  @apply(by, move, at(hours), kite(), _ => 0)
+  @apply(by, move, at(hours), kite(), _ => 0, _ => false)
 }
 
 fn Proposal.totals(self, hours: Int) -> List<Int> {

@@ -104,6 +104,7 @@ pub fn Review.new(
   paths: Set<FilePath>,
   ownership: Ownership,
   load: fn(Str) -> Int,
+  is_away: fn(Str) -> Bool,
 ) -> Review {
   claim result.author == author and result.status is :open and result.objectors.is_empty()
   claim every person: Person { not result.has_approved(person) }
@@ -114,7 +115,7 @@ pub fn Review.new(
   claim result.follows(ownership)
 
   var review = Review { author }
-  review.set_files(review.assign(paths.keys(), Map(), Set(), ownership, load), Set(), 1)
+  review.set_files(review.assign(paths.keys(), Map(), Set(), ownership, load, is_away), Set(), 1)
   review
 }
 
@@ -313,6 +314,7 @@ pub fn Review.revise(
   entry: EntryNumber,
   ownership: Ownership,
   load: fn(Str) -> Int,
+  is_away: fn(Str) -> Bool,
 ) {
   claim if fails { identical(self, old self) }
   claim succeeds
@@ -356,14 +358,15 @@ pub fn Review.revise(
     every file in @files { (old @files).has(file) or @is_well_placed(file, ownership) }
   }
 
-  claim @gives_new_files_to_objectors(old self, removed, ownership)
+  claim @gives_new_files_to_objectors(old self, removed, ownership, is_away)
 
   @check_open()
   if by != @author { fail Refusal.not_author }
   touched = @files.filter(file => changed.has(file.path) or removed.has(file.path))
-  ranks = @rank_objectors(removed)
-  added = @assign(@added_paths(changed, removed), ranks, reviewers_of(touched), ownership, load)
-  prove every file in added { @passes_over_no_objector(file, removed, ownership) }
+  ranks = @rank_objectors(removed, is_away)
+  added =
+    @assign(@added_paths(changed, removed), ranks, reviewers_of(touched), ownership, load, is_away)
+  prove every file in added { @passes_over_no_objector(file, removed, ownership, is_away) }
   files = (@files + added).filter(file => not removed.has(file.path))
   recalled = reviewers_of(@files.filter(file => removed.has(file.path)))
     .union(reviewers_of(files.filter(file => changed.has(file.path))))
@@ -375,17 +378,26 @@ pub fn Review.revise(
   }
 }
 
-// A file that's added may be one that was objected to, under its old name or a new one. An objector
-// who's left with no file comes first, since they would otherwise be out of the review.
-fn Review.rank_objectors(self, removed: Set<FilePath>) -> Map<Person, Rank> {
+// A file that's added may be one that was objected to, under its old name or a new one. Those who
+// are present come first, and then those who are left with no file, since they would otherwise be
+// out of the review.
+fn Review.rank_objectors(
+  self,
+  removed: Set<FilePath>,
+  is_away: fn(Str) -> Bool,
+) -> Map<Person, Rank> {
   claim every person: Person { result.has(person) == @objectors.has(person) }
   claim every person, rank in result {
-    rank.0 == @keeps_a_file(person, removed) and rank.1 == @objectors[person]
+    rank.0 == is_away(person)
+      and rank.1 == @keeps_a_file(person, removed)
+      and rank.2 == @objectors[person]
   }
 
   staying = reviewers_of(@files.filter(file => not removed.has(file.path)))
   Map.of_pairs(
-    @objectors.map<(Person, Rank)>((person, first) => (person, (staying.has(person), first)))
+    @objectors.map<(Person, Rank)>(
+      (person, first) => (person, (is_away(person), staying.has(person), first))
+    )
   )
 }
 
@@ -395,9 +407,11 @@ pub spec fn Review.gives_new_files_to_objectors(
   earlier: Review,
   removed: Set<FilePath>,
   ownership: Ownership,
+  is_away: fn(Str) -> Bool,
 ) -> Bool {
   every file in @files {
-    earlier.has_path(file.path) or earlier.passes_over_no_objector(file, removed, ownership)
+    earlier.has_path(file.path)
+      or earlier.passes_over_no_objector(file, removed, ownership, is_away)
   }
 }
 
@@ -406,20 +420,30 @@ spec fn Review.passes_over_no_objector(
   file: File,
   removed: Set<FilePath>,
   ownership: Ownership,
+  is_away: fn(Str) -> Bool,
 ) -> Bool {
   every objector, _ in @objectors {
     if ownership.may_review(objector, file.path, @author) {
-      file.reviewer is some(person) and @ranks_no_lower(person, objector, removed)
+      file.reviewer is some(person) and @ranks_no_lower(person, objector, removed, is_away)
     }
   }
 }
 
-// Both are objectors. One who's left with no file comes first, and then the first to object.
-spec fn Review.ranks_no_lower(self, person: Str, other: Str, removed: Set<FilePath>) -> Bool {
+// Both are objectors. One who's present comes first, then one who's left with no file, and then the
+// first to object.
+spec fn Review.ranks_no_lower(
+  self,
+  person: Str,
+  other: Str,
+  removed: Set<FilePath>,
+  is_away: fn(Str) -> Bool,
+) -> Bool {
   (has_file, other_has_file) = (@keeps_a_file(person, removed), @keeps_a_file(other, removed))
   @objectors.has(person)
     and @objectors.has(other)
-    and if has_file == other_has_file {
+    and if is_away(person) != is_away(other) {
+      is_away(other)
+    } else if has_file == other_has_file {
       @objectors[person] <= @objectors[other]
     } else {
       other_has_file
@@ -473,6 +497,7 @@ pub fn Review.reassign(
   ownership: Ownership,
   entry: EntryNumber,
   load: fn(Str) -> Int,
+  is_away: fn(Str) -> Bool,
 ) -> Bool {
   claim if @status is :open { @follows(ownership) }
   claim every was in old @files {
@@ -500,7 +525,7 @@ pub fn Review.reassign(
   misplaced = @files.filter(file => not @may_stay(file, ownership))
   if misplaced.is_empty() { return false }
 
-  moved = @assign(misplaced.map(file => file.path), Map(), Set(), ownership, load)
+  moved = @assign(misplaced.map(file => file.path), Map(), Set(), ownership, load, is_away)
   kept = @files.filter(file => @may_stay(file, ownership))
   @set_files(kept + moved, reviewers_of(moved), entry)
   true
@@ -633,8 +658,9 @@ fn Review.check_may_finish(self, by: Str, lead: Str) {
   if not @involves(by) and by != lead { fail Refusal.bystander }
 }
 
-// Finds a reviewer for each of these paths: one who has a rank if it can, or else a present one.
-// Those who are `recalled` are about to lose their approval in any case.
+// Finds a reviewer for each of these paths: one who has a rank if it can, or else one who isn't
+// away, and then one who's a reviewer already. Those who are `recalled` are about to lose their
+// approval in any case.
 fn Review.assign(
   self,
   paths: [FilePath],
@@ -642,6 +668,7 @@ fn Review.assign(
   recalled: Set<Person>,
   ownership: Ownership,
   load: fn(Str) -> Int,
+  is_away: fn(Str) -> Bool,
 ) -> List<File> {
   claim result.size == paths.size
   claim every at in 0..paths.size { result[at].path == paths[at] }
@@ -659,10 +686,14 @@ fn Review.assign(
   }
 
   // Another file would cancel an approval, so those who haven't given one come first.
-  present = @reviewers.keys().sorted_by(person => @has_approved(person))
-  approved = Set.of(present.filter(person => @has_approved(person) and not recalled.has(person)))
-  seated = present.filter(person => not approved.has(person))
-  candidates = paths.map(path => selection.narrow(ownership.reviewers_for(path, @author), ranks))
+  current = @reviewers.keys().sorted_by(person => @has_approved(person))
+  approved = Set.of(current.filter(person => @has_approved(person) and not recalled.has(person)))
+  seated = current.filter(person => not approved.has(person))
+  candidates = paths.map(path => {
+    ranked = selection.narrow(ownership.reviewers_for(path, @author), ranks)
+    selection.prefer_present(ranked, is_away)
+  })
+
   chosen = selection.choose(candidates, seated, approved, load)
   List.filled_by(paths.size, at => File { path: paths[at], reviewer: chosen[at] })
 }

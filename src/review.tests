@@ -10,7 +10,7 @@ fn kite() -> Ownership {
 fn paths(words: Str) -> Set<FilePath> { Set.of(words.words().map(word => FilePath(word))) }
 
 // Zed proposes a change to these files.
-fn proposed(files: Str) -> Review { Review("zed", paths(files), kite(), _ => 0) }
+fn proposed(files: Str) -> Review { Review("zed", paths(files), kite(), _ => 0, _ => false) }
 
 fn Review.summary(self) -> Text {
   @duties().map(duty => "{duty.person} {duty.task.name} {duty.cause}").join(", ")
@@ -22,7 +22,7 @@ test "a new proposal waits on each of its reviewers" {
 }
 
 test "a proposal that nobody else can review waits on its author" {
-  expect Review("lea", paths("README"), kite(), _ => 0).summary() == "lea merge 1"
+  expect Review("lea", paths("README"), kite(), _ => 0, _ => false).summary() == "lea merge 1"
 }
 
 test "the last approval passes the turn to the author, who merges" {
@@ -139,7 +139,7 @@ test "an author who asks 200 questions can't keep a reviewer from objecting or a
 }
 
 fn Review.push(edit self, changed: Str, removed: Str, entry: EntryNumber) {
-  @revise("zed", paths(changed), paths(removed), entry, kite(), _ => 0)
+  @revise("zed", paths(changed), paths(removed), entry, kite(), _ => 0, _ => false)
 }
 
 fn approved_by_both() -> Review {
@@ -208,7 +208,15 @@ test "an approval is refused only if the reviewer's own files changed after they
 
 test "a revision has to be the author's, and make sense" {
   var review = proposed("net/a")
-  expect review.revise("ann", paths("net/a"), Set(), 2, kite(), _ => 0) fails :not_author
+  expect review.revise(
+    "ann",
+    paths("net/a"),
+    Set(),
+    2,
+    kite(),
+    _ => 0,
+    _ => false,
+  ) fails :not_author
   expect review.push("", "", 2) fails :nothing_changed
   expect review.push("", "net/b", 2) fails :cannot_be_removed
   expect review.push("net/a", "net/a", 2) fails :cannot_be_removed
@@ -228,46 +236,46 @@ fn kite_with(folder: Str, maintainers: List<Person>) -> Ownership {
 
 test "a reviewer who still maintains their files keeps them" {
   var review = approved_by_both()
-  expect not review.reassign(kite_with("net/", ["cy", "ann"]), 4, _ => 0)
+  expect not review.reassign(kite_with("net/", ["cy", "ann"]), 4, _ => 0, _ => false)
   expect review.summary() == "zed merge 3"
 }
 
 test "the approval of someone who's no longer a maintainer doesn't count" {
   var review = approved_by_both()
-  expect review.reassign(kite_with("net/", ["cy"]), 4, _ => 0)
+  expect review.reassign(kite_with("net/", ["cy"]), 4, _ => 0, _ => false)
   expect review.summary() == "cy review 4" and review.has_approved("bo")
 }
 
 test "a reviewer who gains a file has to approve again" {
   var review = approved_by_both()
-  expect review.reassign(kite_with("net/", ["cy", "bo"]), 4, _ => 0)
+  expect review.reassign(kite_with("net/", ["cy", "bo"]), 4, _ => 0, _ => false)
   expect review.summary() == "bo review 4"
   expect review.approve("bo", 3, 5) fails :files_changed
 }
 
 test "a file that only its author maintained gets a reviewer once there is one" {
-  var review = Review("lea", paths("README"), kite(), _ => 0)
-  expect review.reassign(kite_with("/", ["cy"]), 2, _ => 0)
+  var review = Review("lea", paths("README"), kite(), _ => 0, _ => false)
+  expect review.reassign(kite_with("/", ["cy"]), 2, _ => 0, _ => false)
   expect review.summary() == "cy review 2"
 }
 
 test "a finished proposal keeps its reviewers" {
   var review = approved_by_both()
   review.merge("zed", "lea")
-  expect not review.reassign(kite_with("net/", ["cy"]), 5, _ => 0)
+  expect not review.reassign(kite_with("net/", ["cy"]), 5, _ => 0, _ => false)
 }
 
 test "a reviewer who only loses a file keeps their approval" {
   var review = proposed("net/a net/tls/a")
   review.approve("ann", 1, 2)
-  expect review.reassign(kite_with("net/tls/", ["cy"]), 3, _ => 0)
+  expect review.reassign(kite_with("net/tls/", ["cy"]), 3, _ => 0, _ => false)
   expect review.summary() == "cy review 3" and review.has_approved("ann")
 }
 
 test "a reviewer who drops out and comes back has to approve again" {
   var review = approved_by_both()
-  expect review.reassign(kite_with("net/", ["cy"]), 4, _ => 0)
-  expect review.reassign(kite(), 5, _ => 0)
+  expect review.reassign(kite_with("net/", ["cy"]), 4, _ => 0, _ => false)
+  expect review.reassign(kite(), 5, _ => 0, _ => false)
   expect review.summary() == "ann review 5"
 }
 
@@ -291,7 +299,7 @@ test "a new file costs an approval only if nobody else who has to review could t
 ) {
   for _ in 0..20 {
     table = any_table()
-    var earlier = Review("zed", any_paths(), table, _ => 0)
+    var earlier = Review("zed", any_paths(), table, _ => 0, _ => false)
     for person in earlier.reviewers.keys() {
       if Sim.below(4) > 0 { earlier.approve(person, 1, 2) }
     }
@@ -299,12 +307,12 @@ test "a new file costs an approval only if nobody else who has to review could t
     var review = copy earlier, ownership = table, touched = Set<FilePath>()
     if Sim.below(2) == 0 {
       ownership = any_table()
-      _ = review.reassign(ownership, 3, _ => 0)
+      _ = review.reassign(ownership, 3, _ => 0, _ => false)
     } else {
       changed = any_paths()
       removed =
         Set.of(earlier.files.map(file => file.path)).intersection(any_paths()).difference(changed)
-      review.revise("zed", changed, removed, 3, ownership, _ => 0)
+      review.revise("zed", changed, removed, 3, ownership, _ => 0, _ => false)
       touched = changed.union(removed)
     }
 

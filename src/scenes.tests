@@ -69,12 +69,12 @@ data Reviewer { name: Text, approved: Bool, files: List<Text> }
 data Duty { name: Text, task: Text, entry: Int }
 data Shown is Json { reviewers: List<Reviewer>, duties: List<Duty> }
 
-fn show(client: TestClient) -> Shown {
-  json.decode<Shown>(client.get("/projects/kite/proposals/1").body)
+fn show(client: TestClient, number: Int = 1) -> Shown {
+  json.decode<Shown>(client.get("/projects/kite/proposals/{number}").body)
 }
 
-pub fn reviewers(client: TestClient) -> Text {
-  show(client).reviewers
+pub fn reviewers(client: TestClient, number: Int = 1) -> Text {
+  show(client, number).reviewers
     .map(it => "{it.name}{if it.approved { " approved" } else { "" }}: {it.files.join(" ")}")
     .join(", ")
 }

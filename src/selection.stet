@@ -6,7 +6,7 @@ import ./people { Person }
 pub type Candidates = List<Person>
 
 // A person's right to a file ahead of other candidates. The lowest comes first.
-pub type Rank = (Bool, Int)
+pub type Rank = (Bool, Bool, Int)
 
 // Leaves only the first in rank, or all of them if none has a rank.
 pub fn narrow(file: Candidates, ranks: Map<Person, Rank>) -> Candidates {
@@ -20,6 +20,18 @@ pub fn narrow(file: Candidates, ranks: Map<Person, Rank>) -> Candidates {
 
   first = file.filter(person => ranks.has(person)).min_by(person => ranks[person]) else return file
   [first]
+}
+
+// Leaves out those who are away, unless they all are.
+pub fn prefer_present(file: Candidates, is_away: fn(Str) -> Bool) -> Candidates {
+  claim result.is_empty() == file.is_empty()
+  claim every person: Person {
+    result.has(person)
+      == (file.has(person) and (not is_away(person) or every other in file { is_away(other) }))
+  }
+
+  present = file.filter(person => not is_away(person))
+  if present.is_empty() { file } else { present }
 }
 
 // Returns a reviewer for each file, or none for one that has no candidates. Those in `seated` have

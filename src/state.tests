@@ -21,7 +21,7 @@ fn add_project(edit state: State, name: Str, lead: Str) {
 
 fn add_proposal(edit state: State, number: Int, title: Str = "Retry") {
   (paths, ownership) = (Set.of<FilePath>(["a"]), Ownership { lead: "lea" })
-  proposal = Proposal("zed", title, paths, Moment.epoch(), ownership, _ => 0)
+  proposal = Proposal("zed", title, paths, Moment.epoch(), ownership, _ => 0, _ => false)
   state.proposals.put(("kite", number), proposal)
 }
 
