@@ -19,6 +19,7 @@ data EntryView is Json {
   at: Moment,
   kind: Text,
   text: Text,
+  from: Text? = none,
   to: Text? = none,
   answers: Int? = none,
   seen: Int? = none,
@@ -55,6 +56,10 @@ fn view(members: Members, number: Int, entry: Entry) -> EntryView {
     :revise(changed, removed) => {
       shown.changed = changed.map<Text>(path => path)
       shown.removed = removed.map<Text>(path => path)
+    }
+    :hand_over(from, to) => {
+      shown.from = name_of(members, from)
+      shown.to = name_of(members, to)
     }
     :comment | :object | :merge | :close => {}
   }

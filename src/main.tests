@@ -153,8 +153,11 @@ fn set_up_customer(name: Str) -> Customer {
   project = "{name}-project"
   _ = lead.post("/projects", json.object().put("name", project).finish())
   _ = lead.put("/projects/{project}/owners", owners_table(["src/ {name}"]))
-  for _ in 0..3 { _ = propose(author, "src/a src/b", project) }
+  for _ in 0..4 { _ = propose(author, "src/a src/b", project) }
+  _ = sign_up("{name}-deputy")
+  _ = lead.put("/projects/{project}/owners", owners_table(["src/ {name} {name}-deputy"]))
 
+  handover = json.object().put("from", name).put("to", "{name}-deputy").finish()
   question = json.object().put("to", "{name}-author").put("text", "Why, {name}?").finish()
   moves: List<(TestClient, Str, Str)> = [
     (lead, "1/questions", question),
@@ -165,6 +168,7 @@ fn set_up_customer(name: Str) -> Customer {
     (lead, "2/approvals", `{"seen":1}`),
     (lead, "3/approvals", `{"seen":1}`),
     (author, "3/merge", `{}`),
+    (lead, "4/handovers", handover),
   ]
 
   for (client, route, body) in moves {

@@ -18,6 +18,7 @@ pub fn add_routes(edit router: http.Router<Text>) {
   router.write("POST /projects/:project/proposals/:number/approvals", approve)
   router.write("POST /projects/:project/proposals/:number/merge", merge)
   router.write("POST /projects/:project/proposals/:number/close", close)
+  router.write("POST /projects/:project/proposals/:number/handovers", hand_over)
   router.with(large_requests.options, group => {
     group.write("POST /projects/:project/proposals/:number/revisions", revise)
   })
@@ -32,6 +33,7 @@ data Question is Json { to: Text, text: Words }
 data Answer is Json { entry: EntryNumber, text: Words }
 data Approval is Json { seen: EntryNumber, text: EntryText = "" }
 data Revision is Json { changed: Files = [], removed: Files = [], text: EntryText = "" }
+data Handover is Json { from: Text, to: Text, text: EntryText = "" }
 data Ending is Json { text: EntryText = "" }
 
 fn comment(caller: Caller, request: Request, project: Str, number: Int, new: Remark) -> Response {
@@ -66,6 +68,18 @@ fn merge(caller: Caller, request: Request, project: Str, number: Int, new: Endin
 
 fn close(caller: Caller, request: Request, project: Str, number: Int, new: Ending) -> Response {
   make(caller, request, (project, number), :close, new.text)
+}
+
+fn hand_over(
+  caller: Caller,
+  request: Request,
+  project: Str,
+  number: Int,
+  new: Handover,
+) -> Response {
+  from = people.named(database.members(), new.from, "from")
+  to = people.named(database.members(), new.to, "to")
+  make(caller, request, (project, number), :hand_over(from, to), new.text)
 }
 
 data Outcome is Json { entry: Int, status: Status, waiting_on: List<Text> }

@@ -14,6 +14,7 @@ pub type Move =
   | revise(changed: Set<FilePath>, removed: Set<FilePath>)
   | merge
   | close
+  | hand_over(from: Person, to: Person)
 
 pub type Proposal {
   pub readonly title: Text,
@@ -70,7 +71,7 @@ pub fn Proposal.apply(
   // Call `reassign` first, or someone who's no longer a maintainer could act as one.
   proved require if move is not :comment and @review.status is :open { @review.follows(ownership) }
 
-  claim succeeds == (old self).allows(by, move, ownership.lead)
+  claim succeeds == (old self).allows(by, move, ownership, is_away)
   claim if fails { identical(self, old self) }
   claim if succeeds { @last_entry == old @last_entry + 1 }
   claim every person: Person { @keeps_time_of(person, old self, now) }
@@ -177,6 +178,7 @@ pub fn Proposal.apply(
       @review.revise(by, changed, removed, entry, ownership, load, is_away)
     :merge => @review.merge(by, ownership.lead)
     :close => @review.close(by, ownership.lead)
+    :hand_over(from, to) => @review.hand_over(by, from, to, entry, ownership, is_away)
   }
 
   @last_entry = entry
@@ -184,7 +186,13 @@ pub fn Proposal.apply(
 }
 
 // The moves that are accepted, as README.md and NOTES.md give them.
-spec fn Proposal.allows(self, by: Str, move: Move, lead: Str) -> Bool {
+spec fn Proposal.allows(
+  self,
+  by: Str,
+  move: Move,
+  ownership: Ownership,
+  is_away: fn(Str) -> Bool,
+) -> Bool {
   review = @review
   if review.status is not :open { return move is :comment }
 
@@ -193,7 +201,7 @@ spec fn Proposal.allows(self, by: Str, move: Move, lead: Str) -> Bool {
   }
 
   takes_part = by == review.author or review.reviewers.has(by)
-  may_finish = takes_part or by == lead
+  may_finish = takes_part or by == ownership.lead
   match move {
     :comment => true
     :ask(to) =>
@@ -209,6 +217,7 @@ spec fn Proposal.allows(self, by: Str, move: Move, lead: Str) -> Bool {
       and review.threads.is_empty()
       and every _, reviewer in review.reviewers { reviewer.has_approved }
     :close => may_finish
+    :hand_over(from, to) => review.allows_handover(by, from, to, ownership, is_away)
   }
 }
 
@@ -227,7 +236,7 @@ spec fn Proposal.has_settled(self, thread: Thread, earlier: Proposal, by: Str, m
     :revise(changed, removed) => not @review.involves_both(thread)
       or (thread.kind is :objection
         and @review.is_affected(thread.by, earlier.review, changed, removed))
-    :comment | :ask(_) | :object | :merge | :close => false
+    :comment | :ask(_) | :object | :merge | :close | :hand_over(_, _) => false
   }
 }
 

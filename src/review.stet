@@ -35,7 +35,7 @@ pub type Review {
   pub readonly files: List<File> = [],
   pub readonly reviewers: Map<Person, Reviewer> = Map(),
   pub readonly threads: List<Thread> = [],
-  // All who have ever objected, each with their first objection.
+  // All who have ever objected or taken over from an objector, each with the first such entry.
   pub readonly objectors: Map<Person, EntryNumber> = Map(),
   last_move: EntryNumber = 1,
 }
@@ -488,6 +488,80 @@ pub spec fn Review.can_be_revised(self, changed: Set<FilePath>, removed: Set<Fil
 
 pub spec fn Review.has_path(self, path: Str) -> Bool {
   any file in @files { file.path == path }
+}
+
+// Gives `to` each of `from`'s files that they may review. If that's all of them, `to` also takes
+// their place in the open questions and objections.
+pub fn Review.hand_over(
+  edit self,
+  by: Str,
+  from: Person,
+  to: Person,
+  entry: EntryNumber,
+  ownership: Ownership,
+  is_away: fn(Str) -> Bool,
+) {
+  @check_open()
+  may_send = by == from or by == ownership.lead or (by == to and is_away(from))
+  if not may_send { fail Refusal.not_yours_to_hand_over }
+  files = @files_after_handover(from, to, ownership)
+  if files == @files { fail Refusal.nothing_to_hand_over }
+  if is_away(to) { fail Refusal.away }
+
+  // Otherwise `from` could come back with none open and raise more, again and again.
+  drops_out = files.all(file => file.reviewer != from)
+  if drops_out and @threads.size > max_shared_threads and @awaits_reply(from) {
+    fail Refusal.too_many_open
+  }
+
+  if @objectors.has(from) and not @objectors.has(to) { @objectors[to] = entry }
+
+  // The threads are set aside, since `set_files` would drop those of a reviewer who leaves.
+  threads = replace(edit @threads, [])
+  @set_files(files, Set.of([to]), entry)
+  @threads = if drops_out { pass_on(threads, from, to) } else { threads }
+}
+
+fn Review.files_after_handover(self, from: Person, to: Person, ownership: Ownership) -> List<File> {
+  @files.map(file => {
+    moves = file.reviewer == from and ownership.reviewers_for(file.path, @author).has(to)
+    if moves { File { ..file, reviewer: to } } else { file }
+  })
+}
+
+// Puts `to` in the place of `from`, and drops the questions between the two.
+fn pass_on(threads: [Thread], from: Person, to: Person) -> List<Thread> {
+  threads.filter(thread => not thread.is_between(from, to)).map(thread => Thread {
+    ..thread,
+    by: if thread.by == from { to } else { thread.by },
+    to: if thread.to == from { to } else { thread.to },
+  })
+}
+
+fn Thread.is_between(self, one: Str, other: Str) -> Bool {
+  (@by == one and @to == other) or (@by == other and @to == one)
+}
+
+// The handovers that are accepted, as README.md gives them.
+pub spec fn Review.allows_handover(
+  self,
+  by: Str,
+  from: Person,
+  to: Person,
+  ownership: Ownership,
+  is_away: fn(Str) -> Bool,
+) -> Bool {
+  may_send = by == from or by == ownership.lead or (by == to and is_away(from))
+  gives_a_file = to != from and any file in @files {
+    file.reviewer == from and ownership.may_review(to, file.path, @author)
+  }
+
+  keeps_a_file = any file in @files {
+    file.reviewer == from and not ownership.may_review(to, file.path, @author)
+  }
+
+  has_room = @threads.size <= 200 or keeps_a_file or every thread in @threads { thread.by != from }
+  @status is :open and may_send and gives_a_file and not is_away(to) and has_room
 }
 
 // Finds new reviewers for the files whose own no longer maintain them. Whoever gains a file has to

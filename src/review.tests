@@ -279,6 +279,46 @@ test "a reviewer who drops out and comes back has to approve again" {
   expect review.summary() == "ann review 5"
 }
 
+// Cy may now review net/ too. `away` has names, separated by spaces.
+fn Review.hand(edit self, by: Str, from: Str, to: Str, entry: EntryNumber, away: Str = "") {
+  @hand_over(
+    by,
+    from,
+    to,
+    entry,
+    kite_with("net/", ["ann", "cy"]),
+    person => away.words().has(person),
+  )
+}
+
+test "a handover is refused for the first reason that applies" {
+  var review = proposed("net/a")
+  for entry in 2..202 { review.ask("zed", "ann", entry) }
+  review.object("ann", 202)
+  expect review.hand("zed", "ann", "bo", 203, away: "bo") fails :not_yours_to_hand_over
+  expect review.hand("ann", "ann", "bo", 203, away: "bo") fails :nothing_to_hand_over
+  expect review.hand("ann", "ann", "cy", 203, away: "cy") fails :away
+  expect review.hand("ann", "ann", "cy", 203) fails :too_many_open
+  review.close("zed", "lea")
+  expect review.hand("zed", "ann", "bo", 204, away: "bo") fails :finished
+}
+
+test "a handover is one too many only past 200, and if it would pass on something that was raised" {
+  (open, keeps_a_file, has_raised) = (each(200, 201), each(true, false), each(true, false))
+  files = paths(if keeps_a_file { "net/a ui/a README" } else { "net/a ui/a" })
+  var review = Review("zed", files, kite_with("/", ["ann"]), _ => 0, _ => false)
+  for at in 1..open { review.ask("zed", "ann", 2 + at) }
+  if has_raised { review.ask("ann", "zed", 203) } else { review.ask("bo", "ann", 203) }
+
+  if open == 201 and has_raised and not keeps_a_file {
+    expect review.hand("ann", "ann", "cy", 204) fails :too_many_open
+  } else {
+    review.hand("ann", "ann", "cy", 204)
+  }
+
+  expect review.threads.size == open
+}
+
 // The folders 0/ to 5/ each get one to three of five maintainers.
 fn any_table() -> Ownership {
   var ownership = Ownership { lead: "lea" }

@@ -67,16 +67,17 @@ pub type Event = proposed | reassigned | moved(Move)
 
 // What the API calls an entry.
 pub table Event.kind(self) -> Str {
-  :proposed             => "proposal"
-  :reassigned           => "reassignment"
-  :moved(:comment)      => "comment"
-  :moved(:ask(_))       => "question"
-  :moved(:object)       => "objection"
-  :moved(:answer(_))    => "answer"
-  :moved(:approve(_))   => "approval"
-  :moved(:revise(_, _)) => "revision"
-  :moved(:merge)        => "merge"
-  :moved(:close)        => "close"
+  :proposed                => "proposal"
+  :reassigned              => "reassignment"
+  :moved(:comment)         => "comment"
+  :moved(:ask(_))          => "question"
+  :moved(:object)          => "objection"
+  :moved(:answer(_))       => "answer"
+  :moved(:approve(_))      => "approval"
+  :moved(:revise(_, _))    => "revision"
+  :moved(:merge)           => "merge"
+  :moved(:close)           => "close"
+  :moved(:hand_over(_, _)) => "handover"
 }
 
 // One step in a proposal's discussion. A reassignment is by nobody.
