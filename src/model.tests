@@ -35,16 +35,18 @@ type Step =
   | revise(changed: List<File>, removed: List<File>)
   | merge
   | close
+  | hand_over(from: Who, to: Who)
 
 table Step.kind(self) -> Str {
-  :comment      => "comment"
-  :ask(_)       => "question"
-  :object       => "objection"
-  :answer(_)    => "answer"
-  :approve(_)   => "approval"
-  :revise(_, _) => "revision"
-  :merge        => "merge"
-  :close        => "close"
+  :comment         => "comment"
+  :ask(_)          => "question"
+  :object          => "objection"
+  :answer(_)       => "answer"
+  :approve(_)      => "approval"
+  :revise(_, _)    => "revision"
+  :merge           => "merge"
+  :close           => "close"
+  :hand_over(_, _) => "handover"
 }
 
 data Said { by: Who?, kind: Text }
@@ -60,7 +62,7 @@ type Model {
   approved: Set<Who> = Set(),
   changed_in: List<Int> = [1, 1, 1, 1, 1],
   points: List<Point> = [],
-  objections: List<Who> = [],  // Who made each one, settled or not.
+  objections: List<Who> = [],  // Who made each one, settled or not, or counts as having.
   called_by: List<Int> = [1, 1, 1, 1, 1],
   said: List<Said>,
   status: Text = "open",
@@ -100,9 +102,10 @@ fn Model.duties(self, who: Who) -> List<Owed> {
   duties.sorted_by(duty => duty.entry)
 }
 
-fn Model.allows(self, who: Who, step: Step, lead: Who) -> Bool {
+fn Model.allows(self, who: Who, step: Step, project: Project, away: Set<Who>) -> Bool {
   if @status != "open" { return step is :comment }
 
+  lead = project.lead
   match step {
     :comment => true
     :ask(to) => who != to and @takes_part(who) and @takes_part(to)
@@ -115,7 +118,15 @@ fn Model.allows(self, who: Who, step: Step, lead: Who) -> Bool {
       and (changed.size > 0 or 0 < removed.size < @files.size)
     :merge => @is_ready() and (@takes_part(who) or who == lead)
     :close => @takes_part(who) or who == lead
+    :hand_over(from, to) => (who == from or who == lead or (who == to and away.has(from)))
+      and from != to
+      and not @files_to_hand_over(from, to, project).is_empty()
+      and not away.has(to)
   }
+}
+
+fn Model.files_to_hand_over(self, from: Who, to: Who, project: Project) -> List<File> {
+  @files.keys().filter(file => @files[file] == from and project.candidates(file, @author).has(to))
 }
 
 fn Model.play(edit self, who: Who, step: Step, choice: Choice) {
@@ -154,7 +165,23 @@ fn Model.play(edit self, who: Who, step: Step, choice: Choice) {
     }
     :merge => @status = "merged"
     :close => @status = "closed"
+    :hand_over(from, to) => @hand_over(from, to, choice.project)
   }
+}
+
+fn Model.hand_over(edit self, from: Who, to: Who, project: Project) {
+  for file in @files_to_hand_over(from, to, project) { @files[file] = to }
+  if not @reviews(from) {
+    for edit point in @points {
+      if point.by == from { point.by = to }
+      if point.to == from { point.to = to }
+    }
+
+    @points.retain(point => point.by != point.to)
+  }
+
+  if @objections.has(from) { @objections.push(to) }
+  @start_again([to])
 }
 
 // Returns the objector who gets a file that a revision adds, if any may review it.
@@ -306,6 +333,31 @@ fn Model.any_step_of_a_dispute(self) -> (Who, Step) {
   }
 }
 
+// Most are between two reviewers with a question open, or from a file's reviewer to a maintainer.
+fn Model.any_handover(self, project: Project) -> (Who, Step) {
+  questions = @points.filter(point => @reviews(point.by) and @reviews(point.to))
+  if not questions.is_empty() and Sim.below(2) == 0 {
+    Point { by, to, .. } = sim.one_of(questions)
+    return (project.lead, sim.one_of([Step.hand_over(by, to), :hand_over(to, by)]))
+  }
+
+  (anyone, file) = (sim.one_of(Who.all), sim.one_of(@files.keys()))
+  from = @files[file] else anyone
+  to = sim.one_of(project.candidates(file, @author).filter(who => who != from) + [anyone])
+  (sim.one_of([from, to, project.lead, sim.one_of(Who.all)]), :hand_over(from, to))
+}
+
+// A question between two who take part, or an answer to anything that's open.
+fn Model.any_step_of_a_conversation(self) -> (Who, Step) {
+  if not @points.is_empty() and Sim.below(3) == 0 {
+    point = sim.one_of(@points)
+    return (sim.one_of([point.to, point.by, sim.one_of(Who.all)]), :answer(point.entry))
+  }
+
+  people = Who.all.filter(who => @takes_part(who))
+  (sim.one_of(people), :ask(sim.one_of(people)))
+}
+
 fn paths(files: [File]) -> List<Text> { files.map<Text>(file => file.path) }
 
 fn Model.path(self) -> Text { "/projects/{@project}/proposals/{@number}" }
@@ -322,6 +374,7 @@ fn Model.send(self, client: TestClient, step: Step) -> Reply {
       ("revisions", text.put("changed", paths(changed)).put("removed", paths(removed)))
     :merge => ("merge", text)
     :close => ("close", text)
+    :hand_over(from, to) => ("handovers", text.put("from", from.name).put("to", to.name))
   }
 
   client.post("{@path()}/{route}", body.finish())
@@ -332,10 +385,10 @@ fn Model.text_of(self, entry: Int) -> Text {
 }
 
 // Gives some folders new maintainers, or none, and lets the open proposals catch up.
-fn Project.change_table(edit self, lead: TestClient, draws: Int) {
+fn Project.change_table(edit self, lead: TestClient, draws: Int, max_names: Int) {
   for _ in 0..draws {
     folder = sim.one_of<Text>(["/", "net/", "net/tls/", "ui/"])
-    @maintainers[folder] = some_of(Who.all, Sim.below(4))
+    @maintainers[folder] = some_of(Who.all, Sim.below(max_names + 1))
   }
 
   @maintainers.retain((_, people) => people.size > 0)
@@ -408,6 +461,7 @@ type World {
   projects: Map<Text, Project> = Map(),
   proposals: List<Model> = [],
   away: Set<Who> = Set(),
+  max_names: Int = 3,  // The most that are drawn for a folder.
 }
 
 fn World.show(self, path: Str) -> ShownProposal {
@@ -434,7 +488,7 @@ fn World.add_project(edit self, name: Str, lead: Who) {
 
 fn World.change_table(edit self, name: Str, draws: Int) {
   lead = @projects[name].lead
-  @projects[name].change_table(@clients[Int(lead)], draws)
+  @projects[name].change_table(@clients[Int(lead)], draws, @max_names)
   for at in 0..@proposals.size {
     if @proposals[at].project != name { continue }
     choice = @choice(name, @proposals[at].number)
@@ -468,7 +522,7 @@ fn World.make_any_move(edit self) {
 fn World.make_move(edit self, at: Int, who: Who, step: Step) {
   model = @proposals[at]
   status = model.send(@clients[Int(who)], step).status()
-  if not model.allows(who, step, @projects[model.project].lead) {
+  if not model.allows(who, step, @projects[model.project], @away) {
     expect 400 <= status < 500
     return
   }
@@ -539,6 +593,35 @@ test "files that come and go while reviewers object are placed as the model says
         world.change_table("kite", 2)
       } else {
         (who, step) = world.proposals[0].any_step_of_a_dispute()
+        world.make_move(0, who, step)
+      }
+
+      world.pass_an_hour()
+      world.compare()
+    }
+  })
+}
+
+test "handovers pass on files, questions and objections as the model says" (_seed: u32)
+    with scenarios {
+  set_time_limit(5m)
+  with_server(() => {
+    // A file can only be handed over if its folder has several maintainers.
+    var world = World { clients: Who.all.map(who => sign_up(who.name)), max_names: 8 }
+    world.add_project("kite", :lea)
+    world.add_proposal("kite")
+    for _ in 0..60 {
+      if Sim.below(4) == 0 { world.set_anyone_away_or_back() }
+      if Sim.below(10) == 0 {
+        world.change_table("kite", 2)
+      } else {
+        model = world.proposals[0]
+        (who, step) = match Sim.below(3) {
+          0 => model.any_step_of_a_dispute()
+          1 => model.any_step_of_a_conversation()
+          else => model.any_handover(world.projects["kite"])
+        }
+
         world.make_move(0, who, step)
       }
 
