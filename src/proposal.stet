@@ -71,19 +71,21 @@ pub fn Proposal.apply(
   // Call `reassign` first, or someone who's no longer a maintainer could act as one.
   proved require if move is not :comment and @review.status is :open { @review.follows(ownership) }
 
-  claim succeeds == (old self).allows(by, move, ownership, is_away)
+  claim succeeds == (old self).allows(by, move, ownership, is_away) by { cases move }
   claim if fails { identical(self, old self) }
   claim if succeeds { @last_entry == old @last_entry + 1 }
   claim every person: Person { @keeps_time_of(person, old self, now) }
 
   // Anyone may comment, and it changes nothing. That's all that a bystander can do, unless they're
-  // the lead and end the proposal.
+  // the lead and end the proposal or hand files over, or they take over from someone who's away.
   claim if move is :comment {
     succeeds and identical(@review, old @review) and identical(@waits, old @waits)
   }
 
   claim if succeeds and not (old @review).involves(by) {
-    move is :comment or (by == ownership.lead and (move is :merge or move is :close))
+    move is :comment
+      or (by == ownership.lead and move is :merge | :close | :hand_over(_, _))
+      or (move is :hand_over(from, to) and by == to and is_away(from))
   }
 
   claim if succeeds and (old @review).status is not :open { move is :comment }
@@ -98,10 +100,14 @@ pub fn Proposal.apply(
     }
   }
 
-  // Only a revision, or their own objection, costs a reviewer their approval.
+  // Only a revision, their own objection, or a handover to them or of all their files, costs a
+  // reviewer their approval.
   claim every person: Person {
     if (old @review).has_approved(person) and not @review.has_approved(person) {
-      move is :revise(_, _) or (move is :object and by == person)
+      move is :revise(_, _)
+        or (move is :object and by == person)
+        or (move is :hand_over(from, to)
+          and (person == to or (person == from and not @review.reviewers.has(from))))
     }
   }
 
@@ -120,28 +126,36 @@ pub fn Proposal.apply(
     }
   }
 
-  // A person is an objector from their first objection on.
+  // A person is an objector from their first objection on, or from when they take over from one.
   claim if succeeds {
     every person: Person {
       first = (old @review).objectors.get(person)
-      is_new = first is none and move is :object and by == person
+      takes_over =
+        move is :hand_over(from, to) and to == person and (old @review).objectors.has(from)
+      is_new = first is none and (takes_over or (move is :object and by == person))
       @review.objectors.get(person) == if is_new { some(@last_entry) } else { first }
     }
+  } by {
+    cases move
   }
 
-  // Only a revision changes the files.
-  claim if move is not :revise(_, _) { @review.files == old @review.files }
+  // Only a revision or a handover changes the files.
+  claim if move is not :revise(_, _) | :hand_over(_, _) { @review.files == old @review.files }
+  claim if succeeds and move is :hand_over(from, to) {
+    @review.hands_over_files(old @review, from, to, ownership)
+  }
+
   claim if succeeds and move is :revise(changed, removed) {
     @review.keeps_unaffected_approvals(old @review, changed, removed)
       and @review.gives_new_files_to_objectors(old @review, removed, ownership, is_away)
   }
 
-  // An approval has to have seen the last revision of its reviewer's files.
+  // An approval has to have seen the last revision of its reviewer's files, or handover to them.
   claim if succeeds {
     every person, reviewer in @review.reviewers {
       is_affected = move is :revise(changed, removed)
         and @review.is_affected(person, old @review, changed, removed)
-      if is_affected {
+      if is_affected or (move is :hand_over(_, to) and to == person) {
         reviewer.files_changed_in == @last_entry
       } else {
         reviewer.files_changed_in == (old @review).files_changed_in(person)
@@ -157,14 +171,20 @@ pub fn Proposal.apply(
     }
   }
 
-  claim @review.blames_new_duties_on(@last_entry, old @review)
+  claim @review.blames_new_duties_on(@last_entry, old @review) by { cases move }
 
   // A question or an objection stays open until a move settles it.
-  claim if succeeds {
+  claim if succeeds and move is :hand_over(from, to) {
+    @review.hands_over_threads(old @review, from, to) and @review.keeps_objections(old @review)
+  }
+
+  claim if succeeds and move is not :hand_over(_, _) {
     every thread: Thread {
       stays = (old @review).threads.has(thread) and not @has_settled(thread, old self, by, move)
       @review.threads.has(thread) == (stays or @has_opened(thread, by, move))
     }
+  } by {
+    cases move
   }
 
   entry = @last_entry + 1
@@ -181,6 +201,7 @@ pub fn Proposal.apply(
     :hand_over(from, to) => @review.hand_over(by, from, to, entry, ownership, is_away)
   }
 
+  prove every thread in @review.threads { thread.entry <= entry } by { cases move }
   @last_entry = entry
   if move is not :comment { pass_turn(edit @waits, @review, now) }
 }

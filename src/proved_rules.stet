@@ -54,8 +54,8 @@ pub spec fn approvals_are_not_forged(before: State, after: State, by: Str) -> Bo
   }
 }
 
-// Unless the table has moved a file, only a revision or their own objection costs a person their
-// approval.
+// Unless the table has moved a file, only a revision, their own objection, or a handover to them or
+// of all their files, costs a person their approval.
 pub spec fn approvals_are_not_lost(before: State, after: State) -> Bool {
   every key: ProposalKey {
     if before.proposals.row(key) is some(was)
@@ -70,6 +70,8 @@ pub spec fn approvals_are_not_lost(before: State, after: State) -> Bool {
               :moved(:object) => entry.by == person
               :moved(:revise(changed, removed)) =>
                 proposal.review.is_affected(person, was.review, changed, removed)
+              :moved(:hand_over(from, to)) =>
+                person == to or (person == from and not proposal.review.reviewers.has(from))
               else => false
             }
         }
@@ -78,7 +80,8 @@ pub spec fn approvals_are_not_lost(before: State, after: State) -> Bool {
   }
 }
 
-// Whoever's objection is saved becomes an objector, and stays one. Nobody else can make them one.
+// Whoever's objection is saved becomes an objector, and stays one. So does whoever takes over from
+// an objector, and nobody else.
 pub spec fn objectors_are_remembered(before: State, after: State, by: Str) -> Bool {
   every key: ProposalKey {
     if after.proposals.row(key) is some(proposal) {
@@ -89,7 +92,13 @@ pub spec fn objectors_are_remembered(before: State, after: State, by: Str) -> Bo
           and before.entries.row(entry_key) is none
           and after.entries.row(entry_key) is some(entry)
           and entry.event is :moved(:object)
-        proposal.review.objectors.has(person) == (has_objected or objects_now)
+        takes_over_now = before.entries.row(entry_key) is none
+          and after.entries.row(entry_key) is some(entry)
+          and entry.event is :moved(:hand_over(from, to))
+          and person == to
+          and before.proposals.row(key) is some(was)
+          and was.review.objectors.has(from)
+        proposal.review.objectors.has(person) == (has_objected or objects_now or takes_over_now)
       }
     }
   }
@@ -109,6 +118,28 @@ pub spec fn objectors_are_not_shed(before: State, after: State) -> Bool {
           }
         }
       }
+    }
+  }
+}
+
+// A handover settles no objection, approves nothing, and moves just the files that it should. This
+// leaves out a change in which a new table moves files first.
+pub spec fn handovers_only_move_work(before: State, after: State) -> Bool {
+  every key: ProposalKey {
+    if before.proposals.row(key) is some(was)
+        and after.proposals.row(key) is some(proposal)
+        and before.projects.row(key.0) is some(project)
+        and was.review.follows(project.ownership)
+        and proposal.last_entry > was.last_entry
+        and after.entries.row((key.0, key.1, proposal.last_entry)) is some(entry)
+        and entry.event is :moved(:hand_over(from, to)) {
+      proposal.review.hands_over_files(was.review, from, to, project.ownership)
+        and proposal.review.keeps_objections(was.review)
+        and every person: Person {
+          if proposal.review.has_approved(person) {
+            was.review.has_approved(person) and person != to
+          }
+        }
     }
   }
 }
