@@ -150,6 +150,8 @@ pub fn Proposal.apply(
       and @review.gives_new_files_to_objectors(old @review, removed, ownership, is_away)
   }
 
+  claim @review.passes_over_those_away(old @review, ownership, is_away)
+
   // An approval has to have seen the last revision of its reviewer's files, or handover to them.
   claim if succeeds {
     every person, reviewer in @review.reviewers {
@@ -273,7 +275,18 @@ pub fn Proposal.reassign(
   claim every person: Person { @keeps_time_of(person, old self, now) }
   claim if @review.status is :open { @review.follows(ownership) }
   claim if (old @review).follows(ownership) { not result and identical(self, old self) }
+  claim if result {
+    (old @review).status is :open and @review.status is :open
+  } else {
+    identical(self, old self)
+  }
+
+  claim every file in (old @review).files { @review.has_path(file.path) }
   claim @review.moves_only_misplaced_files(old @review, ownership)
+  claim every file in @review.files {
+    (old @review).files.has(file) or @review.spares_those_away(file, ownership, is_away)
+  }
+
   claim @review.keeps_approvals_without_new_files(old @review)
   claim @review.dates_new_files(old @review, @last_entry)
   claim @review.keeps_threads_of_those_who_stay(old @review)

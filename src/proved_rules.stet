@@ -122,6 +122,38 @@ pub spec fn objectors_are_not_shed(before: State, after: State) -> Bool {
   }
 }
 
+// Nobody who's away gains a file that someone present may review, unless they're an objector and
+// the file is new.
+pub spec fn those_away_are_spared(before: State, after: State) -> Bool {
+  every key: ProposalKey {
+    if after.proposals.row(key) is some(proposal) and before.projects.row(key.0) is some(project) {
+      every file in proposal.review.files {
+        if file.reviewer is some(reviewer) and before.away.row(reviewer) is not none {
+          is_theirs = before.proposals.row(key) is some(was)
+            and (was.review.files.has(file)
+              or (was.review.objectors.has(reviewer) and not was.review.has_path(file.path)))
+          is_theirs or every person: Person {
+            if project.ownership.may_review(person, file.path, proposal.review.author) {
+              before.away.row(person) is not none
+            }
+          }
+        }
+      }
+    }
+  }
+}
+
+// A change in which someone goes away or comes back leaves every proposal as it was.
+pub spec fn going_away_moves_nothing(before: State, after: State) -> Bool {
+  every person: Person {
+    if (before.away.row(person) is none) != (after.away.row(person) is none) {
+      every key: ProposalKey {
+        identical(after.proposals.row(key), before.proposals.row(key))
+      }
+    }
+  }
+}
+
 // A handover settles no objection, approves nothing, and moves just the files that it should. This
 // leaves out a change in which a new table moves files first.
 pub spec fn handovers_only_move_work(before: State, after: State) -> Bool {

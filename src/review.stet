@@ -113,6 +113,7 @@ pub fn Review.new(
   }
 
   claim result.follows(ownership)
+  claim every file in result.files { result.spares_those_away(file, ownership, is_away) }
 
   var review = Review { author }
   review.set_files(review.assign(paths.keys(), Map(), Set(), ownership, load, is_away), Set(), 1)
@@ -367,6 +368,7 @@ pub fn Review.revise(
   }
 
   claim @gives_new_files_to_objectors(old self, removed, ownership, is_away)
+  claim @passes_over_those_away(old self, ownership, is_away)
 
   @check_open()
   if by != @author { fail Refusal.not_author }
@@ -375,6 +377,11 @@ pub fn Review.revise(
   added =
     @assign(@added_paths(changed, removed), ranks, reviewers_of(touched), ownership, load, is_away)
   prove every file in added { @passes_over_no_objector(file, removed, ownership, is_away) }
+  prove every file in added {
+    is_objectors = file.reviewer is some(person) and @objectors.has(person)
+    not @has_path(file.path) and (is_objectors or @spares_those_away(file, ownership, is_away))
+  }
+
   files = (@files + added).filter(file => not removed.has(file.path))
   recalled = reviewers_of(@files.filter(file => removed.has(file.path)))
     .union(reviewers_of(files.filter(file => changed.has(file.path))))
@@ -472,7 +479,7 @@ fn Review.added_paths(self, changed: Set<FilePath>, removed: Set<FilePath>) -> L
   }
 
   claim if succeeds {
-    every path in result { changed.has(path) }
+    every path in result { changed.has(path) and not @has_path(path) }
   }
 
   present = Set.of(@files.map(file => file.path))
@@ -518,6 +525,7 @@ pub fn Review.hand_over(
 
   claim if succeeds { @hands_over_files(old self, from, to, ownership) }
   claim if succeeds { @hands_over_threads(old self, from, to) }
+  claim @passes_over_those_away(old self, ownership, is_away)
   claim @keeps_objections(old self) and @approvals_cover_no_new_files(old self)
   claim @blames_new_duties_on(entry, old self)
   claim if (old self).has_threads_in_order() { @has_threads_in_order() }
@@ -680,6 +688,10 @@ pub fn Review.reassign(
     }
   }
 
+  claim every file in @files {
+    (old @files).has(file) or @spares_those_away(file, ownership, is_away)
+  }
+
   claim @moves_only_misplaced_files(old self, ownership)
   claim @keeps_approvals_without_new_files(old self)
   claim @keeps_threads_of_those_who_stay(old self)
@@ -799,6 +811,35 @@ pub spec fn Review.is_well_placed(self, file: File, ownership: Ownership) -> Boo
   }
 }
 
+// The rule for those who are away, as README.md gives it.
+pub spec fn Review.passes_over_those_away(
+  self,
+  earlier: Review,
+  ownership: Ownership,
+  is_away: fn(Str) -> Bool,
+) -> Bool {
+  every file in @files {
+    is_due = not earlier.has_path(file.path)
+      and file.reviewer is some(person)
+      and earlier.objectors.has(person)
+    earlier.files.has(file) or is_due or @spares_those_away(file, ownership, is_away)
+  }
+}
+
+// The file's reviewer is away only if all who may review it are.
+pub spec fn Review.spares_those_away(
+  self,
+  file: File,
+  ownership: Ownership,
+  is_away: fn(Str) -> Bool,
+) -> Bool {
+  if file.reviewer is some(reviewer) and is_away(reviewer) {
+    every person: Person {
+      if ownership.may_review(person, file.path, @author) { is_away(person) }
+    }
+  }
+}
+
 pub fn Review.merge(edit self, by: Str, lead: Str) {
   claim if succeeds { @threads.is_empty() }
   claim if succeeds {
@@ -845,6 +886,11 @@ fn Review.assign(
   }
 
   claim every file in result { @is_well_placed(file, ownership) }
+  claim every file in result {
+    (file.reviewer is some(person) and ranks.has(person))
+      or @spares_those_away(file, ownership, is_away)
+  }
+
   claim every file in result {
     every other, rank in ranks {
       if ownership.may_review(other, file.path, @author) {

@@ -221,6 +221,8 @@ pub State is saved_state.Stored {
       proved require proved_rules.approvals_are_not_lost(before, after)
       proved require proved_rules.objectors_are_remembered(before, after, tx.user_id)
       proved require proved_rules.objectors_are_not_shed(before, after)
+      proved require proved_rules.those_away_are_spared(before, after)
+      proved require proved_rules.going_away_moves_nothing(before, after)
       proved require proved_rules.handovers_only_move_work(before, after)
       proved require proved_rules.authors_are_not_forged(before, after, tx.user_id)
       proved require proved_rules.time_is_kept(before, after, tx.now)
