@@ -1,5 +1,5 @@
-// Sends the built server the largest table, proposal and revision that it allows, and checks that
-// they outlast a kill.
+// Sends the built server the largest table, proposal, revision and handover that it allows, with a
+// kill before the last.
 import exec
 import json { Json }
 import settings
@@ -65,6 +65,11 @@ fn main() {
   if maintainers[0].get_json<Inbox>("/inbox").items != [Item { task: "review", last_entry: 2 }] {
     panic("the revision is lost")
   }
+
+  _ = maintainers[0].request("/away", web.Request { method: "PUT", body: :json(`{"away":true}`) })
+  handover = json.object().put("from", names[0]).put("to", names[1]).put("text", text).finish()
+  handed = maintainers[1].post_json<Outcome>("/projects/kite/proposals/1/handovers", handover)
+  if handed.waiting_on != [names[1]] { panic("every file should have changed hands") }
 
   // On Windows, :term is a kill.
   stopped = exec.stop(server, :term, 10s)
