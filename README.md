@@ -63,13 +63,55 @@ or they have since approved or dropped out. The service can't tell a renamed fil
 **a file that a revision adds goes to an objector, if the table lets one review it.** That comes
 before every other preference, even if it adds a reviewer or costs the objector their approval.
 
-If several may review it, those who have no file come first, not counting the files that the
-revision adds or removes. Among equals, it goes to the one who objected first. An objector who comes
-back is an ordinary reviewer who hasn't approved, and their old objections stay settled.
+If several may review it, those who aren't away come first, and then those who have no file, not
+counting the files that the revision adds or removes. Among equals, it goes to the one who objected
+first. An objector who rejoins the review is an ordinary reviewer who hasn't approved, and doesn't
+get their old objections back.
 
 The rule doesn't follow work into a file that the proposal already has, into a folder that the
 objector doesn't maintain, or into a new proposal. An author may still remove a file for good, and a
-file that a new table moves is placed without regard to objectors.
+file that a new table moves is placed without regard to objectors. An author can also move work from
+one objector to another by copying a file.
+
+### Being away
+
+Everyone starts as present, and says for themselves that they're away, in every project at once.
+**Whenever the service places a file, for a proposal, a revision or a table, it passes over those who
+are away,** even if they're already reviewers. If all who may review the file are away, it chooses
+among them as usual. For a file that a revision adds, an objector who is away still comes before
+everyone who isn't an objector.
+
+Going away or coming back moves no file, and changes no turn, approval or time. Someone who's away
+can still make any move. In `GET P` each reviewer has `away`, and in a project's list each proposal
+has `waiting_on_away`, the names in its `waiting_on` who are away.
+
+If a folder's only maintainer is away, its reviews wait until they act or the lead names another,
+who can then take over.
+
+### Handing over
+
+A handover gives `to` every one of `from`'s files that the table lets `to` review, and `from` keeps
+the rest. Its entry is by the sender, of kind `handover`, and shows `from` and `to`.
+
+- `to` has to approve afresh, having seen that entry, which is the comment responsible for their
+  review. Their own questions and objections stay open.
+- If `from` keeps a file, they keep their approval, questions and objections.
+- Otherwise they drop out, and `to` takes their place in their open questions and objections, and in
+  the questions put to them. Each then works as if `to` had raised it or been asked it, though its
+  entry is unchanged. A question between the two is dropped.
+- If `from` is an objector, they stay one, and `to` counts as having objected at that entry, unless
+  they were an objector already.
+- Nobody else's approval changes, and each person keeps their own time.
+
+A refused handover changes nothing. An unknown name is a 400, and then the first of these applies:
+
+| Reply | When |
+|-|-|
+| 409 `finished` | It's merged or closed |
+| 403 `not_yours_to_hand_over` | The sender isn't `from`, the lead, or `to` while `from` is away |
+| 409 `nothing_to_hand_over` | No file would change hands, as when `to` is `from` or the author |
+| 409 `away` | `to` is away |
+| 409 `too_many_open` | Over 200 questions and objections are open, and `from` would drop out while one that they raised is open |
 
 ## Routes
 
@@ -82,6 +124,7 @@ A list takes `limit`, and `from` with the previous page's `next`. A write may ha
 | `POST /join`, `POST /login` | `name`, `password` | Anyone. The reply has a bearer `token` |
 | `POST /logout` | | Signed in |
 | `GET /inbox` | | Signed in. It has their own turns, oldest first |
+| `GET /away`, `PUT /away` | `away`, true or false, which is also the reply | Signed in. It's about themselves |
 | `POST /projects` | `name` | Signed in. They become its lead |
 | `GET /projects/:project` | | Signed in |
 | `PUT /projects/:project/owners` | `owners`, each a `folder` (`src/net/` or `/`) and its `maintainers` | The lead |
@@ -94,6 +137,7 @@ A list takes `limit`, and `from` with the previous page's `next`. A write may ha
 | `POST P/answers` | `entry`, `text` | The one it's put to, or the one who raised it, to withdraw it |
 | `POST P/approvals` | `seen`, the `last_entry` that they have read, and `text?` | A reviewer. It's refused if their files have changed since |
 | `POST P/revisions` | `changed?` (edited or added files), `removed?`, `text?` | The author |
+| `POST P/handovers` | `from`, `to`, `text?` | `from`, the lead, or `to` while `from` is away |
 | `POST P/merge`, `POST P/close` | `text?` | The author, a reviewer or the lead |
 
 `GET /healthz` says whether the server is up. NOTES.md has the limits and the smaller rules.
@@ -118,9 +162,12 @@ A list takes `limit`, and `from` with the previous page's `next`. A write may ha
 - Each file goes to a maintainer of the nearest folder that has any besides the author, or else to
   the lead, and never to the author. That holds for objectors too.
 - A file that a revision adds goes to an objector if one may review it, in the order given under
-  "After an objection". Which maintainer gets any other file is only tested.
+  "After an objection". Apart from passing over those who are away, which maintainer gets any other
+  file is only tested.
 - A revision cancels a reviewer's approval if it edits, adds or removes a file of theirs, and only
-  then. The only other move that cancels it is their own objection.
+  then. The only other moves that cancel it are their own objection, and a handover to them or of
+  all their files.
+- A handover changes files, approvals, questions, objections and objectors just as "Handing over" says.
 - A new table moves only the files whose reviewer may no longer review them. It leaves an approval
   alone, unless its reviewer gains a file or is left with none.
 - A person's time keeps pace with the clock during their turn, and stands still outside it. No move
@@ -134,15 +181,22 @@ A list takes `limit`, and `from` with the previous page's `next`. A write may ha
 - Nothing is merged unless each file is approved by someone whom the project's table, as it is at
   that moment, lets review it. A file that nobody may review needs no approval.
 - Only a person's own request makes a file count as approved by them. Unless the table has moved a
-  file, they lose that only to their own objection, or to a revision of their files.
-- Whoever objects stays an objector, and nobody else becomes one. A new file that an objector may
-  review never goes to someone who isn't one.
+  file, they lose that only to their own objection, a revision of their files, or a handover to them
+  or of all their files.
+- Whoever objects or takes over from an objector stays an objector, and nobody else becomes one. A
+  new file that an objector may review never goes to someone who isn't one.
+- Nobody who's away gains a file that someone present may review, unless they're an objector and the
+  file is new. Going away or coming back changes no proposal.
+- A handover settles no objection and gives no approval. It moves just those of `from`'s files that
+  the table lets `to` review. This leaves out one that first has to apply a new table, for which the
+  two steps are proved apart, as above.
 - Nothing that's saved adds to anyone's time or takes any away. A comment, from anyone, changes no
   turn, approval or stopwatch.
 - A proposal's author is the one who posted it, and nobody else takes a file out of it. It's never
   removed or reopened. A project is never removed, and keeps its lead.
-- Only the lead changes a project, nobody writes in another's name, no entry is changed or removed,
-  and each change to a proposal has an entry. These four are also checked on every write.
+- Only the lead changes a project, nobody writes in another's name or says whether another is away,
+  no entry is changed or removed, and each change to a proposal has an entry. These are also checked
+  on every write.
 - A proposal's reviewers are ones that its project's table allows, when it's posted and after any
   move but a comment. A new table starts a pass over the project's open proposals. That the pass
   reaches them all is only tested.
@@ -150,13 +204,13 @@ A list takes `limit`, and `from` with the previous page's `next`. A write may ha
 The proofs are about calls that return, so they don't rule out a request that fails with a 500. They
 take the library's word for the store and for who is signed in.
 
-**Checked as it runs:** the three quotas, on every write, and that the chosen reviewers cover every
-file, each time that they're chosen.
+**Checked as it runs:** the three quotas, on every write to a project, and that the chosen reviewers
+cover every file, each time that they're chosen.
 
 **Only tested,** besides what's named above: that the set of reviewers is small (nobody who's added
 is spare, but it may not be the smallest); that a new file which no objector may review costs no
 approval if it could go to someone who has to review anyway; the order of the objectors in older
 data; the count of the bytes that a person stores; how a request is read and a reply is written,
-including the size limits; and what happens in races, crashes and disk faults. Random discussions of
-several proposals in two projects are played against a plain model of the rules, and test/run.stet
-sends the built server its largest inputs.
+including the size limits and who is shown as away; and what happens in races, crashes and disk
+faults. Random discussions of several proposals in two projects are played against a plain model of
+the rules, and test/run.stet sends the built server its largest inputs.
