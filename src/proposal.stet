@@ -173,7 +173,7 @@ pub fn Proposal.apply(
     }
   }
 
-  claim @review.blames_new_duties_on(@last_entry, old @review) by { cases move }
+  claim @review.blames_new_duties_on(@last_entry, old @review)
 
   // A question or an objection stays open until a move settles it.
   claim if succeeds and move is :hand_over(from, to) {
@@ -185,8 +185,6 @@ pub fn Proposal.apply(
       stays = (old @review).threads.has(thread) and not @has_settled(thread, old self, by, move)
       @review.threads.has(thread) == (stays or @has_opened(thread, by, move))
     }
-  } by {
-    cases move
   }
 
   entry = @last_entry + 1
@@ -203,7 +201,7 @@ pub fn Proposal.apply(
     :hand_over(from, to) => @review.hand_over(by, from, to, entry, ownership, is_away)
   }
 
-  prove every thread in @review.threads { thread.entry <= entry } by { cases move }
+  prove every thread in @review.threads { thread.entry <= entry }
   @last_entry = entry
   if move is not :comment { pass_turn(edit @waits, @review, now) }
 }
