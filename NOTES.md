@@ -1,7 +1,11 @@
 # Notes
 
 ## Open questions about the spec
-None.
+- **Should the person whom an author asks for come before an objector?** The ticket gives them each
+  added file that they may review, and doesn't mention objectors. That would break rule 10: after
+  Ann objects, Zed could rename her file, ask for Bob, and merge without her. So rule 10 is kept. A
+  new file that an objector may review goes to the one who's asked for only if they're an objector
+  too. They still get the other new files, and the entry still shows their name.
 
 ## Rules that must always hold
 1. An open proposal is always waiting on somebody by name, and a finished one on nobody.
@@ -24,6 +28,8 @@ None.
 13. Only I say whether I'm away, and that moves no file and changes no turn, approval or time.
 14. A handover never settles an objection, and never makes a file count as approved.
 15. A handover moves only `from`'s files, and only to someone whom the table lets review them.
+16. Being asked for never gives me a file that the table doesn't let me review.
+17. Asking for someone never moves a file that the proposal already has.
 
 ## Other rules
 The owner has decided these:
@@ -52,11 +58,13 @@ And these are the smaller ones:
   It passes over those who are away when it reaches the proposal.
 - A reviewer whom a revision or a table leaves with no files drops out, along with their open
   questions and objections and the questions put to them. Their time is kept.
-- A file that a table moves, or that a revision adds and no objector may review, goes to someone who
-  has to review anyway, if one maintains it and isn't passed over as away. That includes a reviewer
-  whose files the same revision removes, as in a rename. Otherwise a reviewer who has approved is
-  asked again, sooner than a new one is added. The files that go to objectors don't count in that
-  choice.
+- A file that a table moves, or that a revision adds and that's due neither to an objector nor to
+  someone who's asked for, goes to someone who has to review anyway, if one maintains it and isn't
+  passed over as away. That includes a reviewer whose files the same revision removes, as in a
+  rename. Otherwise a reviewer who has approved is asked again, sooner than a new one is added.
+- The files that go to objectors, or to someone who's asked for, don't count in the choice of
+  reviewers for a request's other files.
+- A `reviewer` that's null is the same as none. An empty one is an unknown name.
 - In data that was saved before objectors were recorded, they're those whose objections were open,
   in the order of those objections. One that had been settled by then doesn't count.
 - "Least busy" means reviewing the fewest open proposals, in all projects. Then the table's order decides.
