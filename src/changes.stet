@@ -3,6 +3,7 @@
 import error
 import server/saved_state { Tx }
 import ./ownership { FilePath, Ownership }
+import ./people { Person }
 import ./proposal { Move, Proposal }
 import ./review { Status }
 import ./state { Entry, ProposalKey, State, Sweep }
@@ -15,6 +16,7 @@ pub fn propose(
   title: Str,
   text: Str,
   paths: Set<FilePath>,
+  asked_for: Person? = none,
 ) -> ProposalKey {
   ownership = error.found(state.projects.get(project)).ownership
   proposal = Proposal(
@@ -25,10 +27,12 @@ pub fn propose(
     ownership,
     person => load(state, person),
     person => state.away.has(person),
+    asked_for,
   )
   key: ProposalKey = (project, state.proposals.count_under(project) + 1)
   if state.proposals.has(key) { panic("proposals are numbered without gaps") }
-  save(edit state, key, proposal, Entry { by: tx.user_id, at: tx.now, event: :proposed, text })
+  entry = Entry { by: tx.user_id, at: tx.now, event: :proposed, text, asked_for }
+  save(edit state, key, proposal, entry)
   key
 }
 

@@ -25,6 +25,7 @@ data EntryView is Json {
   seen: Int? = none,
   changed: List<Text>? = none,
   removed: List<Text>? = none,
+  reviewer: Text?,
 }
 
 data Entries { entries: List<EntryView>, next: Text? }
@@ -46,6 +47,7 @@ fn view(members: Members, number: Int, entry: Entry) -> EntryView {
     at: entry.at,
     kind: entry.event.kind(),
     text: entry.text,
+    reviewer: entry.asked_for.map(person => name_of(members, person)),
   }
 
   :moved(move) = entry.event else return shown

@@ -49,10 +49,11 @@ pub fn Proposal.new(
   ownership: Ownership,
   load: fn(Str) -> Int,
   is_away: fn(Str) -> Bool,
+  asked_for: Person? = none,
 ) -> Proposal {
   claim every person: Person { result.waits.of(person).total(now) == 0s }
 
-  review = Review(author, paths, ownership, load, is_away)
+  review = Review(author, paths, ownership, load, is_away, asked_for)
   var waits = Waits()
   pass_turn(edit waits, review, now)
   Proposal { title, review, waits }

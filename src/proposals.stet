@@ -23,11 +23,20 @@ pub fn add_routes(edit router: http.Router<Text>) {
 
 type Title = Text where 1 <= it.char_count() <= 200
 type Files = List<FilePath> where 1 <= it.size <= max_files
-data NewProposal is Json { title: Title, text: EntryText = "", files: Files }
+data NewProposal is Json { title: Title, text: EntryText = "", files: Files, reviewer: Text? }
 
 fn create(caller: SignedIn<Text>, request: Request, project: Str, new: NewProposal) -> Response {
+  asked_for = new.reviewer.map(name => people.named(database.members(), name, "reviewer"))
   database.write(request, caller, (state, tx) => {
-    key = changes.propose(edit state, tx, project, new.title, new.text, Set.of(new.files))
+    key = changes.propose(
+      edit state,
+      tx,
+      project,
+      new.title,
+      new.text,
+      Set.of(new.files),
+      asked_for,
+    )
     proposal = state.proposals.get(key) else panic("it was just saved")
     Created(view(state, tx.members, key, proposal, tx.now)).respond()
   })

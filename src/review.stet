@@ -105,6 +105,7 @@ pub fn Review.new(
   ownership: Ownership,
   load: fn(Str) -> Int,
   is_away: fn(Str) -> Bool,
+  asked_for: Person? = none,
 ) -> Review {
   claim result.author == author and result.status is :open and result.objectors.is_empty()
   claim every person: Person { not result.has_approved(person) }
@@ -116,7 +117,8 @@ pub fn Review.new(
   claim every file in result.files { result.spares_those_away(file, ownership, is_away) }
 
   var review = Review { author }
-  review.set_files(review.assign(paths.keys(), Map(), Set(), ownership, load, is_away), Set(), 1)
+  files = review.assign(paths.keys(), Map(), Set(), ownership, load, is_away, asked_for)
+  review.set_files(files, Set(), 1)
   review
 }
 
@@ -867,9 +869,8 @@ fn Review.check_may_finish(self, by: Str, lead: Str) {
   if not @involves(by) and by != lead { fail Refusal.bystander }
 }
 
-// Finds a reviewer for each of these paths: one who has a rank if it can, or else one who isn't
-// away, and then one who's a reviewer already. Those who are `recalled` are about to lose their
-// approval in any case.
+// Finds a reviewer for each of these paths from its shortlist, preferring one who's a reviewer
+// already. Those who are `recalled` are about to lose their approval in any case.
 fn Review.assign(
   self,
   paths: [FilePath],
@@ -878,6 +879,7 @@ fn Review.assign(
   ownership: Ownership,
   load: fn(Str) -> Int,
   is_away: fn(Str) -> Bool,
+  asked_for: Person? = none,
 ) -> List<File> {
   claim result.size == paths.size
   claim every at in 0..paths.size { result[at].path == paths[at] }
@@ -904,8 +906,7 @@ fn Review.assign(
   approved = Set.of(current.filter(person => @has_approved(person) and not recalled.has(person)))
   seated = current.filter(person => not approved.has(person))
   candidates = paths.map(path => {
-    ranked = selection.narrow(ownership.reviewers_for(path, @author), ranks)
-    selection.prefer_present(ranked, is_away)
+    selection.shortlist(ownership.reviewers_for(path, @author), ranks, is_away, asked_for)
   })
 
   chosen = selection.choose(candidates, seated, approved, load)

@@ -39,12 +39,22 @@ pub fn set_up_kite() -> Kite {
 }
 
 // `files` are separated by spaces.
-pub fn propose(author: TestClient, files: Str, project: Str = "kite") -> Reply {
+pub fn propose(
+  author: TestClient,
+  files: Str,
+  project: Str = "kite",
+  naming: Str? = none,
+) -> Reply {
   body = json.object()
     .put("title", "Retry")
     .put("text", "Please look.")
     .put("files", files.words().list())
-  author.post("/projects/{project}/proposals", body.finish())
+  author.post("/projects/{project}/proposals", finish_naming(body, naming))
+}
+
+pub fn finish_naming(take body: json.Writer, reviewer: Str?) -> Text {
+  name = reviewer else return body.finish()
+  body.put("reviewer", name).finish()
 }
 
 // Makes a move on kite's first proposal.
@@ -91,9 +101,8 @@ pub data Team {
   zed: TestClient,
 }
 
-// Sets up another "kite", to which Zed has proposed these files. Ann has those in net/ and doc/,
-// and Cyd those in ui/. Bob and Cyd have since become maintainers of net/ too.
-pub fn set_up_team(files: Str = "net/a.c ui/b.c") -> Team {
+// Sets up another "kite", whose table is empty.
+pub fn sign_up_team() -> Team {
   lea = sign_up("lea")
   team = Team {
     lea,
@@ -104,9 +113,16 @@ pub fn set_up_team(files: Str = "net/a.c ui/b.c") -> Team {
   }
 
   expect lea.post("/projects", `{"name":"kite"}`).status() == 201
-  set_net_maintainers(lea, "ann")
+  team
+}
+
+// Zed has proposed these files. Ann has those in net/ and doc/, and Cyd those in ui/. Bob and Cyd
+// have since become maintainers of net/ too.
+pub fn set_up_team(files: Str = "net/a.c ui/b.c") -> Team {
+  team = sign_up_team()
+  set_net_maintainers(team.lea, "ann")
   expect propose(team.zed, files).status() == 201
-  set_net_maintainers(lea, "ann bob cyd")
+  set_net_maintainers(team.lea, "ann bob cyd")
   team
 }
 

@@ -8,8 +8,23 @@ pub type Candidates = List<Person>
 // A person's right to a file ahead of other candidates. The lowest comes first.
 pub type Rank = (Bool, Bool, Int)
 
+// Leaves the candidates who have the best right to a file. One who's asked for and is present gets
+// it, except that they need a rank to take it from someone who has one.
+pub fn shortlist(
+  file: Candidates,
+  ranks: Map<Person, Rank>,
+  is_away: fn(Str) -> Bool,
+  asked_for: Person?,
+) -> Candidates {
+  if asked_for is some(person) and file.has(person) and not is_away(person) {
+    if ranks.has(person) or not file.any(other => ranks.has(other)) { return [person] }
+  }
+
+  prefer_present(narrow(file, ranks), is_away)
+}
+
 // Leaves only the first in rank, or all of them if none has a rank.
-pub fn narrow(file: Candidates, ranks: Map<Person, Rank>) -> Candidates {
+fn narrow(file: Candidates, ranks: Map<Person, Rank>) -> Candidates {
   claim result.is_empty() == file.is_empty()
   claim every person in result { file.has(person) }
   claim every person in result {
@@ -23,7 +38,7 @@ pub fn narrow(file: Candidates, ranks: Map<Person, Rank>) -> Candidates {
 }
 
 // Leaves out those who are away, unless they all are.
-pub fn prefer_present(file: Candidates, is_away: fn(Str) -> Bool) -> Candidates {
+fn prefer_present(file: Candidates, is_away: fn(Str) -> Bool) -> Candidates {
   claim result.is_empty() == file.is_empty()
   claim every person: Person {
     result.has(person)

@@ -81,7 +81,14 @@ pub table Event.kind(self) -> Str {
 }
 
 // One step in a proposal's discussion. A reassignment is by nobody.
-pub data Entry { by: Person?, at: Moment, event: Event, text: Text }
+pub data Entry {
+  by: Person?,
+  at: Moment,
+  event: Event,
+  text: Text,
+  // The reviewer that a proposal or a revision named. A saved case of Event can't gain a value.
+  asked_for: Person? = none,
+}
 
 // The project's name, the proposal's number and the entry's number.
 pub type EntryKey = (Text, Int, Int)
