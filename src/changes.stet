@@ -37,7 +37,14 @@ pub fn propose(
 }
 
 // Returns the proposal as the move leaves it.
-pub fn make_move(edit state: State, tx: Tx, key: ProposalKey, move: Move, text: Str) -> Proposal {
+pub fn make_move(
+  edit state: State,
+  tx: Tx,
+  key: ProposalKey,
+  move: Move,
+  text: Str,
+  asked_for: Person? = none,
+) -> Proposal {
   ownership = error.found(state.projects.get(key.0)).ownership
   var proposal = error.found(state.proposals.get(key))
 
@@ -50,11 +57,13 @@ pub fn make_move(edit state: State, tx: Tx, key: ProposalKey, move: Move, text: 
     ownership,
     person => load(state, person),
     person => state.away.has(person),
+    asked_for,
   ) catch refusal {
     fail error.new(refusal.status, "{refusal.message}", code: "{refusal}")
   }
 
-  save(edit state, key, proposal, Entry { by: tx.user_id, at: tx.now, event: :moved(move), text })
+  entry = Entry { by: tx.user_id, at: tx.now, event: :moved(move), text, asked_for }
+  save(edit state, key, proposal, entry)
   proposal
 }
 

@@ -117,20 +117,32 @@ test "a sweep that's disturbed partway through still reaches every open proposal
 
 fn as_person(person: Str) -> Tx { saved_state.fake_tx(person, Moment.epoch()) }
 
-fn set_maintainer(edit state: State, person: Person) {
-  ownership = Ownership { lead: "lea", folders: Map.of_pairs([("/", [person])]) }
+fn set_maintainers(edit state: State, maintainers: List<Person>) {
+  ownership = Ownership { lead: "lea", folders: Map.of_pairs([("/", maintainers)]) }
   state.projects.put("kite", Project { ownership })
 }
 
 test "a removed maintainer's approval doesn't count, even before the sweep has come" {
   var state = State {}
-  set_maintainer(edit state, "ann")
+  set_maintainers(edit state, ["ann"])
   key = propose(edit state, as_person("zed"), "kite", "Retry", "", Set.of<FilePath>(["a"]))
   _ = make_move(edit state, as_person("ann"), key, :approve(1), "")
 
-  set_maintainer(edit state, "bo")
+  set_maintainers(edit state, ["bo"])
   expect make_move(edit state, as_person("zed"), key, :merge, "") fails error.Error {
     status: 409,
     ..,
   }
+}
+
+test "a revision that comes before the sweep can't choose who gets the files that the table moves" {
+  var state = State {}
+  set_maintainers(edit state, ["ann"])
+  key = propose(edit state, as_person("zed"), "kite", "Retry", "", Set.of<FilePath>(["a"]))
+
+  set_maintainers(edit state, ["bo", "cy"])
+  move = Move.revise(Set.of<FilePath>(["a", "b"]), Set())
+  proposal = make_move(edit state, as_person("zed"), key, move, "", asked_for: "cy")
+  expect proposal.review.files.map(file => file.reviewer) == ["bo", "cy"]
+  expect state.entries.all().values().map(entry => entry.asked_for) == [none, none, "cy"]
 }

@@ -183,7 +183,7 @@ fn set_up_customer(name: Str) -> Customer {
 }
 
 // Projects are open, so anyone who's signed in may read one, post a proposal or a comment to it,
-// or be named as a maintainer.
+// be named as a maintainer, or be asked for as a reviewer.
 test "each route keeps customers apart" with scenarios {
   set_time_limit(5m)
   access_test.run(with_server, set_up_customer, [
@@ -192,6 +192,7 @@ test "each route keeps customers apart" with scenarios {
     :shared("POST /projects/:project/proposals/:number/comments"),
     :shared_table("proposals"),
     :shared_input("PUT /projects/:project/owners", ""),  // The items of a list have no name.
+    :shared_input("POST /projects/:project/proposals/:number/revisions", "reviewer"),
   ])
 }
 

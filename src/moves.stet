@@ -5,7 +5,7 @@ import server/verbs { Verbs }
 import ./changes
 import ./large_requests
 import ./ownership { FilePath }
-import ./people { name_of }
+import ./people { name_of, Person }
 import ./proposal { Move }
 import ./review { EntryNumber, max_files, Status }
 import ./state { database, EntryText, ProposalKey }
@@ -32,7 +32,14 @@ data Remark is Json { text: Words }
 data Question is Json { to: Text, text: Words }
 data Answer is Json { entry: EntryNumber, text: Words }
 data Approval is Json { seen: EntryNumber, text: EntryText = "" }
-data Revision is Json { changed: Files = [], removed: Files = [], text: EntryText = "" }
+
+data Revision is Json {
+  changed: Files = [],
+  removed: Files = [],
+  text: EntryText = "",
+  reviewer: Text?,
+}
+
 data Handover is Json { from: Text, to: Text, text: EntryText = "" }
 data Ending is Json { text: EntryText = "" }
 
@@ -58,8 +65,9 @@ fn approve(caller: Caller, request: Request, project: Str, number: Int, new: App
 }
 
 fn revise(caller: Caller, request: Request, project: Str, number: Int, new: Revision) -> Response {
+  asked_for = new.reviewer.map(name => people.named(database.members(), name, "reviewer"))
   move = Move.revise(Set.of(new.changed), Set.of(new.removed))
-  make(caller, request, (project, number), move, new.text)
+  make(caller, request, (project, number), move, new.text, asked_for)
 }
 
 fn merge(caller: Caller, request: Request, project: Str, number: Int, new: Ending) -> Response {
@@ -84,9 +92,16 @@ fn hand_over(
 
 data Outcome is Json { entry: Int, status: Status, waiting_on: List<Text> }
 
-fn make(caller: Caller, request: Request, key: ProposalKey, move: Move, text: Str) -> Response {
+fn make(
+  caller: Caller,
+  request: Request,
+  key: ProposalKey,
+  move: Move,
+  text: Str,
+  asked_for: Person? = none,
+) -> Response {
   database.write(request, caller, (state, tx) => {
-    proposal = changes.make_move(edit state, tx, key, move, text)
+    proposal = changes.make_move(edit state, tx, key, move, text, asked_for)
     Created(Outcome {
       entry: proposal.last_entry,
       status: proposal.review.status,

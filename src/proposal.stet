@@ -59,7 +59,8 @@ pub fn Proposal.new(
   Proposal { title, review, waits }
 }
 
-// Makes the move, as the discussion's next entry, or fails with a Refusal.
+// Makes the move, as the discussion's next entry, or fails with a Refusal. `asked_for` is the
+// reviewer that a revision names.
 pub fn Proposal.apply(
   edit self,
   by: Str,
@@ -68,9 +69,11 @@ pub fn Proposal.apply(
   ownership: Ownership,
   load: fn(Str) -> Int,
   is_away: fn(Str) -> Bool,
+  asked_for: Person? = none,
 ) {
   // Call `reassign` first, or someone who's no longer a maintainer could act as one.
   proved require if move is not :comment and @review.status is :open { @review.follows(ownership) }
+  proved require asked_for is none or move is :revise(_, _)
 
   claim succeeds == (old self).allows(by, move, ownership, is_away) by { cases move }
   claim if fails { identical(self, old self) }
@@ -196,7 +199,7 @@ pub fn Proposal.apply(
     :answer(to) => @review.answer(by, to, entry)
     :approve(seen) => @review.approve(by, seen, entry)
     :revise(changed, removed) =>
-      @review.revise(by, changed, removed, entry, ownership, load, is_away)
+      @review.revise(by, changed, removed, entry, ownership, load, is_away, asked_for)
     :merge => @review.merge(by, ownership.lead)
     :close => @review.close(by, ownership.lead)
     :hand_over(from, to) => @review.hand_over(by, from, to, entry, ownership, is_away)

@@ -326,6 +326,7 @@ pub fn Review.revise(
   ownership: Ownership,
   load: fn(Str) -> Int,
   is_away: fn(Str) -> Bool,
+  asked_for: Person? = none,
 ) {
   claim if fails { identical(self, old self) }
   claim succeeds
@@ -376,8 +377,8 @@ pub fn Review.revise(
   if by != @author { fail Refusal.not_author }
   touched = @files.filter(file => changed.has(file.path) or removed.has(file.path))
   ranks = @rank_objectors(removed, is_away)
-  added =
-    @assign(@added_paths(changed, removed), ranks, reviewers_of(touched), ownership, load, is_away)
+  paths = @added_paths(changed, removed)
+  added = @assign(paths, ranks, reviewers_of(touched), ownership, load, is_away, asked_for)
   prove every file in added { @passes_over_no_objector(file, removed, ownership, is_away) }
   prove every file in added {
     is_objectors = file.reviewer is some(person) and @objectors.has(person)

@@ -70,9 +70,9 @@ pub fn approve(reviewer: TestClient, seen: Int) {
   expect post(reviewer, "approvals", json.object().put("seen", seen).finish()).status() == 201
 }
 
-pub fn revise(author: TestClient, add: Str = "", remove: Str = "") {
+pub fn revise(author: TestClient, add: Str = "", remove: Str = "", naming: Str? = none) {
   body = json.object().put("changed", add.words().list()).put("removed", remove.words().list())
-  expect post(author, "revisions", body.finish()).status() == 201
+  expect post(author, "revisions", finish_naming(body, naming)).status() == 201
 }
 
 data Reviewer { name: Text, approved: Bool, files: List<Text> }
