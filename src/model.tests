@@ -4,7 +4,7 @@
 import json { Json }
 import sim
 import server/scenarios { kill, Reply, start, TestClient, wait }
-import ./scenes { owners_table, propose, sign_up, with_server }
+import ./scenes { finish_naming, owners_table, propose, sign_up, with_server }
 
 type Who = ann | bo | cy | zed | lea
 
@@ -32,7 +32,7 @@ type Step =
   | object
   | answer(Int)
   | approve(Int)
-  | revise(changed: List<File>, removed: List<File>)
+  | revise(changed: List<File>, removed: List<File>, asked_for: Who?)
   | merge
   | close
   | hand_over(from: Who, to: Who)
@@ -43,7 +43,7 @@ table Step.kind(self) -> Str {
   :object          => "objection"
   :answer(_)       => "answer"
   :approve(_)      => "approval"
-  :revise(_, _)    => "revision"
+  :revise(_, _, _) => "revision"
   :merge           => "merge"
   :close           => "close"
   :hand_over(_, _) => "handover"
@@ -113,7 +113,7 @@ fn Model.allows(self, who: Who, step: Step, project: Project, away: Set<Who>) ->
     :answer(entry) =>
       @points.any(point => point.entry == entry and (point.by == who or point.to == who))
     :approve(seen) => @reviews(who) and @changed_in[Int(who)] <= seen <= @said.size
-    :revise(changed, removed) => who == @author
+    :revise(changed, removed, _) => who == @author
       and removed.all(file => @files.has(file) and not changed.has(file))
       and (changed.size > 0 or 0 < removed.size < @files.size)
     :merge => @is_ready() and (@takes_part(who) or who == lead)
@@ -148,15 +148,10 @@ fn Model.play(edit self, who: Who, step: Step, choice: Choice) {
       @approved.add(who)
       @drop_objections(who)
     }
-    :revise(changed, removed) => {
+    :revise(changed, removed, asked_for) => {
       touched =
         (changed + removed).filter(file => @files.has(file)).filter_map(file => @files[file])
-      added = changed.filter(file => not @files.has(file))
-      objectors = Map.of(added, file => (file, @objector_for(file, removed, choice)))
-      @place(added.filter(file => objectors[file] is none), choice, touched)
-      for file, objector in objectors {
-        if objector is not none { @files[file] = objector }
-      }
+      @add(changed.filter(file => not @files.has(file)), asked_for, choice, removed, touched)
 
       affected = (changed + removed).filter_map(file => @files[file])
       @files.retain((file, _) => not removed.has(file))
@@ -184,6 +179,34 @@ fn Model.hand_over(edit self, from: Who, to: Who, project: Project) {
   @start_again([to])
 }
 
+// Each new file goes to the person that it's due to, if there is one. The server places the rest.
+fn Model.add(
+  edit self,
+  files: [File],
+  asked_for: Who?,
+  choice: Choice,
+  removed: [File] = [],
+  touched: [Who] = [],
+) {
+  due = Map.of(files, file => {
+    (file, @honored_for(file, asked_for, choice) else @objector_for(file, removed, choice))
+  })
+
+  @place(files.filter(file => due[file] is none), choice, touched)
+  for file, who in due {
+    if who is not none { @files[file] = who }
+  }
+}
+
+// Returns the one who was asked for, if they get this file.
+fn Model.honored_for(self, added: File, asked_for: Who?, choice: Choice) -> Who? {
+  who = try asked_for
+  candidates = choice.project.candidates(added, @author)
+  objectors = candidates.filter(it => @objections.has(it))
+  allowed = if objectors.is_empty() { candidates } else { objectors }
+  if allowed.has(who) and not choice.away.has(who) { who } else { none }
+}
+
 // Returns the objector who gets a file that a revision adds, if any may review it.
 fn Model.objector_for(self, added: File, removed: [File], choice: Choice) -> Who? {
   candidates = choice.project.candidates(added, @author)
@@ -201,7 +224,7 @@ fn Choice.without_away(self, people: List<Who>) -> List<Who> {
   people.filter(who => not @away.has(who))
 }
 
-fn Model.new(number: Int, author: Who, files: [File], choice: Choice) -> Model {
+fn Model.new(number: Int, author: Who, files: [File], asked_for: Who?, choice: Choice) -> Model {
   var model = Model {
     project: choice.project.name,
     number,
@@ -209,7 +232,7 @@ fn Model.new(number: Int, author: Who, files: [File], choice: Choice) -> Model {
     said: [Said { by: author, kind: "proposal" }],
   }
 
-  model.place(files, choice)
+  model.add(files, asked_for, choice)
   model
 }
 
@@ -298,6 +321,10 @@ fn some_of<T: Plain + Equal>(items: [T], count: Int) -> List<T> {
   drawn
 }
 
+fn anyone_or_nobody() -> Who? {
+  if Sim.below(2) == 0 { none } else { sim.one_of(Who.all) }
+}
+
 // Most steps are by someone who could make them, so that a discussion gets somewhere.
 fn Model.any_step(self) -> (Who, Step) {
   anyone = sim.one_of(Who.all)
@@ -308,8 +335,11 @@ fn Model.any_step(self) -> (Who, Step) {
     1 => (sim.one_of([reviewer, anyone]), :ask(sim.one_of([@author, sim.one_of(Who.all)])))
     2 => (author, :ask(reviewer))
     3 => (sim.one_of([reviewer, reviewer, anyone]), :object)
-    4 => (author, :revise(some_of(File.all, 1 + Sim.below(2)), []))
-    5 => (author, :revise(some_of(File.all, Sim.below(2)), some_of(File.all, Sim.below(3))))
+    4 => (author, :revise(some_of(File.all, 1 + Sim.below(2)), [], anyone_or_nobody()))
+    5 => {
+      (changed, removed) = (some_of(File.all, Sim.below(2)), some_of(File.all, Sim.below(3)))
+      (author, :revise(changed, removed, anyone_or_nobody()))
+    }
     6 => (anyone, :approve(1 + Sim.below(@said.size + 1)))
     7 => (anyone, sim.one_of([Step.merge, :close]))
     8 | 9 if not @points.is_empty() => {
@@ -328,8 +358,10 @@ fn Model.any_step_of_a_dispute(self) -> (Who, Step) {
   match Sim.below(6) {
     0 => (reviewer, :object)
     1 => (reviewer, :approve(@said.size))
-    else =>
-      (@author, :revise(some_of(File.all, Sim.below(4)).filter(it => not removed.has(it)), removed))
+    else => {
+      changed = some_of(File.all, Sim.below(4)).filter(it => not removed.has(it))
+      (@author, :revise(changed, removed, anyone_or_nobody()))
+    }
   }
 }
 
@@ -370,14 +402,15 @@ fn Model.send(self, client: TestClient, step: Step) -> Reply {
     :object => ("objections", text)
     :answer(entry) => ("answers", text.put("entry", entry))
     :approve(seen) => ("approvals", text.put("seen", seen))
-    :revise(changed, removed) =>
+    :revise(changed, removed, _) =>
       ("revisions", text.put("changed", paths(changed)).put("removed", paths(removed)))
     :merge => ("merge", text)
     :close => ("close", text)
     :hand_over(from, to) => ("handovers", text.put("from", from.name).put("to", to.name))
   }
 
-  client.post("{@path()}/{route}", body.finish())
+  name = if step is :revise(_, _, asked_for) { asked_for?.name } else { none }
+  client.post("{@path()}/{route}", finish_naming(body, name))
 }
 
 fn Model.text_of(self, entry: Int) -> Text {
@@ -499,8 +532,10 @@ fn World.change_table(edit self, name: Str, draws: Int) {
 fn World.add_proposal(edit self, project: Str) {
   (author, files) = (sim.one_of(Who.all), some_of(File.all, 1 + Sim.below(5)))
   number = @proposals.count(model => model.project == project) + 1
-  expect propose(@clients[Int(author)], paths(files).join(" "), project).int_at("number") == number
-  model = Model(number, author, files, @choice(project, number))
+  asked_for = anyone_or_nobody()
+  reply = propose(@clients[Int(author)], paths(files).join(" "), project, asked_for?.name)
+  expect reply.int_at("number") == number
+  model = Model(number, author, files, asked_for, @choice(project, number))
   @proposals.push(model)
 }
 

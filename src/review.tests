@@ -366,3 +366,16 @@ test "a new file costs an approval only if nobody else who has to review could t
     }
   }
 }
+
+test "the files that a name doesn't win are placed just as if they had come alone, with no name" (
+  _seed: u32,
+) {
+  (table, files) = (any_table(), any_paths())
+  asked_for = sim.one_of<Person>(["a", "b", "lea", "zed"])
+  others =
+    files.filter(path => asked_for == "a" or not table.reviewers_for(path, "zed").has(asked_for))
+
+  named = Review("zed", files, table, _ => 0, person => person == "a", asked_for)
+  unnamed = Review("zed", others, table, _ => 0, person => person == "a")
+  expect named.files.filter(file => others.has(file.path)) == unnamed.files
+}
