@@ -73,7 +73,6 @@ pub fn Proposal.apply(
 ) {
   // Call `reassign` first, or someone who's no longer a maintainer could act as one.
   proved require if move is not :comment and @review.status is :open { @review.follows(ownership) }
-  proved require asked_for is none or move is :revise(_, _)
 
   claim succeeds == (old self).allows(by, move, ownership, is_away) by { cases move }
   claim if fails { identical(self, old self) }
@@ -151,7 +150,9 @@ pub fn Proposal.apply(
 
   claim if succeeds and move is :revise(changed, removed) {
     @review.keeps_unaffected_approvals(old @review, changed, removed)
-      and @review.gives_new_files_to_objectors(old @review, removed, ownership, is_away)
+      and @review.moves_no_file(old @review)
+      and @review.gives_new_files_as_asked(old @review, asked_for, ownership, is_away)
+      and @review.gives_new_files_to_objectors(old @review, removed, asked_for, ownership, is_away)
   }
 
   claim @review.passes_over_those_away(old @review, ownership, is_away)

@@ -122,6 +122,44 @@ pub spec fn objectors_are_not_shed(before: State, after: State) -> Bool {
   }
 }
 
+// Whoever a proposal's or a revision's entry asks for gets each new file that they may review,
+// unless they're away or that would shed an objector.
+pub spec fn names_are_honored(before: State, after: State) -> Bool {
+  every key: ProposalKey {
+    if after.proposals.row(key) is some(proposal)
+        and before.projects.row(key.0) is some(project)
+        and before.entries.row((key.0, key.1, proposal.last_entry)) is none
+        and after.entries.row((key.0, key.1, proposal.last_entry)) is some(entry)
+        and entry.event is :proposed | :moved(:revise(_, _)) {
+      every file in proposal.review.files {
+        is_old = before.proposals.row(key) is some(was) and was.review.has_path(file.path)
+        is_old
+          or proposal.review.goes_as_asked(
+            file,
+            entry.asked_for,
+            project.ownership,
+            person => before.away.row(person) is not none,
+          )
+      }
+    }
+  }
+}
+
+// Whoever it asks for, a revision moves no file. This leaves out a change in which a new table
+// moves files first.
+pub spec fn revisions_move_no_file(before: State, after: State) -> Bool {
+  every key: ProposalKey {
+    if before.proposals.row(key) is some(was)
+        and after.proposals.row(key) is some(proposal)
+        and before.projects.row(key.0) is some(project)
+        and was.review.follows(project.ownership)
+        and after.entries.row((key.0, key.1, proposal.last_entry)) is some(entry)
+        and entry.event is :moved(:revise(_, _)) {
+      proposal.review.moves_no_file(was.review)
+    }
+  }
+}
+
 // Nobody who's away gains a file that someone present may review, unless they're an objector and
 // the file is new.
 pub spec fn those_away_are_spared(before: State, after: State) -> Bool {

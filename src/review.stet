@@ -115,6 +115,7 @@ pub fn Review.new(
 
   claim result.follows(ownership)
   claim every file in result.files { result.spares_those_away(file, ownership, is_away) }
+  claim every file in result.files { result.goes_as_asked(file, asked_for, ownership, is_away) }
 
   var review = Review { author }
   files = review.assign(paths.keys(), Map(), Set(), ownership, load, is_away, asked_for)
@@ -370,7 +371,9 @@ pub fn Review.revise(
     every file in @files { (old @files).has(file) or @is_well_placed(file, ownership) }
   }
 
-  claim @gives_new_files_to_objectors(old self, removed, ownership, is_away)
+  claim @moves_no_file(old self)
+  claim @gives_new_files_as_asked(old self, asked_for, ownership, is_away)
+  claim @gives_new_files_to_objectors(old self, removed, asked_for, ownership, is_away)
   claim @passes_over_those_away(old self, ownership, is_away)
 
   @check_open()
@@ -379,7 +382,11 @@ pub fn Review.revise(
   ranks = @rank_objectors(removed, is_away)
   paths = @added_paths(changed, removed)
   added = @assign(paths, ranks, reviewers_of(touched), ownership, load, is_away, asked_for)
-  prove every file in added { @passes_over_no_objector(file, removed, ownership, is_away) }
+  prove every file in added { @goes_as_asked(file, asked_for, ownership, is_away) }
+  prove every file in added {
+    @passes_over_no_objector(file, removed, asked_for, ownership, is_away)
+  }
+
   prove every file in added {
     is_objectors = file.reviewer is some(person) and @objectors.has(person)
     not @has_path(file.path) and (is_objectors or @spares_those_away(file, ownership, is_away))
@@ -419,17 +426,51 @@ fn Review.rank_objectors(
   )
 }
 
-// The rule for objectors, as README.md gives it. `removed` is the revision's.
+pub spec fn Review.moves_no_file(self, earlier: Review) -> Bool {
+  every file in @files { earlier.files.has(file) or not earlier.has_path(file.path) }
+}
+
+// The rule for asking for a reviewer, as README.md gives it.
+pub spec fn Review.gives_new_files_as_asked(
+  self,
+  earlier: Review,
+  asked_for: Person?,
+  ownership: Ownership,
+  is_away: fn(Str) -> Bool,
+) -> Bool {
+  every file in @files {
+    earlier.has_path(file.path) or earlier.goes_as_asked(file, asked_for, ownership, is_away)
+  }
+}
+
+pub spec fn Review.goes_as_asked(
+  self,
+  file: File,
+  asked_for: Person?,
+  ownership: Ownership,
+  is_away: fn(Str) -> Bool,
+) -> Bool {
+  person = asked_for else return true
+  yields_to_objector = not @objectors.has(person)
+    and any objector, _ in @objectors { ownership.may_review(objector, file.path, @author) }
+
+  if ownership.may_review(person, file.path, @author) and not is_away(person) {
+    file.reviewer == person or yields_to_objector
+  }
+}
+
+// The rule for objectors, as README.md gives it. `removed` and `asked_for` are the revision's.
 pub spec fn Review.gives_new_files_to_objectors(
   self,
   earlier: Review,
   removed: Set<FilePath>,
+  asked_for: Person?,
   ownership: Ownership,
   is_away: fn(Str) -> Bool,
 ) -> Bool {
   every file in @files {
     earlier.has_path(file.path)
-      or earlier.passes_over_no_objector(file, removed, ownership, is_away)
+      or earlier.passes_over_no_objector(file, removed, asked_for, ownership, is_away)
   }
 }
 
@@ -437,12 +478,18 @@ spec fn Review.passes_over_no_objector(
   self,
   file: File,
   removed: Set<FilePath>,
+  asked_for: Person?,
   ownership: Ownership,
   is_away: fn(Str) -> Bool,
 ) -> Bool {
   every objector, _ in @objectors {
     if ownership.may_review(objector, file.path, @author) {
-      file.reviewer is some(person) and @ranks_no_lower(person, objector, removed, is_away)
+      file.reviewer is some(person)
+        and if asked_for == person and not is_away(person) {
+          @objectors.has(person)
+        } else {
+          @ranks_no_lower(person, objector, removed, is_away)
+        }
     }
   }
 }
@@ -890,6 +937,14 @@ fn Review.assign(
 
   claim every file in result { @is_well_placed(file, ownership) }
   claim every file in result {
+    if asked_for is some(person) and ownership.may_review(person, file.path, @author) {
+      is_outranked = not ranks.has(person)
+        and any other, _ in ranks { ownership.may_review(other, file.path, @author) }
+      file.reviewer == person or is_away(person) or is_outranked
+    }
+  }
+
+  claim every file in result {
     (file.reviewer is some(person) and ranks.has(person))
       or @spares_those_away(file, ownership, is_away)
   }
@@ -897,7 +952,9 @@ fn Review.assign(
   claim every file in result {
     every other, rank in ranks {
       if ownership.may_review(other, file.path, @author) {
-        file.reviewer is some(person) and ranks.has(person) and ranks[person] <= rank
+        file.reviewer is some(person)
+          and ranks.has(person)
+          and (ranks[person] <= rank or (asked_for == person and not is_away(person)))
       }
     }
   }

@@ -16,6 +16,15 @@ pub fn shortlist(
   is_away: fn(Str) -> Bool,
   asked_for: Person?,
 ) -> Candidates {
+  claim every person in result {
+    every other in file {
+      is_asked_for = asked_for == person and not is_away(person)
+      if ranks.has(other) {
+        ranks.has(person) and (is_asked_for or ranks[person] <= ranks[other])
+      }
+    }
+  }
+
   if asked_for is some(person) and file.has(person) and not is_away(person) {
     if ranks.has(person) or not file.any(other => ranks.has(other)) { return [person] }
   }
