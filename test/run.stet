@@ -1,5 +1,5 @@
 // Sends the built server the largest table, proposal, revision and handover that it allows, with a
-// kill before the last.
+// kill before the last. Then it sends that proposal and revision again, asking for a reviewer.
 import exec
 import json { Json }
 import settings
@@ -40,6 +40,14 @@ fn paths(first: Int) -> List<Text> {
   List.filled_by(file_count, i => "{folder(first + i)}{"a/".repeat(509)}z")
 }
 
+fn proposal(text: Str) -> json.Writer {
+  json.object().put("title", "t".repeat(200)).put("text", text).put("files", paths(0))
+}
+
+fn revision(text: Str) -> json.Writer {
+  json.object().put("text", text).put("removed", paths(0)).put("changed", paths(file_count))
+}
+
 fn main() {
   var server = start()
   (lead, author) = (join("lea"), join("zed"))
@@ -52,12 +60,10 @@ fn main() {
   _ = lead.request("/projects/kite/owners", table)
 
   text = "a".repeat(16_000)
-  proposal = json.object().put("title", "t".repeat(200)).put("text", text).put("files", paths(0))
-  _ = author.post_json<json.RawJson>("/projects/kite/proposals", proposal.finish())
+  _ = author.post_json<json.RawJson>("/projects/kite/proposals", proposal(text).finish())
 
-  revision =
-    json.object().put("text", text).put("removed", paths(0)).put("changed", paths(file_count))
-  outcome = author.post_json<Outcome>("/projects/kite/proposals/1/revisions", revision.finish())
+  outcome =
+    author.post_json<Outcome>("/projects/kite/proposals/1/revisions", revision(text).finish())
   if outcome.waiting_on != [names[0]] { panic("one reviewer should have been enough") }
 
   _ = exec.stop(server, :kill, 0s)
@@ -70,6 +76,16 @@ fn main() {
   handover = json.object().put("from", names[0]).put("to", names[1]).put("text", text).finish()
   handed = maintainers[1].post_json<Outcome>("/projects/kite/proposals/1/handovers", handover)
   if handed.waiting_on != [names[1]] { panic("every file should have changed hands") }
+
+  named_proposal = proposal(text).put("reviewer", names[19]).finish()
+  _ = author.post_json<json.RawJson>("/projects/kite/proposals", named_proposal)
+  if maintainers[19].get_json<Inbox>("/inbox").items != [Item { task: "review", last_entry: 1 }] {
+    panic("the proposal should have gone to the one it asked for")
+  }
+
+  named_revision = revision(text).put("reviewer", names[18]).finish()
+  revised = author.post_json<Outcome>("/projects/kite/proposals/2/revisions", named_revision)
+  if revised.waiting_on != [names[18]] { panic("every new file should have gone as asked") }
 
   // On Windows, :term is a kill.
   stopped = exec.stop(server, :term, 10s)
