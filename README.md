@@ -56,6 +56,26 @@ An open proposal can be waiting on several people at once:
 An answer settles one question or objection. A reviewer's objections are also settled when they
 approve, or when a revision changes their files. A plain comment never passes the turn.
 
+### Asking for a reviewer
+
+A proposal or a revision may have a `reviewer`, which is one person's name. **They get each file that
+the request adds, if the table lets them review it,** however busy they are, and even if that adds a
+reviewer or costs them their approval. In a new proposal, every file counts as added. The other new
+files are placed as usual, and those that the proposal already has stay where they are.
+
+- **Asking can't get around an objection.** A file that an objector may review goes to the person
+  who's asked for only if they're an objector too.
+- If the person is away, or may review none of the added files, the files are placed as if no name
+  had been given. That includes an author who names themselves, and it isn't an error.
+- The name counts for that request alone. Later revisions and tables take no notice of it.
+- An unknown name is a 400, and nothing is saved. A revision that has a name and no files is refused
+  as `nothing_changed`.
+- In `GET P/entries`, the request's entry shows `reviewer`, whether or not they got a file. Other
+  entries don't have that field.
+
+An author can replace a reviewer who hasn't objected, by removing their files and adding them again
+with another's name. That drops the reviewer's open questions.
+
 ### After an objection
 
 An *objector* is anyone who has ever objected to the proposal, even if that's settled or withdrawn,
@@ -63,15 +83,15 @@ or they have since approved or dropped out. The service can't tell a renamed fil
 **a file that a revision adds goes to an objector, if the table lets one review it.** That comes
 before every other preference, even if it adds a reviewer or costs the objector their approval.
 
-If several may review it, those who aren't away come first, and then those who have no file, not
-counting the files that the revision adds or removes. Among equals, it goes to the one who objected
-first. An objector who rejoins the review is an ordinary reviewer who hasn't approved, and doesn't
-get their old objections back.
+If several may review it, those who aren't away come first. Then comes the one whom the revision asks
+for, unless they're away, and then those who have no file, not counting the files that the revision
+adds or removes. Among equals, it goes to the one who objected first. An objector who rejoins the
+review is an ordinary reviewer who hasn't approved, and doesn't get their old objections back.
 
 The rule doesn't follow work into a file that the proposal already has, into a folder that the
 objector doesn't maintain, or into a new proposal. An author may still remove a file for good, and a
 file that a new table moves is placed without regard to objectors. An author can also move work from
-one objector to another by copying a file.
+one objector to another by copying a file, or by renaming it and asking for the other.
 
 ### Being away
 
@@ -128,7 +148,7 @@ A list takes `limit`, and `from` with the previous page's `next`. A write may ha
 | `POST /projects` | `name` | Signed in. They become its lead |
 | `GET /projects/:project` | | Signed in |
 | `PUT /projects/:project/owners` | `owners`, each a `folder` (`src/net/` or `/`) and its `maintainers` | The lead |
-| `POST /projects/:project/proposals` | `title`, `files`, `text?` | Signed in |
+| `POST /projects/:project/proposals` | `title`, `files`, `text?`, `reviewer?` | Signed in |
 | `GET /projects/:project/proposals` | | Signed in. `?status=` is `open` (the default), `merged` or `closed` |
 | `GET P`, `GET P/entries` | | Signed in |
 | `POST P/comments` | `text` | Signed in |
@@ -136,7 +156,7 @@ A list takes `limit`, and `from` with the previous page's `next`. A write may ha
 | `POST P/objections` | `text` | A reviewer |
 | `POST P/answers` | `entry`, `text` | The one it's put to, or the one who raised it, to withdraw it |
 | `POST P/approvals` | `seen`, the `last_entry` that they have read, and `text?` | A reviewer. It's refused if their files have changed since |
-| `POST P/revisions` | `changed?` (edited or added files), `removed?`, `text?` | The author |
+| `POST P/revisions` | `changed?` (edited or added files), `removed?`, `text?`, `reviewer?` | The author |
 | `POST P/handovers` | `from`, `to`, `text?` | `from`, the lead, or `to` while `from` is away |
 | `POST P/merge`, `POST P/close` | `text?` | The author, a reviewer or the lead |
 
@@ -162,8 +182,9 @@ A list takes `limit`, and `from` with the previous page's `next`. A write may ha
 - Each file goes to a maintainer of the nearest folder that has any besides the author, or else to
   the lead, and never to the author. That holds for objectors too.
 - A file that a revision adds goes to an objector if one may review it, in the order given under
-  "After an objection". Apart from passing over those who are away, which maintainer gets any other
-  file is only tested.
+  "After an objection". Apart from passing over those who are away, and giving files to one who's
+  asked for, which maintainer gets any other file is only tested.
+- A revision never moves a file that the proposal already has, whoever it asks for.
 - A revision cancels a reviewer's approval if it edits, adds or removes a file of theirs, and only
   then. The only other moves that cancel it are their own objection, and a handover to them or of
   all their files.
@@ -185,11 +206,14 @@ A list takes `limit`, and `from` with the previous page's `next`. A write may ha
   or of all their files.
 - Whoever objects or takes over from an objector stays an objector, and nobody else becomes one. A
   new file that an objector may review never goes to someone who isn't one.
+- If a proposal's or a revision's entry asks for someone who's present, they get each new file that
+  they may review, unless an objector may review it and they aren't one. That the entry has the name
+  that was sent, and that a name has no other effect on who's chosen, are only tested.
 - Nobody who's away gains a file that someone present may review, unless they're an objector and the
   file is new. Going away or coming back changes no proposal.
 - A handover settles no objection and gives no approval. It moves just those of `from`'s files that
-  the table lets `to` review. This leaves out one that first has to apply a new table, for which the
-  two steps are proved apart, as above.
+  the table lets `to` review, and a revision moves no file. This leaves out one that first has to
+  apply a new table, for which the two steps are proved apart, as above.
 - Nothing that's saved adds to anyone's time or takes any away. A comment, from anyone, changes no
   turn, approval or stopwatch.
 - A proposal's author is the one who posted it, and nobody else takes a file out of it. It's never
@@ -198,8 +222,8 @@ A list takes `limit`, and `from` with the previous page's `next`. A write may ha
   no entry is changed or removed, and each change to a proposal has an entry. These are also checked
   on every write.
 - A proposal's reviewers are ones that its project's table allows, when it's posted and after any
-  move but a comment. A new table starts a pass over the project's open proposals. That the pass
-  reaches them all is only tested.
+  move but a comment, whoever was asked for. A new table starts a pass over the project's open
+  proposals. That the pass reaches them all is only tested.
 
 The proofs are about calls that return, so they don't rule out a request that fails with a 500. They
 take the library's word for the store and for who is signed in.
@@ -208,9 +232,10 @@ take the library's word for the store and for who is signed in.
 cover every file, each time that they're chosen.
 
 **Only tested,** besides what's named above: that the set of reviewers is small (nobody who's added
-is spare, but it may not be the smallest); that a new file which no objector may review costs no
-approval if it could go to someone who has to review anyway; the order of the objectors in older
-data; the count of the bytes that a person stores; how a request is read and a reply is written,
-including the size limits and who is shown as away; and what happens in races, crashes and disk
-faults. Random discussions of several proposals in two projects are played against a plain model of
-the rules, and test/run.stet sends the built server its largest inputs.
+is spare, but it may not be the smallest); that a new file which is due neither to an objector nor to
+someone who's asked for costs no approval if it could go to someone who has to review anyway; the
+order of the objectors in older data; the count of the bytes that a person stores; how a request is
+read and a reply is written, including the size limits, who is shown as away and which entries show a
+`reviewer`; and what happens in races, crashes and disk faults. Random discussions of several
+proposals in two projects are played against a plain model of the rules, and test/run.stet sends the
+built server its largest inputs.
