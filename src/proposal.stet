@@ -74,7 +74,7 @@ pub fn Proposal.apply(
   // Call `reassign` first, or someone who's no longer a maintainer could act as one.
   proved require if move is not :comment and @review.status is :open { @review.follows(ownership) }
 
-  claim succeeds == (old self).allows(by, move, ownership, is_away) by { cases move }
+  claim succeeds == (old self).allows(by, move, ownership, is_away)
   claim if fails { identical(self, old self) }
   claim if succeeds { @last_entry == old @last_entry + 1 }
   claim every person: Person { @keeps_time_of(person, old self, now) }
@@ -138,8 +138,6 @@ pub fn Proposal.apply(
       is_new = first is none and (takes_over or (move is :object and by == person))
       @review.objectors.get(person) == if is_new { some(@last_entry) } else { first }
     }
-  } by {
-    cases move
   }
 
   // Only a revision or a handover changes the files.
