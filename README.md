@@ -164,78 +164,91 @@ A list takes `limit`, and `from` with the previous page's `next`. A write may ha
 
 ## How far it's checked
 
-**Proved of every proposal,** and tested again whenever a saved one is read from disk:
-- A person's stopwatch runs exactly when it's their turn.
-- The author isn't a reviewer. A merged proposal has every reviewer's approval, and no open
-  question or objection.
+The proofs have these limits in common:
+- The service never sees the code. A proposal's files, and what a revision changed, are whatever the
+  author says they are.
+- How a request is read and a reply is written is only tested. So is that each route passes the right
+  sender, move, files and name to the code that follows a proposal.
+- They don't rule out a request that fails with a 500, and they take the library's word for the store
+  and for who is signed in.
+
+**Proved of every proposal,** and checked again whenever a saved one is read from disk:
+- A person's time runs exactly when it's their turn.
+- The author isn't a reviewer.
+- A merged proposal has every reviewer's approval, and no open question or objection.
 - Whoever has an objection open is an objector, even in data that an older version saved.
 
 **Proved of the code that follows one proposal:**
 - An open proposal is waiting on at least one person, and a finished one on nobody. The people and
-  their tasks are exactly those of the table under "Whose turn it is".
-- A move is accepted exactly when the rules allow it, and a refused one changes nothing. It opens
-  and settles just the questions and objections that it should. An approval is refused if its
-  reviewer's files were revised, or they gained one, after the entry that they had seen. That a new
-  table leaves that cut-off alone for the others is only tested, and so is a refusal's reason.
-- While a proposal is open, a reviewer's objection is refused only if they already have one open.
-  So is a question between two who take part. The daily quota comes on top of that.
+  their tasks are exactly those listed under "Whose turn it is".
+- Quotas aside, a move is accepted exactly when the rules allow it, and a refused one changes nothing.
+  The reason that a refusal gives is only tested.
+- A move opens and settles just the questions and objections that it should.
+- Nobody can be crowded out of an open proposal. A reviewer who has no objection open can always
+  object, and an author or reviewer who has no question open can always ask another of them.
+- An approval is refused if the reviewer's files were revised, or they gained one, after the entry
+  that they had seen. That this still holds for the other reviewers once a new table has moved
+  someone's files is only tested.
+- A revision cancels a reviewer's approval if it edits, adds or removes a file of theirs, and only
+  then. The only other moves that cancel it are their own objection, a handover to them, and a
+  handover of all their files.
 - Each file goes to a maintainer of the nearest folder that has any besides the author, or else to
   the lead, and never to the author. That holds for objectors too.
 - A file that a revision adds goes to an objector if one may review it, in the order given under
-  "After an objection". Apart from passing over those who are away, and giving files to one who's
-  asked for, which maintainer gets any other file is only tested.
+  "After an objection". That section also lists the ways in which an author can get around this.
 - A revision never moves a file that the proposal already has, whoever it asks for.
-- A revision cancels a reviewer's approval if it edits, adds or removes a file of theirs, and only
-  then. The only other moves that cancel it are their own objection, and a handover to them or of
-  all their files.
 - A handover changes files, approvals, questions, objections and objectors just as "Handing over" says.
 - A new table moves only the files whose reviewer may no longer review them. It leaves an approval
   alone, unless its reviewer gains a file or is left with none.
 - A person's time keeps pace with the clock during their turn, and stands still outside it. No move
   restarts a turn that goes on.
-- A proposal is indexed under just those whose turn it is. An item of a list has the person's oldest
-  task, the text of the entry that's recorded as its cause, and their time. A review or a merge
-  is put down to the entry that made it due. Which later entries take its place is only tested, and
-  so is reading a page from that index.
+- A proposal is filed for the lists of just those whose turn it is. Fetching a page of a list from
+  what's filed is only tested.
+- An item in a list shows the person's oldest task, the comment recorded as responsible, and their
+  time. When a review or a merge falls due, that comment is the entry that made it due. Which later
+  entries take its place is only tested.
 
 **Proved of every route and job,** including any that are added (src/proved_rules.stet, src/state.stet):
 - Nothing is merged unless each file is approved by someone whom the project's table, as it is at
-  that moment, lets review it. A file that nobody may review needs no approval.
-- Only a person's own request makes a file count as approved by them. Unless the table has moved a
-  file, they lose that only to their own objection, a revision of their files, or a handover to them
-  or of all their files.
+  that moment, lets review it. The exception is a file in the lead's own proposal that nobody else
+  maintains.
+- Only a person's own request makes a file count as approved by them. Unless a new table has moved a
+  file, they lose that approval only in the ways given above.
 - Whoever objects or takes over from an objector stays an objector, and nobody else becomes one. A
   new file that an objector may review never goes to someone who isn't one.
-- If a proposal's or a revision's entry asks for someone who's present, they get each new file that
-  they may review, unless an objector may review it and they aren't one. That the entry has the name
-  that was sent, and that a name has no other effect on who's chosen, are only tested.
+- Someone who's asked for, and isn't away, gets each new file that they may review, unless an
+  objector may review it and they aren't one. That asking has no other effect on who's chosen is only
+  tested.
 - Nobody who's away gains a file that someone present may review, unless they're an objector and the
   file is new. Going away or coming back changes no proposal.
 - A handover settles no objection and gives no approval. It moves just those of `from`'s files that
-  the table lets `to` review, and a revision moves no file. This leaves out one that first has to
-  apply a new table, for which the two steps are proved apart, as above.
+  the table lets `to` review. A revision moves no file. If a new table has yet to reach the proposal,
+  it's applied first, and each of those two steps is covered only by the list above.
 - Nothing that's saved adds to anyone's time or takes any away. A comment, from anyone, changes no
-  turn, approval or stopwatch.
+  turn, approval or time.
 - A proposal's author is the one who posted it, and nobody else takes a file out of it. It's never
   removed or reopened. A project is never removed, and keeps its lead.
 - Only the lead changes a project, nobody writes in another's name or says whether another is away,
   no entry is changed or removed, and each change to a proposal has an entry. These are also checked
   on every write.
 - A proposal's reviewers are ones that its project's table allows, when it's posted and after any
-  move but a comment, whoever was asked for. A new table starts a pass over the project's open
-  proposals. That the pass reaches them all is only tested.
+  move but a comment, whoever was asked for.
+- A new table starts a pass over the project's open proposals. That the pass reaches them all is only
+  tested.
 
-The proofs are about calls that return, so they don't rule out a request that fails with a 500. They
-take the library's word for the store and for who is signed in.
+**Checked as it runs:**
+- The quotas on projects, entries and bytes, on every write to a project. The count of bytes leaves
+  out the replies that are kept for an `idempotency-key`, so one account can store far more than its
+  quota (see REVIEWS.md).
+- That the chosen reviewers cover every file, each time that they're chosen.
 
-**Checked as it runs:** the three quotas, on every write to a project, and that the chosen reviewers
-cover every file, each time that they're chosen.
+**Only tested,** besides what's named above:
+- Which maintainer gets a file, where the rules above leave a choice. That includes preferring the
+  least busy, sparing an approval if someone else has to review anyway, and keeping the reviewers
+  few. Nobody who's added is spare, but a smaller set may exist.
+- The order of the objectors in older data.
+- The size limits, and the count of the bytes that a person stores.
+- What happens in races, crashes and disk faults.
 
-**Only tested,** besides what's named above: that the set of reviewers is small (nobody who's added
-is spare, but it may not be the smallest); that a new file which is due neither to an objector nor to
-someone who's asked for costs no approval if it could go to someone who has to review anyway; the
-order of the objectors in older data; the count of the bytes that a person stores; how a request is
-read and a reply is written, including the size limits, who is shown as away and which entries show a
-`reviewer`; and what happens in races, crashes and disk faults. Random discussions of several
-proposals in two projects are played against a plain model of the rules, and test/run.stet sends the
-built server its largest inputs.
+The tests play random discussions of several proposals in two projects against a plain model of the
+rules, and test/run.stet sends the built server its largest inputs.
