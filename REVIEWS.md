@@ -55,3 +55,69 @@ Ann's approval.
   One revision within NOTES.md's sizes got a 413: it renamed 1,000 such paths, which were in Cyrillic
   and sent as `\u` escapes. Neither page gives the limit of 5 MiB on a body.
 - Not tried: changing the clock, disk faults, and data from older builds.
+
+## 2027-01-08, second review, at efb2345
+Two more bugs were found, both where a new table meets the daily quota. Neither uses an
+`idempotency-key`. The code is as it was at the first review, so that one's bug and questions stand.
+
+### Bug: one table takes an account far past its 50 MB, and can stop everyone's writes
+**Input.** The server has 1,000 accounts, m0 to m999, which can be anybody's. Eve creates a project
+with a name of 64 letters, and leaves its table empty. She posts 669 proposals, each of the 1,000
+files `0/a` to `999/a`, which is just within her quota. Then she saves one table, which gives `0/` to
+m0, `1/` to m1, and so on.
+
+**Right answer.** What she makes the server keep stays near 50 MB, or the table is refused. NOTES.md
+says that a person may store 50 MB in a day, and that what a table adds counts against the lead. If
+she saves the same table first, she's refused after 136 proposals, with the server at 90 MB.
+
+**What it did.** The table got 200, and in 49 seconds the server grew from 59 MB to 351 MB. It had
+started at 14 MB, and still took 344 MB after a restart.
+
+With `STET_MEMORY=300M`, Zed's proposal of one file and Ann's approval, in another project, then got
+507, before and after a restart. With the table first, both got 201.
+
+### Bug: a stranger's proposals can use up a lead's quota, and silence her in every project
+**Input.** Lea leads `k`, whose table gives `/` to Ann. She also reviews two of Zed's proposals in
+Bob's project `o`, and has approved the first. Eve, who has only joined, posts 2,000 proposals to `k`,
+each of the 100 files `0/a` to `99/a`, which takes 3 seconds. Lea then saves one table, which gives
+each of those 100 folders a maintainer of its own. Once it has reached Eve's proposals, Lea objects to
+Zed's first proposal, and approves his second.
+
+**Right answer.** Both get 201, as they do if Eve has posted nothing. Lea has sent about 5 KB all day.
+NOTES.md does count a table's additions against the lead, but README.md says that nobody can be
+crowded out, and that "a reviewer who has no objection open can always object". A stranger shouldn't
+be able to take that from her, least of all in another project.
+
+**What it did.** Both got 409, "You have stored too much today." Zed could still merge the first, and
+the second stayed in her list with her time running. She also couldn't comment, close one of Eve's
+proposals, or change the table again. A restart cleared it. A table of 20 folders does the same if Eve
+uses five accounts. With one account, 80 folders weren't enough.
+
+### For the owner to decide
+Each was seen on the built server, except for the clock, which was simulated.
+
+7. **Should closing spam use up a maintainer's 2,000 entries?** Ann approves Zed's proposal. Eve posts
+   2,000 from one account, and Ann closes 1,999 before she's refused. Her objection to Zed's is then a
+   409, and he merges. README.md warns only of many accounts.
+8. **Should a reviewer who loses all their files to a table count as reviewing anyway?** Ann has net/a,
+   Bob ui/b and Cyd doc/c, and nobody has approved. A new table gives net/ and doc/ to Cyd, and ui/ to
+   Cyd and Ann. Ann gets ui/b, although Cyd could have covered everything. NOTES.md allows that only
+   for a revision, so either it or the choice should change.
+9. **Should time from a wrong clock stay for good?** The clock is ten days fast for five seconds, and a
+   table moves Ann's file to Bob just then. Ann keeps the ten days. A day after the clock is put right,
+   Bob's time is still 0.
+
+### What was tried
+Nothing else was found in these, which the first review left out:
+- Data from four older builds (7e5316f, 54356a1, 775f85f and e453ec0), with random discussions, opened
+  by each next build and directly by this one. Proposals, entries, every page of each list, sessions
+  and kept replies were the same. Each older build refused this one's data, and left it whole.
+- In simulation, a full, failing or slow disk while a table was reaching proposals, then a repeat and a
+  power cut. The clock set back and forward during turns, and before a new table.
+- Data files cut short, emptied, removed or with a bit changed, the folder replaced while in use, and
+  a second server on it. Each was refused or lost nothing, but for one case, which is the store's way
+  of starting: a journal cut in half after a kill opens without its second half, and the log mentions
+  only 77 bytes. After a clean stop, that's refused.
+- One account sending costly, refused merges on 400 connections. Others' writes took 12 ms at most.
+  Restarts with 2,000 questions and objections open on one proposal took under a second.
+- Bodies padded to 4 MB, names of up to 4 MB, repeated JSON keys, bad UTF-8, and odd URLs and queries.
