@@ -4,7 +4,7 @@ import server/saved_state
 import server/scenarios { Reply, TestClient, wait }
 import ./changes
 import ./ownership { FilePath, Ownership }
-import ./scenes { Kite, owners_table, post, propose, set_up_kite, with_server }
+import ./scenes { Kite, owners_table, post, propose, set_up_kite, sign_up, with_server }
 import ./state { Project, Sweep }
 
 // Returns a megabyte of paths.
@@ -52,6 +52,33 @@ test "one person can't store more than 50 MB in a day, by any mix of requests" w
     expect send_large(zed, :proposals, 0).status() == 409
     wait(1h)
     expect send_large(zed, :proposals, 0).status() == 201
+  })
+}
+
+fn under_key(client: TestClient, key: Int) -> TestClient {
+  client.with_header("idempotency-key", "key-{key}")
+}
+
+test "replies that are kept for keys use up the quota, and a repeat is still answered"
+    with scenarios {
+  set_time_limit(5m)
+  with_server(() => {
+    eve = sign_up("eve")
+    _ = eve.post("/projects", `{"name":"e"}`)
+    rows = List.filled_by(950, i => "{"{i}".pad_end(999, 'a')}/ eve")
+    table = owners_table(rows.map<Str>(row => row))
+    first = under_key(eve, 0).put("/projects/e/owners", table)
+    expect first.status() == 200
+    for _ in 0..10 {
+      expect under_key(eve, 0).put("/projects/e/owners", table).body == first.body
+    }
+
+    expect 45
+      <= count_accepted(60, i => under_key(eve, 1 + i).put("/projects/e/owners", table))
+      < 50
+    expect under_key(eve, 0).put("/projects/e/owners", table).body == first.body
+    scenes.set_away(eve, true)
+    scenes.set_away(under_key(eve, 99), false)
   })
 }
 
