@@ -23,18 +23,23 @@ fn count_accepted(most: Int, send: fn(Int) -> Reply) -> Int {
   most
 }
 
+fn under_key(client: TestClient, key: Int) -> TestClient {
+  client.with_header("idempotency-key", "key-{key}")
+}
+
 // One for each table that a request can make much larger.
 type Grows = entries | proposals | projects
 
 // Each of these stores a megabyte.
-fn send_large(client: TestClient, table: Grows, count: Int) -> Reply {
+fn send_large(client: TestClient, table: Grows, count: Int, has_key: Bool = false) -> Reply {
+  sender = if has_key { under_key(client, count) } else { client }
   match table {
-    :entries => post(client, "revisions", json.object().put("changed", long_paths()).finish())
-    :proposals => propose(client, long_paths().join(" "))
+    :entries => post(sender, "revisions", json.object().put("changed", long_paths()).finish())
+    :proposals => propose(sender, long_paths().join(" "))
     :projects => {
       _ = client.post("/projects", json.object().put("name", "p{count}").finish())
       rows = long_paths().map(path => "{path}/ ann")
-      client.put("/projects/p{count}/owners", owners_table(rows.map<Str>(row => row)))
+      sender.put("/projects/p{count}/owners", owners_table(rows.map<Str>(row => row)))
     }
   }
 }
@@ -53,10 +58,6 @@ test "one person can't store more than 50 MB in a day, by any mix of requests" w
     wait(1h)
     expect send_large(zed, :proposals, 0).status() == 201
   })
-}
-
-fn under_key(client: TestClient, key: Int) -> TestClient {
-  client.with_header("idempotency-key", "key-{key}")
 }
 
 test "replies that are kept for keys use up the quota, and a repeat is still answered"
@@ -79,6 +80,19 @@ test "replies that are kept for keys use up the quota, and a repeat is still ans
     expect under_key(eve, 0).put("/projects/e/owners", table).body == first.body
     scenes.set_away(eve, true)
     scenes.set_away(under_key(eve, 99), false)
+  })
+}
+
+test "all that the store keeps for a person's keyed requests is within their quota" with scenarios {
+  set_time_limit(5m)
+  table = each(Grows.all)
+  with_server(() => {
+    zed = set_up_kite().zed
+    _ = propose(zed, long_paths().join(" "))
+    _ = count_accepted(50, count => send_large(zed, table, count, has_key: true))
+
+    // This has the library's tables too.
+    expect 35_000_000 < scenarios.stored_rows().sum(row => row.value.size) < 60_000_000
   })
 }
 
