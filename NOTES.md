@@ -19,7 +19,8 @@
    the author is the only one who maintains it. I never review my own work.
 7. Nobody speaks in my name, and what was said is never changed or lost.
 8. While I'm a reviewer, other people's questions and objections can't crowd out mine.
-9. Whatever is stored for a project or a discussion counts against somebody's daily quota.
+9. Whatever is stored for a project or a discussion counts against somebody's daily quota, and so
+   does a reply that's kept for a key.
 10. Once I've objected to a proposal, a file that a revision adds to it, and that I may review,
     never goes to someone who has neither objected nor taken over from an objector.
 11. Having objected never gives me a file that the table doesn't let me review.
@@ -85,7 +86,19 @@ And these are the smaller ones:
 - Sizes: 1,000 files in a proposal; 1,024 bytes in a path, 16,000 in a text and 200 characters in a
   title; 2,000 folders and 1,000 people in a table, with 20 for a folder. A project's name is up to
   64 lower-case letters, digits, dashes or underscores.
-- Quotas: a person may lead 100 projects, and write 2,000 entries in 24 hours. They may also store
-  50 MB in a day, which starts with their first write. What a new table adds to open proposals counts
-  against the lead. A restart of the server clears that count. No quota keeps a person from going
-  away or coming back.
+- A request's body may be 5 MiB for a proposal, a revision or a table, and 128 KiB for anything else.
+  A longer one gets 413, even if what it holds is within the sizes above.
+
+### Quotas
+A request that would pass one gets 409, and changes nothing. No quota keeps a person from going away
+or coming back. For bytes, a person's day starts with their first write, and a restart of the server
+clears the count.
+- **100 projects** that a person leads.
+- **2,000 entries** that they write in 24 hours.
+- **50 MB a day** of memory that their requests take. That counts their projects, tables, proposals
+  and entries, and what a new table of theirs adds to open proposals.
+  - A write with an `idempotency-key` also counts 500 bytes, and its reply if that's kept. One of over
+    1 MiB isn't, and its repeat gets 409 `already_done`.
+  - A repeat costs nothing, and gets its first reply even once the quota is spent.
+  - Going away or coming back under a key counts too, and can pass the quota. The store stops that at
+    100,000 keys a day, with 429.

@@ -237,9 +237,7 @@ The proofs have these limits in common:
   tested.
 
 **Checked as it runs:**
-- The quotas on projects, entries and bytes, on every write to a project. The count of bytes leaves
-  out the replies that are kept for an `idempotency-key`, so one account can store far more than its
-  quota (see REVIEWS.md).
+- The quotas on projects, entries and bytes, on every write to a project.
 - That the chosen reviewers cover every file, each time that they're chosen.
 
 **Only tested,** besides what's named above:

@@ -2,6 +2,7 @@
 import json { Json }
 import server/http { Created, Reply, Request, Response, SignedIn }
 import server/verbs { Verbs }
+import ./allowance
 import ./changes
 import ./large_requests
 import ./ownership { FilePath }
@@ -100,7 +101,7 @@ fn make(
   text: Str,
   asked_for: Person? = none,
 ) -> Response {
-  database.write(request, caller, (state, tx) => {
+  allowance.write(request, caller, (state, tx) => {
     proposal = changes.make_move(edit state, tx, key, move, text, asked_for)
     Created(Outcome {
       entry: proposal.last_entry,

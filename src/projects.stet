@@ -5,6 +5,7 @@ import server/http { Created, Reply, Request, Response, SignedIn }
 import server/jobs
 import server/members { Members }
 import server/verbs { Verbs }
+import ./allowance
 import ./changes
 import ./large_requests
 import ./ownership { Folder, Ownership }
@@ -42,7 +43,7 @@ fn view(members: Members, name: Str, ownership: Ownership) -> ProjectView {
 data NewProject is Json { name: ProjectName }
 
 fn create(caller: SignedIn<Text>, request: Request, new: NewProject) -> Response {
-  database.write(request, caller, (state, tx) => {
+  allowance.write(request, caller, (state, tx) => {
     if state.projects.has(new.name) { fail error.conflict("that name is taken", code: "taken") }
     ownership = Ownership { lead: tx.user_id }
     state.projects.insert(new.name, Project { ownership })
@@ -59,7 +60,7 @@ type OwnersTable = List<Owners> where it.size <= max_folders
 data NewOwners is Json { owners: OwnersTable }
 
 fn set_owners(caller: SignedIn<Text>, request: Request, project: Str, new: NewOwners) -> Response {
-  database.write(request, caller, (state, tx) => {
+  allowance.write(request, caller, (state, tx) => {
     var found = error.found(state.projects.get(project))
     if found.ownership.lead != tx.user_id {
       fail error.forbidden("only the project's lead can do that", code: "not_lead")

@@ -4,6 +4,7 @@ import json { Json }
 import server/http { Created, Reply, Request, Response, SignedIn }
 import server/members { Members }
 import server/verbs { Verbs }
+import ./allowance
 import ./changes
 import ./large_requests
 import ./ownership { FilePath }
@@ -27,7 +28,7 @@ data NewProposal is Json { title: Title, text: EntryText = "", files: Files, rev
 
 fn create(caller: SignedIn<Text>, request: Request, project: Str, new: NewProposal) -> Response {
   asked_for = new.reviewer.map(name => people.named(database.members(), name, "reviewer"))
-  database.write(request, caller, (state, tx) => {
+  allowance.write(request, caller, (state, tx) => {
     key = changes.propose(
       edit state,
       tx,
