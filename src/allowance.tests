@@ -4,24 +4,11 @@ import server/saved_state
 import server/scenarios { Reply, TestClient, wait }
 import ./changes
 import ./ownership { FilePath, Ownership }
-import ./scenes { Kite, owners_table, post, propose, set_up_kite, sign_up, with_server }
+import ./scenes { count_accepted, Kite, owners_table, post, propose, set_up_kite, sign_up, with_server }
 import ./state { Project, Sweep }
 
 // Returns a megabyte of paths.
 fn long_paths() -> List<Text> { List.filled_by(1_000, i => "{i}/".pad_end(1_000, 'a')) }
-
-// Sends requests until one is refused by a quota, and returns how many were accepted.
-fn count_accepted(most: Int, send: fn(Int) -> Reply) -> Int {
-  for count in 0..most {
-    reply = send(count)
-    if reply.status() >= 300 {
-      expect reply.status() == 409 and reply.contains("too much")
-      return count
-    }
-  }
-
-  most
-}
 
 fn under_key(client: TestClient, key: Int) -> TestClient {
   client.with_header("idempotency-key", "key-{key}")

@@ -136,3 +136,16 @@ pub fn set_away(client: TestClient, is_away: Bool) {
   reply = client.put("/away", body)
   expect reply.status() == 200 and reply.body == body
 }
+
+// Sends requests until one is refused by a quota, and returns how many were accepted.
+pub fn count_accepted(most: Int, send: fn(Int) -> Reply) -> Int {
+  for count in 0..most {
+    reply = send(count)
+    if reply.status() >= 300 {
+      expect reply.status() == 409 and reply.contains("too much")
+      return count
+    }
+  }
+
+  most
+}

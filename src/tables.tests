@@ -1,0 +1,56 @@
+// What a new table may add to a project's proposals, and whom that may cost.
+import json
+import server/scenarios { becomes_true, Reply, TestClient, wait }
+import ./scenes { count_accepted, owners_table, propose, sign_up, with_server }
+
+with scenarios
+
+fn create_project(lead: TestClient, name: Str) {
+  expect lead.post("/projects", json.object().put("name", name).finish()).status() == 201
+}
+
+fn send_table(lead: TestClient, project: Str, rows: [Text]) -> Reply {
+  lead.put("/projects/{project}/owners", owners_table(rows.map<Str>(row => row)))
+}
+
+// The files 0/a, 1/a and so on, and the rows that give 0/ to m0, 1/ to m1 and so on.
+fn numbered_files(count: Int) -> Text { List.filled_by(count, i => "{i}/a").join(" ") }
+fn numbered_rows(count: Int) -> List<Text> { List.filled_by(count, i => "{i}/ m{i}") }
+
+test "large proposals and then one table can't take an account far past its quota" {
+  set_time_limit(5m)
+  is_lead = each(true, false)
+  with_server(() => {
+    maintainers = List.filled_by(500, i => sign_up("m{i}"))
+    (eve, project) = (sign_up("eve"), "e".repeat(64))
+    lead = if is_lead { eve } else { maintainers[0] }
+    create_project(lead, project)
+    posted = count_accepted(1_200, _ => propose(eve, numbered_files(500), project))
+
+    // It adds about a quarter of a megabyte to each proposal.
+    status = send_table(lead, project, numbered_rows(500)).status()
+    expect status == 409 or (status == 200 and posted <= 200)
+  })
+}
+
+test "a table that would add too much to several days' proposals is refused, and changes nothing" {
+  set_time_limit(5m)
+  with_server(() => {
+    for i in 0..500 { _ = sign_up("m{i}") }
+    eve = sign_up("eve")
+    create_project(eve, "e")
+    for _ in 0..2 {
+      expect count_accepted(150, _ => propose(eve, numbered_files(500), "e")) == 150
+      wait(24h)
+    }
+
+    expect send_table(eve, "e", numbered_rows(500)).status() == 409
+    wait(1m)
+    expect eve.get("/projects/e").json_at("owners") == "[]"
+    expect eve.get("/projects/e/proposals/1").int_at("last_entry") == 1
+
+    // This names as many people, but adds only one to each proposal.
+    expect send_table(eve, "e", ["/ m0"] + numbered_rows(500).map(row => "x{row}")).status() == 200
+    expect becomes_true(1m, () => eve.get("/projects/e/proposals/300").int_at("last_entry") == 2)
+  })
+}
