@@ -1,11 +1,15 @@
+import error
 import json
 import sim
 import server/saved_state
 import server/scenarios { Reply, TestClient, wait }
 import ./changes
 import ./ownership { FilePath, Ownership }
-import ./scenes { count_accepted, Kite, owners_table, post, propose, set_up_kite, sign_up, with_server }
-import ./state { Project, Sweep }
+import ./proposal { Move }
+import ./scenes {
+  count_accepted, Kite, owners_table, post, propose, set_up_kite, sign_up, with_server,
+}
+import ./state { Absence, Project }
 
 // Returns a megabyte of paths.
 fn long_paths() -> List<Text> { List.filled_by(1_000, i => "{i}/".pad_end(1_000, 'a')) }
@@ -124,39 +128,109 @@ test "a lead can't add entries without end by changing the table" with scenarios
   })
 }
 
-fn State.change(edit self, by: Str, make_edit: fn(edit State, edit Tx)) {
-  var tx = saved_state.fake_tx(by, Moment.epoch())
-  before = copy self
-  make_edit(edit self, edit tx)
-  charge(before, edit self, tx)
+// As in the store, a change that fails leaves nothing behind.
+fn State.change(edit self, by: Str, make_edit: fn(edit State, edit Tx) fails error.Error) {
+  var tx = saved_state.fake_tx(by, Moment.epoch()), after = copy self
+  make_edit(edit after, edit tx) catch _ { return }
+  charge(self, edit after, tx)
+  self = after
 }
 
-type Maintainer = ann | bo | lea | zed
-type Action = propose(by: Maintainer) | comment(by: Maintainer) | give_to(Maintainer) | sweep
+type Who = ann | bo | cy | lea | zed
 
-test "whatever is stored, by a request or a job, counts against somebody" (actions: List<Action>) {
-  var state = State {}
-  for action in [Action.give_to(:ann), :propose(:zed)] + actions {
-    match action {
-      :propose(by) => state.change(by.name, (it, tx) => {
-        _ = changes.propose(edit it, tx, "kite", "Retry", "", Set.of<FilePath>(["a"]))
-      })
-      :comment(by) => state.change(by.name, (it, tx) => {
-        _ = changes.make_move(edit it, tx, ("kite", 1), :comment, "Hello")
-      })
-      :give_to(who) => state.change("lea", (it, tx) => {
-        ownership = Ownership { lead: "lea", folders: Map.of_pairs([("/", [who.name])]) }
-        it.projects.put("kite", Project { ownership })
-        it.sweeps.put("kite", Sweep { due: tx.now })
-      })
-      :sweep => if state.sweeps.has("kite") {
-        state.change("", (it, tx) => changes.sweep(edit it, edit tx, "kite"))
-      }
+// This is as long as a real account's.
+fn Who.id(self) -> Person { @name.pad_end(33, '0') }
+
+// Each is a folder of several files.
+type Area = doc | net | ui | web
+
+fn files_in(areas: [Area]) -> Set<FilePath> {
+  Set.of(areas.flat_map(area => List.filled_by<FilePath>(1 + 9 * Int(area), i => "{area}/{i}")))
+}
+
+// Lea leads the project, and each move is on its first proposal.
+type Action =
+  | propose(by: Who, areas: List<Area>)
+  | comment(by: Who)
+  | object(by: Who)
+  | revise(added: List<Area>)
+  | hand_over(from: Who, to: Who)
+  | set_table(rows: List<(Area, Who)>)
+  | go_away(Who)
+  | sweep
+
+fn State.play(edit self, action: Action) {
+  match action {
+    :propose(by, areas) => @change(by.id(), (it, tx) => {
+      _ = changes.propose(edit it, tx, "kite", "Retry", "", files_in(areas + [Area.doc]))
+    })
+    :comment(by) => @move(by, :comment)
+    :object(by) => @move(by, :object)
+    :revise(added) => @move(:zed, :revise(files_in(added), Set()))
+    :hand_over(from, to) => @move(from, :hand_over(from.id(), to.id()))
+    :set_table(rows) =>
+      @change(Who.lea.id(), (it, tx) => { changes.set_table(edit it, tx, "kite", kite(rows)) })
+    :go_away(who) => @away.put(who.id(), Absence {})
+    :sweep => if @sweeps.has("kite") {
+      @change("", (it, tx) => changes.sweep(edit it, edit tx, "kite"))
     }
   }
+}
 
-  stored = state.projects.all().values().sum(row => size_of(row))
-    + state.proposals.all().values().sum(row => size_of(row))
-    + state.entries.all().values().sum(row => size_of(row))
-  expect stored <= Maintainer.all.sum(who => state.usage.get(who.name)?.bytes else 0)
+fn State.move(edit self, by: Who, move: Move) {
+  @change(by.id(), (it, tx) => {
+    _ = changes.make_move(edit it, tx, ("kite", 1), move, "Hello")
+  })
+}
+
+fn kite(rows: [(Area, Who)]) -> Project {
+  var ownership = Ownership { lead: Who.lea.id() }
+  for (area, who) in rows {
+    _ = ownership.folders.get_or_insert("{area}/", []).push_unique(who.id())
+  }
+
+  Project { ownership }
+}
+
+fn state_after(actions: List<Action>) -> State {
+  var state = State {}
+  for action in [Action.set_table([(:doc, :ann)]), :propose(:zed, [:net, :ui])] + actions {
+    state.play(action)
+  }
+
+  state
+}
+
+fn State.finish_sweep(edit self) {
+  while @sweeps.has("kite") { @play(:sweep) }
+}
+
+fn State.bytes_stored(self) -> Int {
+  @projects.all().values().sum(row => size_of(row))
+    + @proposals.all().values().sum(row => size_of(row))
+    + @entries.all().values().sum(row => size_of(row))
+}
+
+fn State.bytes_counted(self) -> Int { @usage.all().values().sum(usage => usage.bytes) }
+
+test "whatever is stored, by a request or a job, counts against somebody" (actions: List<Action>) {
+  state = state_after(actions)
+  expect state.bytes_stored() <= state.bytes_counted()
+}
+
+// Nothing can refuse a job, so it's too late to count what one stores as it runs.
+test "all that a request leads to is counted while the request can still be refused" (
+  earlier: List<Action>,
+  request: Action,
+  away_meanwhile: List<Who>,
+) {
+  var state = state_after(earlier)
+  if request is not :set_table(_) { state.finish_sweep() }  // A new table takes its place.
+  (stored, counted) = (state.bytes_stored(), state.bytes_counted())
+
+  state.play(request)
+  cost = state.bytes_counted() - counted
+  for who in away_meanwhile { state.play(:go_away(who)) }
+  state.finish_sweep()
+  expect state.bytes_stored() - stored <= cost
 }

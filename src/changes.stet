@@ -6,7 +6,7 @@ import ./ownership { FilePath, Ownership }
 import ./people { Person }
 import ./proposal { Move, Proposal }
 import ./review { Status }
-import ./state { Entry, ProposalKey, State, Sweep }
+import ./state { Entry, Project, ProposalKey, State, Sweep }
 
 // Returns the new proposal's key. Each project numbers its own from 1.
 pub fn propose(
@@ -65,6 +65,12 @@ pub fn make_move(
   entry = Entry { by: tx.user_id, at: tx.now, event: :moved(move), text, asked_for }
   save(edit state, key, proposal, entry)
   proposal
+}
+
+// Saves a project's new table, and starts the Sweep that takes it to the open proposals.
+pub fn set_table(edit state: State, tx: Tx, name: Str, take project: Project) {
+  state.projects.put(name, project)
+  state.sweeps.put(name, Sweep { due: tx.now })
 }
 
 // One step of a project's Sweep. Other writers wait for a step, so it takes just one proposal.

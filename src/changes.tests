@@ -3,7 +3,6 @@ import server/saved_state
 import server/scenarios { becomes_true, TestClient, wait }
 import ./people { Person }
 import ./scenes { Kite, owners_table, post, set_up_kite, with_server }
-import ./state { Project }
 
 fn inbox_size(client: TestClient) -> Int { client.get("/inbox").int_at("items.size") }
 

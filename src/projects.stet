@@ -10,7 +10,7 @@ import ./changes
 import ./large_requests
 import ./ownership { Folder, Ownership }
 import ./people { Person }
-import ./state { database, Project, ProjectName, Sweep }
+import ./state { database, Project, ProjectName }
 
 const max_folders = 2_000
 const max_maintainers_per_folder = 20
@@ -67,8 +67,7 @@ fn set_owners(caller: SignedIn<Text>, request: Request, project: Str, new: NewOw
     }
 
     found.ownership.folders = look_up(tx.members, new.owners)
-    state.projects.put(project, found)
-    state.sweeps.put(project, Sweep { due: tx.now })
+    changes.set_table(edit state, tx, project, found)
     http.json_of(200, view(tx.members, project, found.ownership))
   })
 }
