@@ -1,7 +1,7 @@
 // What a new table may add to a project's proposals, and whom that may cost.
 import json
 import server/scenarios { becomes_true, Reply, TestClient, wait }
-import ./scenes { count_accepted, owners_table, propose, sign_up, with_server }
+import ./scenes { count_accepted, owners_table, propose, sign_up, sign_up_team, Team, with_server }
 
 with scenarios
 
@@ -52,5 +52,67 @@ test "a table that would add too much to several days' proposals is refused, and
     // This names as many people, but adds only one to each proposal.
     expect send_table(eve, "e", ["/ m0"] + numbered_rows(500).map(row => "x{row}")).status() == 200
     expect becomes_true(1m, () => eve.get("/projects/e/proposals/300").int_at("last_entry") == 2)
+  })
+}
+
+fn move(
+  client: TestClient,
+  project: Str,
+  number: Int,
+  route: Str,
+  body: Str = `{"text":"Hm."}`,
+) -> Reply {
+  client.post("/projects/{project}/proposals/{number}/{route}", body)
+}
+
+test "a stranger's proposals and a table can't silence the lead" {
+  set_time_limit(5m)
+  with_server(() => {
+    for i in 0..100 { _ = sign_up("m{i}") }
+    Team { lea, bob, zed, .. } = sign_up_team()
+    eve = sign_up("eve")
+    expect send_table(lea, "kite", ["/ ann"]).status() == 200
+    create_project(bob, "o")
+    expect send_table(bob, "o", ["/ lea"]).status() == 200
+    for _ in 0..2 { _ = propose(zed, "a", "o") }
+    expect move(lea, "o", 1, "approvals", `{"seen":1}`).status() == 201
+
+    posted = count_accepted(2_000, _ => propose(eve, numbered_files(100)))
+    expect send_table(lea, "kite", numbered_rows(100)).status() == 200
+    wait(1m)
+    expect lea.get("/projects/kite/proposals/{posted}").int_at("reviewers.size") == 100
+
+    expect move(lea, "o", 1, "objections").status() == 201
+    expect move(lea, "o", 2, "approvals", `{"seen":1}`).status() == 201
+    expect move(lea, "kite", 1, "close").status() == 201
+    expect move(zed, "o", 1, "merge").text_at("error") == "not_ready"
+    expect send_table(lea, "kite", ["/ ann"]).status() == 200
+  })
+}
+
+test "a lead can't add entries without end by changing the table, and only her tables are refused" {
+  set_time_limit(5m)
+  with_server(() => {
+    Team { lea, ann, bob, zed, .. } = sign_up_team()
+    (names, reviewers) = (["ann", "bob"], [ann, bob])
+    expect send_table(lea, "kite", ["/ ann"]).status() == 200
+    for _ in 0..1_000 { _ = propose(zed, "a") }
+
+    tables = count_accepted(999, count => {
+      reply = send_table(lea, "kite", ["/ {names[(count + 1) % 2]}"])
+      wait(1m)
+      reply
+    })
+
+    // Each table that was accepted has still reached the last proposal.
+    expect 45 <= tables < 999
+    expect zed.get("/projects/kite/proposals/1000").int_at("last_entry") == 1 + tables
+    expect lea.get("/projects/kite").text_at("owners.0.maintainers.0") == names[tables % 2]
+
+    for client in [lea, zed] { expect move(client, "kite", 1, "comments").status() == 201 }
+    scenes.approve(reviewers[tables % 2], seen: 1 + tables)
+    expect send_table(lea, "kite", ["/ ann bob"]).status() == 200  // This moves no file.
+    wait(24h)
+    expect send_table(lea, "kite", ["/ cyd"]).status() == 200
   })
 }
