@@ -218,6 +218,21 @@ test "whatever is stored, by a request or a job, counts against somebody" (actio
   expect state.bytes_stored() <= state.bytes_counted()
 }
 
+// This is what can get a person's proposal or move refused.
+fn State.request_bytes(self) -> List<Int> { Who.all.map(who => @usage.get(who.id())?.bytes else 0) }
+
+test "a table leaves everyone as much room for requests as if there were no proposals" (
+  earlier: List<Action>,
+  rows: List<(Area, Who)>,
+) {
+  var state = state_after(earlier)
+  var bare = State { projects: copy state.projects, usage: copy state.usage }
+  state.play(:set_table(rows))
+  bare.play(:set_table(rows))
+  state.finish_sweep()
+  expect state.request_bytes() == bare.request_bytes()
+}
+
 // Nothing can refuse a job, so it's too late to count what one stores as it runs.
 test "all that a request leads to is counted while the request can still be refused" (
   earlier: List<Action>,
