@@ -31,6 +31,9 @@
 15. A handover moves only `from`'s files, and only to someone whom the table lets review them.
 16. Being asked for never gives me a file that the table doesn't let me review.
 17. Asking for someone never moves a file that the proposal already has.
+18. What one account makes the server keep in a day, with its tables and kept replies, stays near the
+    quotas below.
+19. What a table adds to proposals never gets my proposal or my move refused.
 
 ## Other rules
 The owner has decided these:
@@ -96,9 +99,18 @@ clears the count.
 - **100 projects** that a person leads.
 - **2,000 entries** that they write in 24 hours.
 - **50 MB a day** of memory that their requests take. That counts their projects, tables, proposals
-  and entries, and what a new table of theirs adds to open proposals.
+  and entries, and 500 bytes more for each file that a proposal starts with or grows by. It leaves
+  out what a table adds to proposals, and accounts and sessions. Removing something gives nothing back.
   - A write with an `idempotency-key` also counts 500 bytes, and its reply if that's kept. One of over
     1 MiB isn't, and its repeat gets 409 `already_done`.
   - A repeat costs nothing, and gets its first reply even once the quota is spent.
   - Going away or coming back under a key counts too, and can pass the quota. The store stops that at
     100,000 keys a day, with 429.
+- **Another 50 MB a day** for what their tables add to proposals, in all the projects that they lead.
+  Only a table is refused for this, and never one that moves no file.
+  - A table counts, when it's saved, for the most that it could add. For each open proposal in which
+    it moves a file, that's 500 bytes, 500 for each reviewer that it could bring in, and 50 for each
+    of those files that had none.
+  - That stays counted if it adds less, or is replaced before it has reached every proposal.
+  - A table that alone would pass 50 MB is refused until some of those proposals are closed. The lead
+    can also move a few folders each day.

@@ -5,8 +5,10 @@ import server/http { Request, Response, SignedIn }
 import server/saved_state { Tx }
 import ./people { Person }
 import ./state { database, State }
+import ./table_cost
 
 pub const max_daily_bytes = 50_000_000
+pub const max_daily_table_bytes = 50_000_000
 
 // The store keeps only the key of a longer one.
 pub const max_kept_reply = 1 << 20
@@ -15,7 +17,12 @@ pub const max_kept_reply = 1 << 20
 const bytes_per_key = 500
 
 // A person's day starts with their first change after the last one has ended.
-pub data Usage { since: Moment, bytes: Int = 0 }
+pub data Usage {
+  since: Moment,
+  bytes: Int = 0,
+  // What their tables add to proposals is kept apart, since other people decide how much that is.
+  table_bytes: Int = 0,
+}
 
 // Makes a route's change, and counts what the store keeps for its idempotency key. That isn't in
 // the State, so `charge` can't see it.
@@ -27,7 +34,10 @@ pub inline fn write(
   has_key = request.header_bytes("idempotency-key") is not none
   database.write(request, caller, (state, tx) => {
     reply = change(edit state, edit tx)
-    if has_key { add(edit state, tx.user_id, tx.now, bytes_kept_for(reply)) }
+    if has_key {
+      update(edit state, tx, usage => usage.bytes += bytes_kept_for(reply))
+    }
+
     reply
   })
 }
@@ -38,31 +48,30 @@ fn bytes_kept_for(reply: Response) -> Int {
 }
 
 pub fn charge(before: State, edit after: State, tx: Tx) {
-  payer = payer_of(before, after, tx) else return
-  add(edit after, payer, tx.now, max(bytes_added(before, after), 0))
+  // A step of a sweep is made by nobody, and its table has paid for it.
+  if tx.user_id == "" { return }
+
+  // A table may give each file a reviewer of its own. Counting that much keeps one person's day of
+  // proposals from costing the lead more than a day of tables.
+  files_added = Int(after.proposals.total_change(before.proposals, row => row.review.files.size))
+  cost = max(bytes_added(before, after), 0) + max(files_added, 0) * table_cost.bytes_per_reviewer
+  update(edit after, tx, usage => usage.bytes += cost)
 }
 
-fn add(edit state: State, payer: Str, now: Moment, size: Int) {
-  var usage = match state.usage.get(payer) {
-    some(today) if today.since <= now < today.since + 24h => today
-    else => Usage { since: now }
+// `cost` is the most that the table can add to proposals.
+pub fn charge_for_table(edit state: State, tx: Tx, cost: Int) {
+  update(edit state, tx, usage => usage.table_bytes += cost)
+}
+
+// Changes the sender's Usage for today.
+fn update(edit state: State, tx: Tx, change: fn(edit Usage)) {
+  var usage = match state.usage.get(tx.user_id) {
+    some(today) if today.since <= tx.now < today.since + 24h => today
+    else => Usage { since: tx.now }
   }
 
-  usage.bytes += size
-  state.usage.put(payer, usage)
-}
-
-// A step of a sweep is made by nobody, so it counts against the lead whose table started it.
-fn payer_of(before: State, after: State, tx: Tx) -> Person? {
-  if tx.user_id != "" { return tx.user_id }
-
-  var lead: Person? = none
-  _ = after.sweeps.all_changes(before.sweeps, (project, _, _) => {
-    lead = after.projects.read(project, it => it.ownership.lead)
-    true
-  })
-
-  lead
+  change(edit usage)
+  state.usage.put(tx.user_id, usage)
 }
 
 fn bytes_added(before: State, after: State) -> Int {

@@ -2,11 +2,13 @@
 // discussion.
 import error
 import server/saved_state { Tx }
+import ./allowance
 import ./ownership { FilePath, Ownership }
 import ./people { Person }
 import ./proposal { Move, Proposal }
 import ./review { Status }
 import ./state { Entry, Project, ProposalKey, State, Sweep }
+import ./table_cost { Costs }
 
 // Returns the new proposal's key. Each project numbers its own from 1.
 pub fn propose(
@@ -67,8 +69,17 @@ pub fn make_move(
   proposal
 }
 
-// Saves a project's new table, and starts the Sweep that takes it to the open proposals.
-pub fn set_table(edit state: State, tx: Tx, name: Str, take project: Project) {
+// Saves a project's new table, and starts the Sweep that takes it to the open proposals. `known`
+// has the costs that have already been worked out for this table.
+pub fn set_table(
+  edit state: State,
+  tx: Tx,
+  name: Str,
+  take project: Project,
+  known: Costs = Map(),
+) {
+  costs = table_cost.of_proposals(state, name, project.ownership, known)
+  allowance.charge_for_table(edit state, tx, costs.values().sum())
   state.projects.put(name, project)
   state.sweeps.put(name, Sweep { due: tx.now })
 }

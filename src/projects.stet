@@ -10,7 +10,8 @@ import ./changes
 import ./large_requests
 import ./ownership { Folder, Ownership }
 import ./people { Person }
-import ./state { database, Project, ProjectName }
+import ./state { database, Project, ProjectName, State }
+import ./table_cost
 
 const max_folders = 2_000
 const max_maintainers_per_folder = 20
@@ -60,16 +61,30 @@ type OwnersTable = List<Owners> where it.size <= max_folders
 data NewOwners is Json { owners: OwnersTable }
 
 fn set_owners(caller: SignedIn<Text>, request: Request, project: Str, new: NewOwners) -> Response {
-  allowance.write(request, caller, (state, tx) => {
-    var found = error.found(state.projects.get(project))
-    if found.ownership.lead != tx.user_id {
-      fail error.forbidden("only the project's lead can do that", code: "not_lead")
-    }
+  // Other writers wait for a change, so the slow part is done first. If the request is bad, it's
+  // left to the change to say so, after the store has looked at its key.
+  members = database.members()
+  known = database.read(request, state => {
+    found = with_table(state, members, caller.id, project, new.owners) catch _ { return Map() }
+    table_cost.of_proposals(state, project, found.ownership, Map())
+  })
 
-    found.ownership.folders = look_up(tx.members, new.owners)
-    changes.set_table(edit state, tx, project, found)
+  allowance.write(request, caller, (state, tx) => {
+    found = with_table(state, tx.members, tx.user_id, project, new.owners)
+    changes.set_table(edit state, tx, project, found, known)
     http.json_of(200, view(tx.members, project, found.ownership))
   })
+}
+
+// Returns the project as it would be with this table, or fails if `by` can't give it that.
+fn with_table(state: State, members: Members, by: Str, project: Str, rows: [Owners]) -> Project {
+  var found = error.found(state.projects.get(project))
+  if found.ownership.lead != by {
+    fail error.forbidden("only the project's lead can do that", code: "not_lead")
+  }
+
+  found.ownership.folders = look_up(members, rows)
+  found
 }
 
 fn look_up(members: Members, rows: [Owners]) -> Map<Text, List<Person>> {

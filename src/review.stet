@@ -801,7 +801,7 @@ pub spec fn Review.involves_both(self, thread: Thread) -> Bool {
   @involves(thread.by) and @involves(thread.to)
 }
 
-fn Review.may_stay(self, file: File, ownership: Ownership) -> Bool {
+pub fn Review.may_stay(self, file: File, ownership: Ownership) -> Bool {
   claim result == @is_well_placed(file, ownership)
 
   candidates = ownership.reviewers_for(file.path, @author)

@@ -208,8 +208,7 @@ pub State is saved_state.Stored {
       message: "You have written too much in the last 24 hours.",
     )
 
-    // A sweep has no user, so it runs to its end even if that takes its lead over the limit. They
-    // may still go away or come back.
+    // Someone whose quota is spent may still go away or come back, even under a key.
     touches_no_project = projects.all_changes(before.projects, (_, _, _) => false)
       and proposals.all_changes(before.proposals, (_, _, _) => false)
       and entries.all_changes(before.entries, (_, _, _) => false)
@@ -218,6 +217,13 @@ pub State is saved_state.Stored {
       "a person stores a limited number of bytes a day",
       touches_no_project or (usage.get(tx.user_id)?.bytes else 0) <= allowance.max_daily_bytes,
       message: "You have stored too much today.",
+    )
+
+    // Only a new table adds to this count, so nothing else is refused for it.
+    tx.guard_rule(
+      "a person's tables add a limited number of bytes a day to proposals",
+      (usage.get(tx.user_id)?.table_bytes else 0) <= allowance.max_daily_table_bytes,
+      message: "Your tables would add too much to open proposals today.",
     )
 
     // Only the tests that break a rule on purpose skip these.
