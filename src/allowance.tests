@@ -73,6 +73,7 @@ test "replies that are kept for keys use up the quota, and a repeat is still ans
     expect under_key(eve, 0).put("/projects/e/owners", table).body == first.body
     scenes.set_away(eve, true)
     scenes.set_away(under_key(eve, 99), false)
+    expect scenes.log_in("eve").post("/logout", "").status() == 204
   })
 }
 
@@ -209,6 +210,16 @@ test "a table leaves everyone as much room for requests as if there were no prop
   bare.play(:set_table(rows))
   state.finish_sweep()
   expect state.request_bytes() == bare.request_bytes()
+}
+
+test "a move that gets to a proposal before a new table does isn't refused for what the table adds" {
+  var before = state_after([:set_table([(:doc, :ann), (:net, :bo), (:ui, :cy)])])
+  before.usage.put(Who.ann.id(), Usage { since: Moment.epoch(), bytes: max_daily_bytes - 400 })
+
+  var after = copy before, tx = saved_state.fake_tx(Who.ann.id(), Moment.epoch())
+  _ = changes.make_move(edit after, tx, ("kite", 1), :approve(1), "")
+  saved_state.run_rules(before, after, edit tx)
+  expect tx.broken_rule is none
 }
 
 // Nothing can refuse a job, so it's too late to count what one stores as it runs.
