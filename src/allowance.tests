@@ -222,6 +222,21 @@ test "a move that gets to a proposal before a new table does isn't refused for w
   expect tx.broken_rule is none
 }
 
+test "a move costs the same whether or not a new table has reached its proposal" (
+  earlier: List<Action>,
+  rows: List<(Area, Who)>,
+  move: Action,
+) {
+  if move is :propose(_, _) { return }  // It gets other reviewers once others are busy.
+  var ahead = state_after(earlier + [Action.set_table(rows)])
+  var behind = copy ahead
+  behind.play(:sweep)
+
+  ahead.play(move)
+  behind.play(move)
+  expect ahead.request_bytes() == behind.request_bytes()
+}
+
 // Nothing can refuse a job, so it's too late to count what one stores as it runs.
 test "all that a request leads to is counted while the request can still be refused" (
   earlier: List<Action>,
