@@ -4,7 +4,8 @@ import bytes
 import server/http { Request, Response, SignedIn }
 import server/saved_state { Tx }
 import ./people { Person }
-import ./state { database, State }
+import ./proposal { Proposal }
+import ./state { database, Entry, ProposalKey, State }
 import ./table_cost
 
 pub const max_daily_bytes = 50_000_000
@@ -22,6 +23,8 @@ pub data Usage {
   bytes: Int = 0,
   // What their tables add to proposals is kept apart, since other people decide how much that is.
   table_bytes: Int = 0,
+  // The part of the change under way that's a table's doing. It's 0 between changes.
+  excused_bytes: Int = 0,
 }
 
 // Makes a route's change, and counts what the store keeps for its idempotency key. That isn't in
@@ -54,8 +57,20 @@ pub fn charge(before: State, edit after: State, tx: Tx) {
   // A table may give each file a reviewer of its own. Counting that much keeps one person's day of
   // proposals from costing the lead more than a day of tables.
   files_added = Int(after.proposals.total_change(before.proposals, row => row.review.files.size))
-  cost = max(bytes_added(before, after), 0) + max(files_added, 0) * table_cost.bytes_per_reviewer
-  update(edit after, tx, usage => usage.bytes += cost)
+  added = bytes_added(before, after)
+  update(edit after, tx, usage => {
+    usage.bytes += max(added - usage.excused_bytes, 0)
+    usage.bytes += max(files_added, 0) * table_cost.bytes_per_reviewer
+    usage.excused_bytes = 0
+  })
+}
+
+// Call this just before saving what a table has done to a proposal. The table has paid for that, so
+// the person whose move set it off doesn't.
+pub fn excuse(edit state: State, tx: Tx, key: ProposalKey, proposal: Proposal, entry: Entry) {
+  if tx.user_id == "" { return }
+  was = state.proposals.read(key, row => size_of(row)) else panic("proposals are never removed")
+  update(edit state, tx, usage => usage.excused_bytes += size_of(proposal) - was + size_of(entry))
 }
 
 // `cost` is the most that the table can add to proposals.

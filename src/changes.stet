@@ -114,7 +114,9 @@ fn reassign(
   }
 
   text = "Files changed hands, because the ownership table changed."
-  save(edit state, key, proposal, Entry { by: none, at: tx.now, event: :reassigned, text })
+  entry = Entry { by: none, at: tx.now, event: :reassigned, text }
+  allowance.excuse(edit state, tx, key, proposal, entry)
+  save(edit state, key, proposal, entry)
 }
 
 fn load(state: State, person: Str) -> Int { state.proposals.count_by(it => it.reviewer, person) }
