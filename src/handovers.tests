@@ -172,3 +172,42 @@ test "of two who race to take over, just one gets the files and the objection" {
     expect duties(zed) == "zed address_objection 2"
   })
 }
+
+// Bob has objected to net/a in entry 2, and handed it over to Ann in entry 3.
+fn set_up_objectors_handover() -> Team {
+  team = scenes.sign_up_team()
+  owners = scenes.owners_table(["net/ ann bob", "doc/ cyd bob"])
+  expect team.lea.put("/projects/kite/owners", owners).status() == 200
+  expect scenes.propose(team.zed, "net/a", naming: "bob").status() == 201
+  object(team.bob)
+  expect hand_over(team.bob, "bob", "ann").int_at("entry") == 3
+  team
+}
+
+test "a rename doesn't undo an objector's handover, even if it asks for him" {
+  naming = each<Str?>(none, "bob")
+  with_server(() => {
+    Team { ann, bob, zed, .. } = set_up_objectors_handover()
+    object(ann)
+    kill()
+    start([])
+
+    revise(zed, add: "net/b", remove: "net/a", naming)
+    expect reviewers(zed) == "ann: net/b"
+    inbox = ann.get("/inbox")
+    expect inbox.text_at("items.0.task") == "review" and inbox.int_at("items.0.comment.entry") == 5
+    expect bob.get("/inbox").int_at("items.size") == 0
+    expect refusal(post(zed, "merge", `{}`)) == "409 not_ready"
+  })
+}
+
+test "an objector who handed over is the last of the objectors, until he has a file again" {
+  with_server(() => {
+    Team { ann, zed, .. } = set_up_objectors_handover()
+    set_away(ann, true)
+    revise(zed, add: "net/b doc/c")
+    expect reviewers(zed) == "ann: net/a net/b, bob: doc/c"
+    revise(zed, add: "net/d")
+    expect reviewers(zed) == "ann: net/a net/b, bob: doc/c net/d"
+  })
+}
