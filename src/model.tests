@@ -62,7 +62,8 @@ type Model {
   approved: Set<Who> = Set(),
   changed_in: List<Int> = [1, 1, 1, 1, 1],
   points: List<Point> = [],
-  objections: List<Who> = [],  // Who made each one, settled or not, or counts as having.
+  objections: List<Who> = [],     // Who made each one, settled or not, or counts as having.
+  handed_over: Set<Who> = Set(),  // Who dropped out that way, and has had no file since.
   called_by: List<Int> = [1, 1, 1, 1, 1],
   said: List<Said>,
   status: Text = "open",
@@ -167,6 +168,7 @@ fn Model.play(edit self, who: Who, step: Step, choice: Choice) {
 fn Model.hand_over(edit self, from: Who, to: Who, project: Project) {
   for file in @files_to_hand_over(from, to, project) { @files[file] = to }
   if not @reviews(from) {
+    @handed_over.add(from)
     for edit point in @points {
       if point.by == from { point.by = to }
       if point.to == from { point.to = to }
@@ -202,7 +204,7 @@ fn Model.add(
 fn Model.honored_for(self, added: File, asked_for: Who?, choice: Choice) -> Who? {
   who = try asked_for
   candidates = choice.project.candidates(added, @author)
-  objectors = candidates.filter(it => @objections.has(it))
+  objectors = @objectors_in_line(candidates)
   allowed = if objectors.is_empty() { candidates } else { objectors }
   if allowed.has(who) and not choice.away.has(who) { who } else { none }
 }
@@ -210,9 +212,16 @@ fn Model.honored_for(self, added: File, asked_for: Who?, choice: Choice) -> Who?
 // Returns the objector who gets a file that a revision adds, if any may review it.
 fn Model.objector_for(self, added: File, removed: [File], choice: Choice) -> Who? {
   candidates = choice.project.candidates(added, @author)
-  able = choice.without_away(@objections.filter(who => candidates.has(who)))
+  able = choice.without_away(@objectors_in_line(candidates))
   able.first_where(who => @files.all((file, reviewer) => reviewer != who or removed.has(file)))
     else able.first()
+}
+
+// Those who handed over are in line for a file only if no other objector may review it.
+fn Model.objectors_in_line(self, candidates: [Who]) -> List<Who> {
+  objectors = @objections.filter(who => candidates.has(who))
+  if objectors.all(who => @handed_over.has(who)) { return objectors }
+  objectors.filter(who => not @handed_over.has(who))
 }
 
 // Whom the server chose for each file, and what it had to go by.
@@ -294,6 +303,7 @@ fn Model.drop_objections(edit self, who: Who) {
 
 fn Model.start_again(edit self, people: [Who]) {
   for who in people {
+    @handed_over.swap_remove(who)
     @approved.swap_remove(who)
     @changed_in[Int(who)] = @said.size
     @called_by[Int(who)] = @said.size

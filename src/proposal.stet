@@ -140,6 +140,17 @@ pub fn Proposal.apply(
     }
   }
 
+  // An objector who drops out by a handover is out in that way until they have a file again.
+  claim if succeeds {
+    every person: Person {
+      hands_over = move is :hand_over(from, _) and from == person and @review.objectors.has(person)
+      @review.handed_over.has(person)
+        == (((old @review).handed_over.has(person) or hands_over) and not @review.reviewers.has(person))
+    }
+  }
+
+  claim @review.undoes_no_handover(old @review, ownership)
+
   // Only a revision or a handover changes the files.
   claim if move is not :revise(_, _) | :hand_over(_, _) { @review.files == old @review.files }
   claim if succeeds and move is :hand_over(from, to) {
@@ -293,6 +304,10 @@ pub fn Proposal.reassign(
   claim @review.keeps_threads_of_those_who_stay(old @review)
   claim @review.blames_new_duties_on(@last_entry, old @review)
   claim identical(@review.objectors, old @review.objectors)
+  claim every person: Person {
+    @review.handed_over.has(person)
+      == ((old @review).handed_over.has(person) and not @review.reviewers.has(person))
+  }
 
   if not @review.reassign(ownership, @last_entry + 1, load, is_away) { return false }
   @last_entry += 1

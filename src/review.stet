@@ -37,6 +37,8 @@ pub type Review {
   pub readonly threads: List<Thread> = [],
   // All who have ever objected or taken over from an objector, each with the first such entry.
   pub readonly objectors: Map<Person, EntryNumber> = Map(),
+  // The objectors who dropped out by a handover, and have had no file since.
+  pub readonly handed_over: Set<Person> = Set(),
   last_move: EntryNumber = 1,
 }
   claim not @reviewers.has(@author)
@@ -52,6 +54,7 @@ pub type Review {
   claim every thread in @threads {
     if thread.kind is :objection { @objectors.has(thread.by) }
   }
+  claim every person in @handed_over { not @reviewers.has(person) }
   claim if @status is :merged {
     @threads.is_empty() and every _, reviewer in @reviewers { reviewer.has_approved }
   }
@@ -372,6 +375,7 @@ pub fn Review.revise(
   }
 
   claim @moves_no_file(old self)
+  claim @undoes_no_handover(old self, ownership)
   claim @gives_new_files_as_asked(old self, asked_for, ownership, is_away)
   claim @gives_new_files_to_objectors(old self, removed, asked_for, ownership, is_away)
   claim @passes_over_those_away(old self, ownership, is_away)
@@ -424,6 +428,17 @@ fn Review.rank_objectors(
       (person, first) => (person, (is_away(person), staying.has(person), first))
     )
   )
+}
+
+// Nobody who has handed over gets a new file that an objector who hasn't may review.
+pub spec fn Review.undoes_no_handover(self, earlier: Review, ownership: Ownership) -> Bool {
+  every file in @files {
+    if not earlier.has_path(file.path) and file.reviewer is some(person) and earlier.handed_over.has(person) {
+      every objector, _ in earlier.objectors {
+        if ownership.may_review(objector, file.path, earlier.author) { earlier.handed_over.has(objector) }
+      }
+    }
+  }
 }
 
 pub spec fn Review.moves_no_file(self, earlier: Review) -> Bool {
@@ -580,6 +595,14 @@ pub fn Review.hand_over(
   claim @blames_new_duties_on(entry, old self)
   claim if (old self).has_threads_in_order() { @has_threads_in_order() }
 
+  claim if succeeds {
+    every person: Person {
+      has_left = person == from and @objectors.has(from)
+      @handed_over.has(person)
+        == (((old @handed_over).has(person) or has_left) and not @reviewers.has(person))
+    }
+  }
+
   // Only `to` starts again.
   claim if succeeds {
     @reviewers.get(to) == Reviewer { files_changed_in: entry, called_by: entry }
@@ -622,6 +645,7 @@ pub fn Review.hand_over(
   threads = replace(edit @threads, [])
   @set_files(files, Set.of([to]), entry)
   @threads = if drops_out { pass_on(threads, from, to) } else { threads }
+  if drops_out and @objectors.has(from) { @handed_over.add(from) }
   prove every person, reviewer in @reviewers {
     reviewer.called_by == entry or reviewer.called_by == (old @reviewers).get(person)?.called_by
   }
@@ -1035,6 +1059,7 @@ fn Review.set_files(edit self, take files: List<File>, recalled: Set<Person>, en
   @threads.retain(
     thread => [thread.by, thread.to].all(person => person == author or reviewers.has(person))
   )
+  @handed_over.retain(person => not reviewers.has(person))
   @files = files
   @reviewers = reviewers
   @last_move = entry
