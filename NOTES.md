@@ -1,11 +1,7 @@
 # Notes
 
 ## Open questions about the spec
-- **Should the person whom an author asks for come before an objector?** The ticket gives them each
-  added file that they may review, and doesn't mention objectors. That would break rule 10: after
-  Ann objects, Zed could rename her file, ask for Bob, and merge without her. So rule 10 is kept. A
-  new file that an objector may review goes to the one who's asked for only if they're an objector
-  too. They still get the other new files, and the entry still shows their name.
+None.
 
 ## Rules that must always hold
 1. An open proposal is always waiting on somebody by name, and a finished one on nobody.
@@ -34,6 +30,8 @@
 18. What one account makes the server keep in a day, with its tables and kept replies, stays near the
     quotas below.
 19. What a table adds to proposals never gets my proposal or my move refused.
+20. While I'm out of a review that I handed over, a revision never gives me a file that may go to an
+    objector who isn't out in that way.
 
 ## Other rules
 The owner has decided these:
@@ -54,6 +52,7 @@ The owner has decided these:
   or approve.
 - The author lists the files that a revision changed. The service never sees the code, so it takes
   their word.
+- An objector comes before the person whom an author asks for.
 
 And these are the smaller ones:
 - A new ownership table reaches open proposals one at a time, just after it's saved, and always
@@ -65,12 +64,14 @@ And these are the smaller ones:
 - A file that a table moves, or that a revision adds and that's due neither to an objector nor to
   someone who's asked for, goes to someone who has to review anyway, if one maintains it and isn't
   passed over as away. That includes a reviewer whose files the same revision removes, as in a
-  rename. Otherwise a reviewer who has approved is asked again, sooner than a new one is added.
+  rename, or the same table moves, even if the other reviewers could have covered everything.
+  Otherwise a reviewer who has approved is asked again, sooner than a new one is added.
 - The files that go to objectors, or to someone who's asked for, don't count in the choice of
   reviewers for a request's other files.
 - A `reviewer` that's null is the same as none. An empty one is an unknown name.
 - In data that was saved before objectors were recorded, they're those whose objections were open,
   in the order of those objections. One that had been settled by then doesn't count.
+- In data that was saved before those who hand over were recorded, they're ordinary objectors.
 - "Least busy" means reviewing the fewest open proposals, in all projects. Then the table's order decides.
 - If the lead is the author, and nobody else maintains a file, it needs no review, and is listed in
   `unreviewed_files`.

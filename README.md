@@ -64,7 +64,7 @@ reviewer or costs them their approval. In a new proposal, every file counts as a
 files are placed as usual, and those that the proposal already has stay where they are.
 
 - **Asking can't get around an objection.** A file that an objector may review goes to the person
-  who's asked for only if they're an objector too.
+  who's asked for only if they're an objector too. Nor can asking undo a handover.
 - If the person is away, or may review none of the added files, the files are placed as if no name
   had been given. That includes an author who names themselves, and it isn't an error.
 - The name counts for that request alone. Later revisions and tables take no notice of it.
@@ -83,7 +83,10 @@ or they have since approved or dropped out. The service can't tell a renamed fil
 **a file that a revision adds goes to an objector, if the table lets one review it.** That comes
 before every other preference, even if it adds a reviewer or costs the objector their approval.
 
-If several may review it, those who aren't away come first. Then comes the one whom the revision asks
+An objector who dropped out by a handover comes after every objector who didn't, even if they're asked
+for or the others are away. That lasts until they have a file again, judged before the revision.
+
+Apart from that, objectors who aren't away come first. Then comes the one whom the revision asks
 for, unless they're away, and then those who have no file, not counting the files that the revision
 adds or removes. Among equals, it goes to the one who objected first. An objector who rejoins the
 review is an ordinary reviewer who hasn't approved, and doesn't get their old objections back.

@@ -112,7 +112,7 @@ test "a reviewer who keeps a file keeps their approval" {
 
 test "whoever takes over from an objector becomes one, and the other stays one" {
   with_server(() => {
-    Team { ann, bob, zed, .. } = set_up_team()
+    Team { lea, ann, bob, zed, .. } = set_up_team()
     object(ann)
     set_away(ann, true)
     revise(zed, add: "net/c.c")
@@ -123,7 +123,12 @@ test "whoever takes over from an objector becomes one, and the other stays one" 
     revise(zed, add: "net/d.c")
     set_away(ann, false)
     revise(zed, add: "net/e.c")
-    expect reviewers(zed) == "bob: net/a.c net/c.c net/d.c, cyd: ui/b.c, ann: net/e.c"
+    expect reviewers(zed) == "bob: net/a.c net/c.c net/d.c net/e.c, cyd: ui/b.c"
+
+    owners = scenes.owners_table(["net/ bob", "ui/ cyd ann"])
+    expect lea.put("/projects/kite/owners", owners).status() == 200
+    revise(zed, add: "ui/f.c", naming: "cyd")
+    expect reviewers(zed).ends_with("cyd: ui/b.c, ann: ui/f.c")
   })
 }
 
@@ -209,5 +214,17 @@ test "an objector who handed over is the last of the objectors, until he has a f
     expect reviewers(zed) == "ann: net/a net/b, bob: doc/c"
     revise(zed, add: "net/d")
     expect reviewers(zed) == "ann: net/a net/b, bob: doc/c net/d"
+  })
+}
+
+test "among objectors who have all handed over, the usual order holds" {
+  (naming, expected) = each<(Str?, Str)>((none, "bob"), ("ann", "ann"))
+  with_server(() => {
+    Team { lea, ann, zed, .. } = set_up_objectors_handover()
+    owners = scenes.owners_table(["net/ ann cyd", "doc/ lea ann bob"])
+    expect lea.put("/projects/kite/owners", owners).status() == 200
+    expect hand_over(ann, "ann", "cyd").status() == 201
+    revise(zed, add: "doc/c", naming: naming)
+    expect reviewers(zed) == "cyd: net/a, {expected}: doc/c"
   })
 }

@@ -145,7 +145,8 @@ pub fn Proposal.apply(
     every person: Person {
       hands_over = move is :hand_over(from, _) and from == person and @review.objectors.has(person)
       @review.handed_over.has(person)
-        == (((old @review).handed_over.has(person) or hands_over) and not @review.reviewers.has(person))
+        == (((old @review).handed_over.has(person) or hands_over)
+          and not @review.reviewers.has(person))
     }
   }
 

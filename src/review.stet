@@ -408,8 +408,8 @@ pub fn Review.revise(
 }
 
 // A file that's added may be one that was objected to, under its old name or a new one. Those who
-// are present come first, and then those who are left with no file, since they would otherwise be
-// out of the review.
+// have handed over come last. Apart from that, those who are present come first, and then those who
+// are left with no file, since they would otherwise be out of the review.
 fn Review.rank_objectors(
   self,
   removed: Set<FilePath>,
@@ -417,15 +417,19 @@ fn Review.rank_objectors(
 ) -> Map<Person, Rank> {
   claim every person: Person { result.has(person) == @objectors.has(person) }
   claim every person, rank in result {
-    rank.0 == is_away(person)
-      and rank.1 == @keeps_a_file(person, removed)
-      and rank.2 == @objectors[person]
+    rank.0 == @handed_over.has(person)
+      and rank.1 == is_away(person)
+      and rank.2 == @keeps_a_file(person, removed)
+      and rank.3 == @objectors[person]
   }
 
   staying = reviewers_of(@files.filter(file => not removed.has(file.path)))
   Map.of_pairs(
     @objectors.map<(Person, Rank)>(
-      (person, first) => (person, (is_away(person), staying.has(person), first))
+      (person, first) => (
+        person,
+        (@handed_over.has(person), is_away(person), staying.has(person), first),
+      )
     )
   )
 }
@@ -433,9 +437,13 @@ fn Review.rank_objectors(
 // Nobody who has handed over gets a new file that an objector who hasn't may review.
 pub spec fn Review.undoes_no_handover(self, earlier: Review, ownership: Ownership) -> Bool {
   every file in @files {
-    if not earlier.has_path(file.path) and file.reviewer is some(person) and earlier.handed_over.has(person) {
+    if not earlier.has_path(file.path)
+        and file.reviewer is some(person)
+        and earlier.handed_over.has(person) {
       every objector, _ in earlier.objectors {
-        if ownership.may_review(objector, file.path, earlier.author) { earlier.handed_over.has(objector) }
+        if ownership.may_review(objector, file.path, earlier.author) {
+          earlier.handed_over.has(objector)
+        }
       }
     }
   }
@@ -466,12 +474,18 @@ pub spec fn Review.goes_as_asked(
   is_away: fn(Str) -> Bool,
 ) -> Bool {
   person = asked_for else return true
-  yields_to_objector = not @objectors.has(person)
-    and any objector, _ in @objectors { ownership.may_review(objector, file.path, @author) }
+  yields_to_objector = any objector, _ in @objectors {
+    ownership.may_review(objector, file.path, @author) and @always_yields_to(person, objector)
+  }
 
   if ownership.may_review(person, file.path, @author) and not is_away(person) {
     file.reviewer == person or yields_to_objector
   }
+}
+
+// Being asked for doesn't put this person before the objector.
+spec fn Review.always_yields_to(self, person: Str, objector: Str) -> Bool {
+  not @objectors.has(person) or (@handed_over.has(person) and not @handed_over.has(objector))
 }
 
 // The rule for objectors, as README.md gives it. `removed` and `asked_for` are the revision's.
@@ -501,7 +515,7 @@ spec fn Review.passes_over_no_objector(
     if ownership.may_review(objector, file.path, @author) {
       file.reviewer is some(person)
         and if asked_for == person and not is_away(person) {
-          @objectors.has(person)
+          not @always_yields_to(person, objector)
         } else {
           @ranks_no_lower(person, objector, removed, is_away)
         }
@@ -509,8 +523,8 @@ spec fn Review.passes_over_no_objector(
   }
 }
 
-// Both are objectors. One who's present comes first, then one who's left with no file, and then the
-// first to object.
+// Both are objectors. One who hasn't handed over comes first, then one who's present, then one
+// who's left with no file, and then the first to object.
 spec fn Review.ranks_no_lower(
   self,
   person: Str,
@@ -521,7 +535,9 @@ spec fn Review.ranks_no_lower(
   (has_file, other_has_file) = (@keeps_a_file(person, removed), @keeps_a_file(other, removed))
   @objectors.has(person)
     and @objectors.has(other)
-    and if is_away(person) != is_away(other) {
+    and if @handed_over.has(person) != @handed_over.has(other) {
+      @handed_over.has(other)
+    } else if is_away(person) != is_away(other) {
       is_away(other)
     } else if has_file == other_has_file {
       @objectors[person] <= @objectors[other]
@@ -962,8 +978,10 @@ fn Review.assign(
   claim every file in result { @is_well_placed(file, ownership) }
   claim every file in result {
     if asked_for is some(person) and ownership.may_review(person, file.path, @author) {
-      is_outranked = not ranks.has(person)
-        and any other, _ in ranks { ownership.may_review(other, file.path, @author) }
+      is_outranked = any other, _ in ranks {
+        ownership.may_review(other, file.path, @author) and selection.outranks(other, person, ranks)
+      }
+
       file.reviewer == person or is_away(person) or is_outranked
     }
   }
@@ -978,6 +996,7 @@ fn Review.assign(
       if ownership.may_review(other, file.path, @author) {
         file.reviewer is some(person)
           and ranks.has(person)
+          and not selection.outranks(other, person, ranks)
           and (ranks[person] <= rank or (asked_for == person and not is_away(person)))
       }
     }

@@ -5,11 +5,17 @@ import ./people { Person }
 // Those who may review one file.
 pub type Candidates = List<Person>
 
-// A person's right to a file ahead of other candidates. The lowest comes first.
-pub type Rank = (Bool, Bool, Int)
+// A person's right to a file ahead of other candidates. The lowest comes first. Being asked for
+// outweighs all but its first part.
+pub type Rank = (Bool, Bool, Bool, Int)
+
+// Whether `other` comes before `person` even if `person` is asked for.
+pub fn outranks(other: Str, person: Str, ranks: Map<Person, Rank>) -> Bool {
+  ranks.has(other) and (not ranks.has(person) or (ranks[person].0 and not ranks[other].0))
+}
 
 // Leaves the candidates who have the best right to a file. One who's asked for and is present gets
-// it, except that they need a rank to take it from someone who has one.
+// it, unless another outranks them.
 pub fn shortlist(
   file: Candidates,
   ranks: Map<Person, Rank>,
@@ -18,7 +24,8 @@ pub fn shortlist(
 ) -> Candidates {
   claim every person in result {
     every other in file {
-      is_asked_for = asked_for == person and not is_away(person)
+      is_asked_for =
+        asked_for == person and not is_away(person) and not outranks(other, person, ranks)
       if ranks.has(other) {
         ranks.has(person) and (is_asked_for or ranks[person] <= ranks[other])
       }
@@ -26,7 +33,7 @@ pub fn shortlist(
   }
 
   if asked_for is some(person) and file.has(person) and not is_away(person) {
-    if ranks.has(person) or not file.any(other => ranks.has(other)) { return [person] }
+    if not file.any(other => outranks(other, person, ranks)) { return [person] }
   }
 
   prefer_present(narrow(file, ranks), is_away)
