@@ -105,6 +105,25 @@ test "a day has room for 2,000 entries, of the longest text or of 1,000 ordinary
   })
 }
 
+test "a maintainer who has closed 2,000 of a stranger's proposals can still object" with scenarios {
+  set_time_limit(5m)
+  with_server(() => {
+    Kite { ann, zed, .. } = set_up_kite()
+    eve = sign_up("eve")
+    _ = propose(zed, "net/a")
+    scenes.approve(ann, seen: 1)
+    expect count_accepted(2_001, _ => propose(eve, "net/a")) == 2_000
+    expect eve.post("/projects/kite/proposals/2/close", `{}`).status() == 409
+
+    expect count_accepted(2_000, i => ann.post("/projects/kite/proposals/{2 + i}/close", `{}`))
+      == 2_000
+    scenarios.kill()
+    scenarios.start([])
+    scenes.object(ann)
+    expect post(zed, "merge", `{}`).text_at("error") == "not_ready"
+  })
+}
+
 // As in the store, a change that fails leaves nothing behind.
 fn State.change(edit self, by: Str, make_edit: fn(edit State, edit Tx) fails error.Error) {
   var tx = saved_state.fake_tx(by, Moment.epoch()), after = copy self
