@@ -145,3 +145,61 @@ test "a revision that comes before the sweep can't choose who gets the files tha
   expect proposal.review.files.map(file => file.reviewer) == ["bo", "cy"]
   expect state.entries.all().values().map(entry => entry.asked_for) == [none, none, "cy"]
 }
+
+// Makes the change only if the rules allow it, and returns whether they do.
+fn State.accepts(edit self, by: Str, make_edit: fn(edit State, Tx) fails error.Error) -> Bool {
+  var after = copy self, tx = as_person(by)
+  make_edit(edit after, tx)
+  saved_state.run_rules(self, after, edit tx)
+  if tx.broken_rule is none { self = after }
+  tx.broken_rule is none
+}
+
+// Lea is the lead, and Ann reviews whatever isn't hers.
+type Writer = ann | lea | zed
+
+// Its author posts a proposal, these people comment, and then one of those who may closes it.
+data Discussion { author: Writer, commenters: List<Writer>, closer: Writer }
+  where closer is not :zed or author is :zed
+
+test "every entry counts toward the 2,000, but for closing someone else's proposal" (
+  discussions: List<Discussion>,
+) {
+  var state = State {}, room = [3, 3, 3]
+  set_maintainers(edit state, ["ann"])
+  for writer in Writer.all {
+    entry = Entry { by: writer.name, at: Moment.epoch(), event: :moved(:comment), text: "" }
+    for number in 1..=1_997 { state.entries.put(("other", Int(writer), number), entry) }
+  }
+
+  for Discussion { author, commenters, closer } in discussions {
+    is_posted = state.accepts(author.name, (it, tx) => {
+      _ = propose(edit it, tx, "kite", "Retry", "", Set.of<FilePath>(["a"]))
+    })
+
+    expect is_posted == (room[Int(author)] > 0)
+    if not is_posted { continue }
+    room[Int(author)] -= 1
+
+    key: ProposalKey = ("kite", state.proposals.size())
+    for (by, move) in commenters.map(by => (by, Move.comment)) + [(closer, Move.close)] {
+      is_free = move is :close and by != author
+      is_made = state.accepts(by.name, (it, tx) => { _ = make_move(edit it, tx, key, move, "") })
+      expect is_made == (is_free or room[Int(by)] > 0)
+      if is_made and not is_free { room[Int(by)] -= 1 }
+    }
+  }
+}
+
+test "the bytes of a close count, whoever's proposal it is" {
+  var state = State {}
+  set_maintainers(edit state, ["ann"])
+  key = propose(edit state, as_person("zed"), "kite", "Retry", "", Set.of<FilePath>(["a"]))
+  closer = each("ann", "zed")
+  state.usage.put(closer, allowance.Usage { since: Moment.epoch(), bytes: 49_990_000 })
+  for (size, has_room) in [(16_000, false), (1_000, true)] {
+    text = "a".repeat(size)
+    expect state.accepts(closer, (it, tx) => { _ = make_move(edit it, tx, key, :close, text) })
+      == has_room
+  }
+}
