@@ -98,7 +98,9 @@ A request that would pass one gets 409, and changes nothing. No quota keeps a pe
 or coming back. For bytes, a person's day starts with their first write, and a restart of the server
 clears the count.
 - **100 projects** that a person leads.
-- **2,000 entries** that they write in 24 hours.
+- **2,000 entries** that they write in 24 hours. This leaves out a table's reassignments, and closing
+  someone else's proposal, which it never refuses. The bytes of that close still count. In data that
+  was saved before closes were told apart, none of them counts.
 - **50 MB a day** of memory that their requests take. That counts their projects, tables, proposals
   and entries, and 500 bytes more for each file that a proposal starts with or grows by. It leaves
   out what a table adds to proposals, and accounts and sessions. Removing something gives nothing back.

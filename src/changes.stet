@@ -64,7 +64,16 @@ pub fn make_move(
     fail error.new(refusal.status, "{refusal.message}", code: "{refusal}")
   }
 
-  entry = Entry { by: tx.user_id, at: tx.now, event: :moved(move), text, asked_for }
+  is_close_by_author = move is :close and tx.user_id == proposal.review.author
+  entry = Entry {
+    by: tx.user_id,
+    at: tx.now,
+    event: :moved(move),
+    text,
+    asked_for,
+    is_close_by_author,
+  }
+
   save(edit state, key, proposal, entry)
   proposal
 }

@@ -88,16 +88,24 @@ pub data Entry {
   text: Text,
   // The reviewer that a proposal or a revision named. A saved case of Event can't gain a value.
   asked_for: Person? = none,
+  is_close_by_author: Bool = false,
+}
+
+// Whose daily entries this is one of. Closing someone else's proposal is free, or spam could use up
+// a maintainer's.
+fn Entry.counts_against(self) -> Person? {
+  if @event is :moved(:close) and not @is_close_by_author { none } else { @by }
 }
 
 // The project's name, the proposal's number and the entry's number.
 pub type EntryKey = (Text, Int, Int)
 
+// This has only the entries that count against their writers.
 pub data EntryIndexes { writer: store.Index<(Person, Moment)> }
 
 pub EntryIndexes is store.Indexes<EntryKey, Entry> {
   fn add_keys(edit self, _key: EntryKey, entry: Entry) {
-    if entry.by is some(writer) { @writer.add((writer, entry.at)) }
+    if entry.counts_against() is some(writer) { @writer.add((writer, entry.at)) }
   }
 }
 
@@ -194,7 +202,7 @@ pub State is saved_state.Stored {
 
     within_quota = entries.all_new_values(
       before.entries,
-      entry => entry.by,
+      entry => entry.counts_against(),
       by => {
         writer = by else return true
         last_day = entries.all_by(it => it.writer).under(writer).after((writer, tx.now - 24h))
