@@ -110,10 +110,11 @@ clears the count.
   - Going away or coming back under a key counts too, and can pass the quota. The store stops that at
     100,000 keys a day, with 429.
 - **Another 50 MB a day** for what their tables add to proposals, in all the projects that they lead.
-  Only a table is refused for this, and never one that moves no file.
+  Only a table is refused for this.
   - A table counts, when it's saved, for the most that it could add. For each open proposal in which
     it moves a file, that's 500 bytes, 500 for each reviewer that it could bring in, and 50 for each
-    of those files that had none.
+    of those files that had none. A proposal that comes or changes while the table's request is
+    under way counts as if all its files moved.
   - That stays counted if it adds less, or is replaced before it has reached every proposal.
   - A table that alone would pass 50 MB is refused until some of those proposals are closed. The lead
     can also move a few folders each day.

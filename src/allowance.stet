@@ -34,7 +34,8 @@ pub inline fn write(
   caller: SignedIn<Text>,
   change: saved_state.Edit<State, Response>,
 ) -> Response {
-  has_key = request.header_bytes("idempotency-key") is not none
+  // This fails for a key that's sent twice, which the store refuses in its own words.
+  has_key = (request.header_bytes("idempotency-key") is not none) catch _ { true }
   database.write(request, caller, (state, tx) => {
     reply = change(edit state, edit tx)
     if has_key {

@@ -164,13 +164,20 @@ fn State.play(edit self, action: Action) {
     :object(by) => @move(by, :object)
     :revise(added) => @move(:zed, :revise(files_in(added), Set()))
     :hand_over(from, to) => @move(from, :hand_over(from.id(), to.id()))
-    :set_table(rows) =>
-      @change(Who.lea.id(), (it, tx) => { changes.set_table(edit it, tx, "kite", kite(rows)) })
+    :set_table(rows) => @set_table(rows, @measure(rows))
     :go_away(who) => @away.put(who.id(), Absence {})
     :sweep => if @sweeps.has("kite") {
       @change("", (it, tx) => changes.sweep(edit it, edit tx, "kite"))
     }
   }
+}
+
+fn State.measure(self, rows: [(Area, Who)]) -> table_cost.Costs {
+  table_cost.measure(self, "kite", kite(rows).ownership)
+}
+
+fn State.set_table(edit self, rows: [(Area, Who)], measured: table_cost.Costs) {
+  @change(Who.lea.id(), (it, tx) => changes.set_table(edit it, tx, "kite", kite(rows), measured))
 }
 
 fn State.move(edit self, by: Who, move: Move) {
@@ -273,14 +280,17 @@ test "all that a request leads to is counted while the request can still be refu
   expect state.bytes_stored() - stored <= cost
 }
 
-test "a table costs the same, whatever happened since its costs were first worked out" (
+test "a table counts for all that it adds, whatever has happened since it was measured" (
   earlier: List<Action>,
   meanwhile: List<Action>,
   rows: List<(Area, Who)>,
 ) {
-  ownership = kite(rows).ownership
-  known = table_cost.of_proposals(state_after(earlier), "kite", ownership, Map())
-  state = state_after(earlier + meanwhile)
-  expect table_cost.of_proposals(state, "kite", ownership, known)
-    == table_cost.of_proposals(state, "kite", ownership, Map())
+  measured = state_after(earlier).measure(rows)
+  var state = state_after(earlier + meanwhile)
+  (stored, counted) = (state.bytes_stored(), state.bytes_counted())
+
+  state.set_table(rows, measured)
+  cost = state.bytes_counted() - counted
+  state.finish_sweep()
+  expect state.bytes_stored() - stored <= cost
 }

@@ -78,17 +78,10 @@ pub fn make_move(
   proposal
 }
 
-// Saves a project's new table, and starts the Sweep that takes it to the open proposals. `known`
-// has the costs that have already been worked out for this table.
-pub fn set_table(
-  edit state: State,
-  tx: Tx,
-  name: Str,
-  take project: Project,
-  known: Costs = Map(),
-) {
-  costs = table_cost.of_proposals(state, name, project.ownership, known)
-  allowance.charge_for_table(edit state, tx, costs.values().sum())
+// Saves a project's new table, and starts the Sweep that takes it to the open proposals.
+pub fn set_table(edit state: State, tx: Tx, name: Str, take project: Project, measured: Costs) {
+  cost = table_cost.total(state, name, measured)
+  allowance.charge_for_table(edit state, tx, cost)
   state.projects.put(name, project)
   state.sweeps.put(name, Sweep { due: tx.now })
 }

@@ -64,14 +64,14 @@ fn set_owners(caller: SignedIn<Text>, request: Request, project: Str, new: NewOw
   // Other writers wait for a change, so the slow part is done first. If the request is bad, it's
   // left to the change to say so, after the store has looked at its key.
   members = database.members()
-  known = database.read(request, state => {
+  measured = database.read(request, state => {
     found = with_table(state, members, caller.id, project, new.owners) catch _ { return Map() }
-    table_cost.of_proposals(state, project, found.ownership, Map())
+    table_cost.measure(state, project, found.ownership)
   })
 
   allowance.write(request, caller, (state, tx) => {
     found = with_table(state, tx.members, tx.user_id, project, new.owners)
-    changes.set_table(edit state, tx, project, found, known)
+    changes.set_table(edit state, tx, project, found, measured)
     http.json_of(200, view(tx.members, project, found.ownership))
   })
 }

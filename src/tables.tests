@@ -1,5 +1,6 @@
 // What a new table may add to a project's proposals, and whom that may cost.
 import json
+import tasks
 import server/scenarios { becomes_true, Reply, TestClient, wait }
 import ./scenes { count_accepted, owners_table, propose, sign_up, sign_up_team, Team, with_server }
 
@@ -52,6 +53,22 @@ test "a table that would add too much to several days' proposals is refused, and
     // This names as many people, but adds only one to each proposal.
     expect send_table(eve, "e", ["/ m0"] + numbered_rows(500).map(row => "x{row}")).status() == 200
     expect becomes_true(1m, () => eve.get("/projects/e/proposals/300").int_at("last_entry") == 2)
+  })
+}
+
+test "of two tables that race for the rest of a lead's quota, just one is saved" {
+  set_time_limit(5m)
+  with_server(() => {
+    for i in 0..100 { _ = sign_up("m{i}") }
+    (lea, projects) = (sign_up("lea"), ["a", "b"])
+    for project in projects {
+      create_project(lea, project)
+      author = sign_up("author-{project}")
+      expect count_accepted(500, _ => propose(author, numbered_files(100), project)) == 500
+    }
+
+    statuses = tasks.map_index(2, i => send_table(lea, projects[i], numbered_rows(100)).status())
+    expect statuses.sorted() == [200, 409]
   })
 }
 
