@@ -305,10 +305,7 @@ pub fn Proposal.reassign(
   claim @review.keeps_threads_of_those_who_stay(old @review)
   claim @review.blames_new_duties_on(@last_entry, old @review)
   claim identical(@review.objectors, old @review.objectors)
-  claim every person: Person {
-    @review.handed_over.has(person)
-      == ((old @review).handed_over.has(person) and not @review.reviewers.has(person))
-  }
+  claim @review.remembers_who_handed_over(old @review)
 
   if not @review.reassign(ownership, @last_entry + 1, load, is_away) { return false }
   @last_entry += 1

@@ -122,8 +122,22 @@ pub spec fn objectors_are_not_shed(before: State, after: State) -> Bool {
   }
 }
 
+// An objector who has handed over gets no new file that one who hasn't may review. This leaves out
+// a change in which a new table moves files first.
+pub spec fn handovers_are_not_undone(before: State, after: State) -> Bool {
+  every key: ProposalKey {
+    if before.proposals.row(key) is some(was)
+        and after.proposals.row(key) is some(proposal)
+        and before.projects.row(key.0) is some(project)
+        and was.review.follows(project.ownership) {
+      proposal.review.undoes_no_handover(was.review, project.ownership)
+    }
+  }
+}
+
 // Whoever a proposal's or a revision's entry asks for gets each new file that they may review,
-// unless they're away or that would shed an objector.
+// unless they're away or that would shed an objector. One who has handed over is left to the claims
+// of `Proposal.apply`, since their place depends on how things stood just before the revision.
 pub spec fn names_are_honored(before: State, after: State) -> Bool {
   every key: ProposalKey {
     if after.proposals.row(key) is some(proposal)
@@ -133,7 +147,11 @@ pub spec fn names_are_honored(before: State, after: State) -> Bool {
         and entry.event is :proposed | :moved(:revise(_, _)) {
       every file in proposal.review.files {
         is_old = before.proposals.row(key) is some(was) and was.review.has_path(file.path)
+        has_handed_over = before.proposals.row(key) is some(was)
+          and entry.asked_for is some(asked)
+          and was.review.handed_over.has(asked)
         is_old
+          or has_handed_over
           or proposal.review.goes_as_asked(
             file,
             entry.asked_for,

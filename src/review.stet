@@ -376,6 +376,7 @@ pub fn Review.revise(
 
   claim @moves_no_file(old self)
   claim @undoes_no_handover(old self, ownership)
+  claim @remembers_who_handed_over(old self)
   claim @gives_new_files_as_asked(old self, asked_for, ownership, is_away)
   claim @gives_new_files_to_objectors(old self, removed, asked_for, ownership, is_away)
   claim @passes_over_those_away(old self, ownership, is_away)
@@ -446,6 +447,13 @@ pub spec fn Review.undoes_no_handover(self, earlier: Review, ownership: Ownershi
         }
       }
     }
+  }
+}
+
+// Those who had handed over still count as such, unless they have a file again.
+pub spec fn Review.remembers_who_handed_over(self, earlier: Review) -> Bool {
+  every person: Person {
+    @handed_over.has(person) == (earlier.handed_over.has(person) and not @reviewers.has(person))
   }
 }
 
@@ -1022,6 +1030,7 @@ fn Review.set_files(edit self, take files: List<File>, recalled: Set<Person>, en
   claim @files == old files and @author == old @author and @status == old @status
   claim if (old self).has_threads_in_order() { @has_threads_in_order() }
   claim @keeps_threads_of_those_who_stay(old self)
+  claim @remembers_who_handed_over(old self)
   claim every person: Person {
     @has_approved(person)
       == ((old self).has_approved(person)

@@ -242,6 +242,7 @@ pub State is saved_state.Stored {
       proved require proved_rules.approvals_are_not_lost(before, after)
       proved require proved_rules.objectors_are_remembered(before, after, tx.user_id)
       proved require proved_rules.objectors_are_not_shed(before, after)
+      proved require proved_rules.handovers_are_not_undone(before, after)
       proved require proved_rules.names_are_honored(before, after)
       proved require proved_rules.revisions_move_no_file(before, after)
       proved require proved_rules.those_away_are_spared(before, after)
