@@ -1,5 +1,6 @@
 // Sends the built server the largest table, proposal, revision and handover that it allows, with a
-// kill before the last. Then it sends that proposal and revision again, asking for a reviewer.
+// kill before the last. Then it sends that proposal and revision again, asking for a reviewer, and
+// last a table that moves every file of as many such proposals as one author may post.
 import exec
 import json { Json }
 import settings
@@ -40,6 +41,12 @@ fn paths(first: Int) -> List<Text> {
   List.filled_by(file_count, i => "{folder(first + i)}{"a/".repeat(509)}z")
 }
 
+fn send_table(lead: web.Client, maintainers: List<Text>) {
+  owners = List.filled_by(folder_count, i => Owners { folder: folder(i), maintainers })
+  table = web.Request { method: "PUT", body: :json(json.object().put("owners", owners).finish()) }
+  _ = lead.request("/projects/kite/owners", table)
+}
+
 fn proposal(text: Str) -> json.Writer {
   json.object().put("title", "t".repeat(200)).put("text", text).put("files", paths(0))
 }
@@ -55,9 +62,7 @@ fn main() {
   maintainers = names.map(name => join(name))
 
   _ = lead.post_json<json.RawJson>("/projects", `{"name":"kite"}`)
-  owners = List.filled_by(folder_count, i => Owners { folder: folder(i), maintainers: names })
-  table = web.Request { method: "PUT", body: :json(json.object().put("owners", owners).finish()) }
-  _ = lead.request("/projects/kite/owners", table)
+  send_table(lead, names)
 
   text = "a".repeat(16_000)
   _ = author.post_json<json.RawJson>("/projects/kite/proposals", proposal(text).finish())
@@ -86,6 +91,15 @@ fn main() {
   named_revision = revision(text).put("reviewer", names[18]).finish()
   revised = author.post_json<Outcome>("/projects/kite/proposals/2/revisions", named_revision)
   if revised.waiting_on != [names[18]] { panic("every new file should have gone as asked") }
+
+  stranger = join("eve")
+  for _ in 0..29 {
+    _ = stranger.post_json<json.RawJson>("/projects/kite/proposals", proposal(text).finish())
+  }
+
+  newcomers = names.map(name => "new-{name}")
+  for name in newcomers { _ = join(name) }
+  send_table(lead, newcomers)
 
   // On Windows, :term is a kill.
   stopped = exec.stop(server, :term, 10s)
