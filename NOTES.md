@@ -105,7 +105,8 @@ clears the count.
   and entries, and 500 bytes more for each file that a proposal starts with or grows by. It leaves
   out what a table adds to proposals, and accounts and sessions. Removing something gives nothing back.
   - A write with an `idempotency-key` also counts 500 bytes, and its reply if that's kept. One of over
-    1 MiB isn't, and its repeat gets 409 `already_done`.
+    1 MiB isn't, and its repeat gets 409 `already_done`. A move's reply counts in full, even where
+    it names reviewers whom a table brought in.
   - A repeat costs nothing, and gets its first reply even once the quota is spent.
   - Going away or coming back under a key counts too, and can pass the quota. The store stops that at
     100,000 keys a day, with 429.

@@ -180,6 +180,7 @@ The proofs have these limits in common:
 - The author isn't a reviewer.
 - A merged proposal has every reviewer's approval, and no open question or objection.
 - Whoever has an objection open is an objector, even in data that an older version saved.
+- Nobody who has a file counts as having dropped out by a handover.
 
 **Proved of the code that follows one proposal:**
 - An open proposal is waiting on at least one person, and a finished one on nobody. The people and
@@ -199,6 +200,9 @@ The proofs have these limits in common:
   the lead, and never to the author. That holds for objectors too.
 - A file that a revision adds goes to an objector if one may review it, in the order given under
   "After an objection". That section also lists the ways in which an author can get around this.
+- An objector who drops out by a handover counts as out until they have a file again, and nobody else
+  does. Meanwhile a revision gives them no file that an objector who isn't out may review. If they're
+  asked for and aren't away, they get the other new files that they may review.
 - A revision never moves a file that the proposal already has, whoever it asks for.
 - A handover changes files, approvals, questions, objections and objectors just as "Handing over" says.
 - A new table moves only the files whose reviewer may no longer review them. It leaves an approval
@@ -220,13 +224,14 @@ The proofs have these limits in common:
 - Whoever objects or takes over from an objector stays an objector, and nobody else becomes one. A
   new file that an objector may review never goes to someone who isn't one.
 - Someone who's asked for, and isn't away, gets each new file that they may review, unless an
-  objector may review it and they aren't one. That asking has no other effect on who's chosen is only
-  tested.
+  objector may review it and they aren't one. An objector who has handed over is covered only by the
+  list above. That asking has no other effect on who's chosen is only tested.
 - Nobody who's away gains a file that someone present may review, unless they're an objector and the
   file is new. Going away or coming back changes no proposal.
 - A handover settles no objection and gives no approval. It moves just those of `from`'s files that
-  the table lets `to` review. A revision moves no file. If a new table has yet to reach the proposal,
-  it's applied first, and each of those two steps is covered only by the list above.
+  the table lets `to` review. A revision moves no file, and gives an objector who has handed over none
+  that one who hasn't may review. If a new table has yet to reach the proposal, it's applied first,
+  and each of those two steps is covered only by the list above.
 - Nothing that's saved adds to anyone's time or takes any away. A comment, from anyone, changes no
   turn, approval or time.
 - A proposal's author is the one who posted it, and nobody else takes a file out of it. It's never
@@ -240,7 +245,8 @@ The proofs have these limits in common:
   tested.
 
 **Checked as it runs:**
-- The quotas on projects, entries and bytes, on every write to a project.
+- The quotas on projects, entries, bytes and what tables add, on every write to a project. NOTES.md
+  says what each counts and leaves out.
 - That the chosen reviewers cover every file, each time that they're chosen.
 
 **Only tested,** besides what's named above:
@@ -248,7 +254,11 @@ The proofs have these limits in common:
   least busy, sparing an approval if someone else has to review anyway, and keeping the reviewers
   few. Nobody who's added is spare, but a smaller set may exist.
 - The order of the objectors in older data.
-- The size limits, and the count of the bytes that a person stores.
+- The size limits, and the count of the bytes that a person stores, with the replies that are kept for
+  their keys.
+- That a table counts for at least what it adds to proposals, and that what it adds gets nobody's
+  proposal or move refused. The memory that indexes take was only measured by hand.
+- That closing someone else's proposal isn't one of a person's 2,000 entries.
 - What happens in races, crashes and disk faults.
 
 The tests play random discussions of several proposals in two projects against a plain model of the

@@ -1,4 +1,6 @@
 # Reviews
+The three bugs below have since been fixed, and so have questions 4 and 7. The owner has decided that
+the other questions stay as built.
 
 ## 2027-01-08, at 32f69ae
 One bug was found, in the daily quota. None was found in turns, approvals, times or who gets a file.
