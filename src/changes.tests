@@ -158,12 +158,16 @@ fn State.accepts(edit self, by: Str, make_edit: fn(edit State, Tx) fails error.E
 // Lea is the lead, and Ann reviews whatever isn't hers.
 type Writer = ann | lea | zed
 
+// The three have room for nine entries in all, so longer lists would only repeat refusals.
+type Commenters = List<Writer> where it.size <= 4
+type Discussions = List<Discussion> where it.size <= 12
+
 // Its author posts a proposal, these people comment, and then one of those who may closes it.
-data Discussion { author: Writer, commenters: List<Writer>, closer: Writer }
+data Discussion { author: Writer, commenters: Commenters, closer: Writer }
   where closer is not :zed or author is :zed
 
 test "every entry counts toward the 2,000, but for closing someone else's proposal" (
-  discussions: List<Discussion>,
+  discussions: Discussions,
 ) {
   var state = State {}, room = [3, 3, 3]
   set_maintainers(edit state, ["ann"])
