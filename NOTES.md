@@ -15,52 +15,38 @@ None.
    the author is the only one who maintains it. I never review my own work.
 7. Nobody speaks in my name, and what was said is never changed or lost.
 8. While I'm a reviewer, other people's questions and objections can't crowd out mine.
-9. Whatever is stored for a project or a discussion counts against somebody's daily quota, and so
-   does a reply that's kept for a key.
+9. I never get a file that the table doesn't let me review, even by objecting, being asked for or
+   taking over.
 10. Once I've objected to a proposal, a file that a revision adds to it, and that I may review,
-    never goes to someone who has neither objected nor taken over from an objector.
-11. Having objected never gives me a file that the table doesn't let me review.
-12. The service never picks me for a file while I'm away, if someone present may review it, unless
+    never goes to someone who has neither objected nor taken over from an objector. Nor does it go
+    to an objector who is out of the review by a handover, unless I'm out in that way too.
+11. Asking for someone never moves a file that the proposal already has.
+12. A handover moves only `from`'s files, never settles an objection, and never makes a file count as
+    approved.
+13. The service never picks me for a file while I'm away, if someone present may review it, unless
     it's due to me as an objector.
-13. Only I say whether I'm away, and that moves no file and changes no turn, approval or time.
-14. A handover never settles an objection, and never makes a file count as approved.
-15. A handover moves only `from`'s files, and only to someone whom the table lets review them.
-16. Being asked for never gives me a file that the table doesn't let me review.
-17. Asking for someone never moves a file that the proposal already has.
-18. What one account makes the server keep in a day, with its tables and kept replies, stays near the
-    quotas below.
-19. What a table adds to proposals never gets my proposal or my move refused.
-20. While I'm out of a review that I handed over, a revision never gives me a file that may go to an
-    objector who isn't out in that way.
+14. Only I say whether I'm away, and that moves no file and changes no turn, approval or time.
+15. Whatever is stored for a project or a discussion, and any reply that's kept for a key, counts
+    against somebody's daily quota. What one account makes the server keep in a day, with what its
+    tables add, stays near those quotas.
+16. What a table adds to proposals never gets my proposal or my move refused.
 
 ## Other rules
-The owner has decided these:
-- A lead may merge their own work by emptying the table, which drops any objections too. The project
-  is theirs, and the discussion shows the reassignment.
-- A reviewer who is left with no files loses their approval, and has to approve again if they get
-  the files back.
-- Signing up is open to all, at 600 accounts an hour from one address, and quotas are per account.
-- A name proves nothing about who holds it. Whoever asks first gets it.
-- Anyone who has joined may read every project and post to it. A lead may name anyone as a
-  maintainer without asking them, which puts proposals in that person's list. They can close those.
-- Once all have approved, it's the author's turn to merge. Their reviewers and the project's lead
-  may record the merge too.
-- If a folder has several maintainers, each file is given to one, and a reviewer's files are the
-  ones that they were given.
-- A bystander is anyone but the author and the chosen reviewers, even a maintainer of the same
-  folder. A bystander can comment, or take over from a reviewer who is away, but can't ask, object
-  or approve.
-- The author lists the files that a revision changed. The service never sees the code, so it takes
-  their word.
-- An objector comes before the person whom an author asks for.
 
-And these are the smaller ones:
-- A new ownership table reaches open proposals one at a time, just after it's saved, and always
-  before any move but a comment. A file moves only if its reviewer may no longer review it.
-  Whoever gains a file has to approve again. The move is a `reassignment` entry, with no `by`.
-  It passes over those who are away when it reaches the proposal.
-- A reviewer whom a revision or a table leaves with no files drops out, along with their open
-  questions and objections and the questions put to them. Their time is kept.
+### People and projects
+- One address may sign up 600 accounts an hour.
+- Accounts and projects can't be renamed or deleted, and a project's lead doesn't change.
+- A lead may name anyone as a maintainer without asking them, which puts proposals in that person's
+  list. They can close those.
+- A lead may merge their own work by emptying the table, which drops any objections too. The
+  discussion shows the reassignment.
+- A bystander is anyone but the author and the chosen reviewers, even a maintainer of the same
+  folder. A bystander can't ask, object or approve.
+
+### Who gets a file
+- If the lead is the author, and nobody else maintains a file, it needs no review, and is listed in
+  `unreviewed_files`.
+- "Least busy" means reviewing the fewest open proposals, in all projects. Then the table's order decides.
 - A file that a table moves, or that a revision adds and that's due neither to an objector nor to
   someone who's asked for, goes to someone who has to review anyway, if one maintains it and isn't
   passed over as away. That includes a reviewer whose files the same revision removes, as in a
@@ -68,25 +54,30 @@ And these are the smaller ones:
   Otherwise a reviewer who has approved is asked again, sooner than a new one is added.
 - The files that go to objectors, or to someone who's asked for, don't count in the choice of
   reviewers for a request's other files.
-- A `reviewer` that's null is the same as none. An empty one is an unknown name.
-- In data that was saved before objectors were recorded, they're those whose objections were open,
-  in the order of those objections. One that had been settled by then doesn't count.
-- In data that was saved before those who hand over were recorded, they're ordinary objectors.
-- "Least busy" means reviewing the fewest open proposals, in all projects. Then the table's order decides.
-- If the lead is the author, and nobody else maintains a file, it needs no review, and is listed in
-  `unreviewed_files`.
+- A new ownership table reaches open proposals one at a time, just after it's saved, and always
+  before any move but a comment. A file moves only if its reviewer may no longer review it.
+  Whoever gains a file has to approve again. The move is a `reassignment` entry, with no `by`.
+  It passes over those who are away when it reaches the proposal.
+- A reviewer whom a revision or a table leaves with no files drops out, along with their approval,
+  their open questions and objections, and the questions put to them. Their time is kept.
+
+### Discussions and time
 - An objection takes back its reviewer's approval. Neither an approval nor a revision settles a question.
-- A proposal is in a person's list once, with their oldest duty. For a review, the comment is the
-  latest entry that gave them a file, changed one, or answered or dropped something that they had
-  raised. For a merge it's the latest that wasn't a plain comment.
-- A merged or closed proposal can't be reopened, but still takes comments.
-- Time is the machine's clock, and includes nights, weekends and time when the server was down. If
-  the clock is set back, only the turn that's under way gets shorter.
-- Accounts and projects can't be renamed or deleted, and a project's lead doesn't change.
-- A path is relative, with no `.`, `..`, empty part, backslash or byte below a space. Case matters.
 - Once a proposal has 200 open questions and objections, a person may ask only if they have no
   question open, and object only if they have no objection open. Those that a handover gave them count
   as theirs, and they may withdraw them.
+- A merged or closed proposal can't be reopened, but still takes comments.
+- A proposal is in a person's list once, with their oldest duty. For a review, the comment is the
+  latest entry that gave them a file, changed one, or answered or dropped something that they had
+  raised. For a merge it's the latest that wasn't a plain comment.
+- Time is the machine's clock, and includes nights, weekends and time when the server was down. If
+  the clock is set back, only the turn that's under way gets shorter. So a turn that ends while the
+  clock is fast keeps the extra time for good, and one that starts then stays at 0 until the right
+  time has caught up with its start.
+
+### Requests
+- A path is relative, with no `.`, `..`, empty part, backslash or byte below a space. Case matters.
+- A `reviewer` that's null is the same as none. An empty one is an unknown name.
 - Sizes: 1,000 files in a proposal; 1,024 bytes in a path, 16,000 in a text and 200 characters in a
   title; 2,000 folders and 1,000 people in a table, with 20 for a folder. A project's name is up to
   64 lower-case letters, digits, dashes or underscores.
@@ -99,15 +90,15 @@ or coming back. For bytes, a person's day starts with their first write, and a r
 clears the count.
 - **100 projects** that a person leads.
 - **2,000 entries** that they write in 24 hours. This leaves out a table's reassignments, and closing
-  someone else's proposal, which it never refuses. The bytes of that close still count. In data that
-  was saved before closes were told apart, none of them counts.
+  someone else's proposal, which it never refuses. The bytes of that close still count.
 - **50 MB a day** of memory that their requests take. That counts their projects, tables, proposals
   and entries, and 500 bytes more for each file that a proposal starts with or grows by. It leaves
   out what a table adds to proposals, and accounts and sessions. Removing something gives nothing back.
   - A write with an `idempotency-key` also counts 500 bytes, and its reply if that's kept. One of over
     1 MiB isn't, and its repeat gets 409 `already_done`. A move's reply counts in full, even where
     it names reviewers whom a table brought in.
-  - A repeat costs nothing, and gets its first reply even once the quota is spent.
+  - A repeat costs nothing, and gets its first reply even once the quota is spent. If memory is short,
+    the store may keep just the key, and the repeat then gets `already_done` too.
   - Going away or coming back under a key counts too, and can pass the quota. The store stops that at
     100,000 keys a day, with 429.
 - **Another 50 MB a day** for what their tables add to proposals, in all the projects that they lead.
@@ -119,3 +110,9 @@ clears the count.
   - That stays counted if it adds less, or is replaced before it has reached every proposal.
   - A table that alone would pass 50 MB is refused until some of those proposals are closed. The lead
     can also move a few folders each day.
+
+### Data that earlier versions saved
+- If it's from before objectors were recorded, they're those whose objections were open, in the order
+  of those objections. One that had been settled by then doesn't count.
+- If it's from before those who hand over were recorded, they're ordinary objectors.
+- If it's from before closes were told apart, none of its closes counts toward the 2,000 entries.
