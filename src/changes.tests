@@ -26,6 +26,36 @@ test "a new ownership table moves every open review, and the time starts afresh"
   })
 }
 
+test "a lead who empties the table can merge her own work, despite an objection" with scenarios {
+  with_server(() => {
+    scenes.Team { lea, ann, .. } = scenes.set_up_sole_maintainer()
+    _ = scenes.propose(lea, "a")
+    scenes.object(ann)
+    expect lea.put("/projects/kite/owners", owners_table([])).status() == 200
+    wait(5s)
+
+    entries = lea.get("/projects/kite/proposals/1/entries")
+    expect entries.text_at("entries.2.kind") == "reassignment"
+    expect not entries.json_at("entries.2").contains(`"by"`)
+    expect lea.get("/projects/kite/proposals/1").json_at("unreviewed_files") == `["a"]`
+    expect inbox_size(ann) == 0
+    inbox = lea.get("/inbox")
+    expect inbox.text_at("items.0.task") == "merge" and inbox.int_at("items.0.comment.entry") == 3
+    expect post(lea, "merge", `{}`).status() == 201
+  })
+}
+
+test "a reviewer whose files a table all moves still counts as having to review" with scenarios {
+  with_server(() => {
+    scenes.Team { lea, bob, zed, .. } = scenes.sign_up_team()
+    _ = lea.put("/projects/kite/owners", owners_table(["net/ ann", "ui/ bob", "doc/ cyd"]))
+    _ = scenes.propose(zed, "net/a ui/b doc/c")
+    _ = lea.put("/projects/kite/owners", owners_table(["net/ cyd", "doc/ cyd", "ui/ cyd ann"]))
+    wait(5s)
+    expect scenes.reviewers(zed) == "cyd: doc/c net/a, ann: ui/b" and inbox_size(bob) == 0
+  })
+}
+
 test "whatever fails, a table that was saved reaches each proposal once" with scenarios {
   with_server(() => {
     Kite { lea, ann, bo, zed } = set_up_kite()

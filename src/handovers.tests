@@ -217,6 +217,22 @@ test "an objector who handed over is the last of the objectors, until he has a f
   })
 }
 
+test "an objector who handed over has his old place once a table gives him a file" {
+  with_server(() => {
+    Team { lea, bob, zed, .. } = scenes.sign_up_team()
+    _ = lea.put("/projects/kite/owners", scenes.owners_table(["net/ ann bob", "ui/ cyd"]))
+    _ = scenes.propose(zed, "net/a ui/b", naming: "bob")
+    object(bob)
+    expect hand_over(bob, "bob", "ann").int_at("entry") == 3
+    _ = lea.put("/projects/kite/owners", scenes.owners_table(["net/ ann bob", "ui/ bob"]))
+    wait(5s)
+    expect entry_field(zed, 4, "kind") == "reassignment"
+
+    revise(zed, add: "net/c")
+    expect reviewers(zed) == "ann: net/a, bob: ui/b net/c"
+  })
+}
+
 test "among objectors who have all handed over, the usual order holds" {
   (naming, expected) = each<(Str?, Str)>((none, "bob"), ("ann", "ann"))
   with_server(() => {

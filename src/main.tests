@@ -115,6 +115,21 @@ test "a name, a title, a text and a list of files stop at their limits" with sce
   })
 }
 
+test "a body stops at 128 KiB, or at 5 MiB for a revision, whatever it holds" with scenarios {
+  with_server(() => {
+    zed = scenes.set_up_sole_maintainer().zed
+    _ = propose(zed, "a")
+    for (over, status) in [(0, 201), (1, 413)] {
+      comment = `{"text":"Hello"}`.pad_end(131_072 + over)
+      expect scenes.post(zed, "comments", comment).status() == status
+      revision = `{"changed":["a"]}`.pad_end(5_242_880 + over)
+      expect scenes.post(zed, "revisions", revision).status() == status
+    }
+
+    expect zed.get("/projects/kite/proposals/1").int_at("last_entry") == 3
+  })
+}
+
 test "a table stops at 2,000 folders, and 20 names for each" with scenarios {
   with_server(() => {
     lea = set_up_kite().lea

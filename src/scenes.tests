@@ -149,3 +149,9 @@ pub fn count_accepted(most: Int, send: fn(Int) -> Reply) -> Int {
 
   most
 }
+
+pub fn set_up_sole_maintainer() -> Team {
+  team = sign_up_team()
+  expect team.lea.put("/projects/kite/owners", owners_table(["/ ann"])).status() == 200
+  team
+}
