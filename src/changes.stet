@@ -7,8 +7,17 @@ import ./ownership { FilePath, Ownership }
 import ./people { Person }
 import ./proposal { Move, Proposal }
 import ./review { Status }
+import ./roster { Roster }
 import ./state { Entry, Project, ProposalKey, State, Sweep }
 import ./table_cost { Costs }
+
+type StoredRoster { state: read State, table: read Ownership }
+
+StoredRoster is Roster {
+  fn ownership(self) -> read Ownership { @table }
+  fn load(self, person: Str) -> Int { @state.proposals.count_by(it => it.reviewer, person) }
+  fn is_away(self, person: Str) -> Bool { @state.away.has(person) }
+}
 
 // Returns the new proposal's key. Each project numbers its own from 1.
 pub fn propose(
@@ -20,17 +29,8 @@ pub fn propose(
   paths: Set<FilePath>,
   asked_for: Person? = none,
 ) -> ProposalKey {
-  ownership = error.found(state.projects.get(project)).ownership
-  proposal = Proposal(
-    tx.user_id,
-    title,
-    paths,
-    tx.now,
-    ownership,
-    person => load(state, person),
-    person => state.away.has(person),
-    asked_for,
-  )
+  table = error.found(state.projects.get(project)).ownership
+  proposal = Proposal(tx.user_id, title, paths, tx.now, StoredRoster { state, table }, asked_for)
   key: ProposalKey = (project, state.proposals.count_under(project) + 1)
   if state.proposals.has(key) { panic("proposals are numbered without gaps") }
   entry = Entry { by: tx.user_id, at: tx.now, event: :proposed, text, asked_for }
@@ -47,20 +47,12 @@ pub fn make_move(
   text: Str,
   asked_for: Person? = none,
 ) -> Proposal {
-  ownership = error.found(state.projects.get(key.0)).ownership
+  table = error.found(state.projects.get(key.0)).ownership
   var proposal = error.found(state.proposals.get(key))
 
   // The sweep may not have got here yet, and a maintainer who was removed mustn't act meanwhile.
-  if move is not :comment { reassign(edit state, tx, key, edit proposal, ownership) }
-  proposal.apply(
-    tx.user_id,
-    move,
-    tx.now,
-    ownership,
-    person => load(state, person),
-    person => state.away.has(person),
-    asked_for,
-  ) catch refusal {
+  if move is not :comment { reassign(edit state, tx, key, edit proposal, table) }
+  proposal.apply(tx.user_id, move, tx.now, StoredRoster { state, table }, asked_for) catch refusal {
     fail error.new(refusal.status, "{refusal.message}", code: "{refusal}")
   }
 
@@ -93,9 +85,9 @@ pub fn sweep(edit state: State, edit tx: Tx, project: Str) {
   [key] =
     open.after(some((project, after))).limit(1).keys() else return state.sweeps.remove(project)
 
-  ownership = (state.projects.get(key.0) else panic("projects are never removed")).ownership
+  table = (state.projects.get(key.0) else panic("projects are never removed")).ownership
   var proposal = state.proposals.get(key) else panic("proposals are never removed")
-  reassign(edit state, tx, key, edit proposal, ownership)
+  reassign(edit state, tx, key, edit proposal, table)
   state.sweeps.put(project, Sweep { due: due + 1ms, after: key.1 })
 }
 
@@ -104,24 +96,15 @@ fn reassign(
   tx: Tx,
   key: ProposalKey,
   edit proposal: Proposal,
-  ownership: Ownership,
+  table: Ownership,
 ) {
-  if not proposal.reassign(
-    tx.now,
-    ownership,
-    person => load(state, person),
-    person => state.away.has(person),
-  ) {
-    return
-  }
+  if not proposal.reassign(tx.now, StoredRoster { state, table }) { return }
 
   text = "Files changed hands, because the ownership table changed."
   entry = Entry { by: none, at: tx.now, event: :reassigned, text }
   allowance.excuse(edit state, tx, key, proposal, entry)
   save(edit state, key, proposal, entry)
 }
-
-fn load(state: State, person: Str) -> Int { state.proposals.count_by(it => it.reviewer, person) }
 
 fn save(edit state: State, key: ProposalKey, take proposal: Proposal, take entry: Entry) {
   state.entries.insert((key.0, key.1, proposal.last_entry), entry)

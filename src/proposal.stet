@@ -1,8 +1,9 @@
 // A proposal: its review, and the stopwatches that follow the turn as it passes.
 import server/store
-import ./ownership { FilePath, Ownership }
+import ./ownership { FilePath }
 import ./people { Person }
 import ./review { EntryNumber, Review, Status, Thread }
+import ./roster { Roster }
 import ./waits { Waits }
 
 pub type Move =
@@ -40,20 +41,17 @@ spec fn follows_turn(waits: Waits, review: Review, person: Str) -> Bool {
 
 pub Proposal is store.Row
 
-// `load` counts the other proposals that a person is reviewing.
 pub fn Proposal.new(
   author: Str,
   title: Str,
   paths: Set<FilePath>,
   now: Moment,
-  ownership: Ownership,
-  load: fn(Str) -> Int,
-  is_away: fn(Str) -> Bool,
+  roster: any Roster,
   asked_for: Person? = none,
 ) -> Proposal {
   claim every person: Person { result.waits.of(person).total(now) == 0s }
 
-  review = Review(author, paths, ownership, load, is_away, asked_for)
+  review = Review(author, paths, roster, asked_for)
   var waits = Waits()
   pass_turn(edit waits, review, now)
   Proposal { title, review, waits }
@@ -66,15 +64,15 @@ pub fn Proposal.apply(
   by: Str,
   move: Move,
   now: Moment,
-  ownership: Ownership,
-  load: fn(Str) -> Int,
-  is_away: fn(Str) -> Bool,
+  roster: any Roster,
   asked_for: Person? = none,
 ) {
   // Call `reassign` first, or someone who's no longer a maintainer could act as one.
-  proved require if move is not :comment and @review.status is :open { @review.follows(ownership) }
+  proved require if move is not :comment and @review.status is :open {
+    @review.follows(roster.ownership())
+  }
 
-  claim succeeds == (old self).allows(by, move, ownership, is_away)
+  claim succeeds == (old self).allows(by, move, roster)
   claim if fails { identical(self, old self) }
   claim if succeeds { @last_entry == old @last_entry + 1 }
   claim every person: Person { @keeps_time_of(person, old self, now) }
@@ -87,8 +85,8 @@ pub fn Proposal.apply(
 
   claim if succeeds and not (old @review).involves(by) {
     move is :comment
-      or (by == ownership.lead and move is :merge | :close | :hand_over(_, _))
-      or (move is :hand_over(from, to) and by == to and is_away(from))
+      or (by == roster.ownership().lead and move is :merge | :close | :hand_over(_, _))
+      or (move is :hand_over(from, to) and by == to and roster.is_away(from))
   }
 
   claim if succeeds and (old @review).status is not :open { move is :comment }
@@ -150,22 +148,22 @@ pub fn Proposal.apply(
     }
   }
 
-  claim @review.undoes_no_handover(old @review, ownership)
+  claim @review.undoes_no_handover(old @review, roster.ownership())
 
   // Only a revision or a handover changes the files.
   claim if move is not :revise(_, _) | :hand_over(_, _) { @review.files == old @review.files }
   claim if succeeds and move is :hand_over(from, to) {
-    @review.hands_over_files(old @review, from, to, ownership)
+    @review.hands_over_files(old @review, from, to, roster.ownership())
   }
 
   claim if succeeds and move is :revise(changed, removed) {
     @review.keeps_unaffected_approvals(old @review, changed, removed)
       and @review.moves_no_file(old @review)
-      and @review.gives_new_files_as_asked(old @review, asked_for, ownership, is_away)
-      and @review.gives_new_files_to_objectors(old @review, removed, asked_for, ownership, is_away)
+      and @review.gives_new_files_as_asked(old @review, asked_for, roster)
+      and @review.gives_new_files_to_objectors(old @review, removed, asked_for, roster)
   }
 
-  claim @review.passes_over_those_away(old @review, ownership, is_away)
+  claim @review.passes_over_those_away(old @review, roster)
 
   // An approval has to have seen the last revision of its reviewer's files, or handover to them.
   claim if succeeds {
@@ -209,11 +207,10 @@ pub fn Proposal.apply(
     :object => @review.object(by, entry)
     :answer(to) => @review.answer(by, to, entry)
     :approve(seen) => @review.approve(by, seen, entry)
-    :revise(changed, removed) =>
-      @review.revise(by, changed, removed, entry, ownership, load, is_away, asked_for)
-    :merge => @review.merge(by, ownership.lead)
-    :close => @review.close(by, ownership.lead)
-    :hand_over(from, to) => @review.hand_over(by, from, to, entry, ownership, is_away)
+    :revise(changed, removed) => @review.revise(by, changed, removed, entry, roster, asked_for)
+    :merge => @review.merge(by, roster.ownership().lead)
+    :close => @review.close(by, roster.ownership().lead)
+    :hand_over(from, to) => @review.hand_over(by, from, to, entry, roster)
   }
 
   prove every thread in @review.threads { thread.entry <= entry }
@@ -222,13 +219,7 @@ pub fn Proposal.apply(
 }
 
 // The moves that are accepted, as README.md and NOTES.md give them.
-spec fn Proposal.allows(
-  self,
-  by: Str,
-  move: Move,
-  ownership: Ownership,
-  is_away: fn(Str) -> Bool,
-) -> Bool {
+spec fn Proposal.allows(self, by: Str, move: Move, roster: any Roster) -> Bool {
   review = @review
   if review.status is not :open { return move is :comment }
 
@@ -237,7 +228,7 @@ spec fn Proposal.allows(
   }
 
   takes_part = by == review.author or review.reviewers.has(by)
-  may_finish = takes_part or by == ownership.lead
+  may_finish = takes_part or by == roster.ownership().lead
   match move {
     :comment => true
     :ask(to) =>
@@ -253,7 +244,7 @@ spec fn Proposal.allows(
       and review.threads.is_empty()
       and every _, reviewer in review.reviewers { reviewer.has_approved }
     :close => may_finish
-    :hand_over(from, to) => review.allows_handover(by, from, to, ownership, is_away)
+    :hand_over(from, to) => review.allows_handover(by, from, to, roster)
   }
 }
 
@@ -278,16 +269,10 @@ spec fn Proposal.has_settled(self, thread: Thread, earlier: Proposal, by: Str, m
 
 // Brings the reviewers into line with the ownership table. If that changes anything, it's the
 // discussion's next entry, and this returns true.
-pub fn Proposal.reassign(
-  edit self,
-  now: Moment,
-  ownership: Ownership,
-  load: fn(Str) -> Int,
-  is_away: fn(Str) -> Bool,
-) -> Bool {
+pub fn Proposal.reassign(edit self, now: Moment, roster: any Roster) -> Bool {
   claim every person: Person { @keeps_time_of(person, old self, now) }
-  claim if @review.status is :open { @review.follows(ownership) }
-  claim if (old @review).follows(ownership) { not result and identical(self, old self) }
+  claim if @review.status is :open { @review.follows(roster.ownership()) }
+  claim if (old @review).follows(roster.ownership()) { not result and identical(self, old self) }
   claim if result {
     (old @review).status is :open and @review.status is :open
   } else {
@@ -295,9 +280,9 @@ pub fn Proposal.reassign(
   }
 
   claim every file in (old @review).files { @review.has_path(file.path) }
-  claim @review.moves_only_misplaced_files(old @review, ownership)
+  claim @review.moves_only_misplaced_files(old @review, roster.ownership())
   claim every file in @review.files {
-    (old @review).files.has(file) or @review.spares_those_away(file, ownership, is_away)
+    (old @review).files.has(file) or @review.spares_those_away(file, roster)
   }
 
   claim @review.keeps_approvals_without_new_files(old @review)
@@ -307,7 +292,7 @@ pub fn Proposal.reassign(
   claim identical(@review.objectors, old @review.objectors)
   claim @review.remembers_who_handed_over(old @review)
 
-  if not @review.reassign(ownership, @last_entry + 1, load, is_away) { return false }
+  if not @review.reassign(@last_entry + 1, roster) { return false }
   @last_entry += 1
   pass_turn(edit @waits, @review, now)
   true

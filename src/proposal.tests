@@ -1,5 +1,7 @@
 import bytes
 import codec
+import ./fakes { FakeRoster }
+import ./ownership { Ownership }
 
 fn kite() -> Ownership {
   Ownership { lead: "lea", folders: Map.of_pairs([("net/", ["ann"]), ("ui/", ["bo"])]) }
@@ -8,11 +10,11 @@ fn kite() -> Ownership {
 fn at(hours: Int) -> Moment { Moment.from_seconds(hours * 3_600) }
 
 fn proposed() -> Proposal {
-  Proposal("zed", "Retry", Set.of<FilePath>(["net/a", "ui/a"]), at(0), kite(), _ => 0, _ => false)
+  Proposal("zed", "Retry", Set.of<FilePath>(["net/a", "ui/a"]), at(0), FakeRoster(kite()))
 }
 
 fn Proposal.play(edit self, hours: Int, by: Str, move: Move) {
-  @apply(by, move, at(hours), kite(), _ => 0, _ => false)
+  @apply(by, move, at(hours), FakeRoster(kite()))
 }
 
 fn Proposal.totals(self, hours: Int) -> List<Int> {

@@ -144,20 +144,21 @@ pub spec fn names_are_honored(before: State, after: State) -> Bool {
         and before.projects.row(key.0) is some(project)
         and before.entries.row((key.0, key.1, proposal.last_entry)) is none
         and after.entries.row((key.0, key.1, proposal.last_entry)) is some(entry)
-        and entry.event is :proposed | :moved(:revise(_, _)) {
+        and entry.event is :proposed | :moved(:revise(_, _))
+        and entry.asked_for is some(asked)
+        and before.away.row(asked) is none {
       every file in proposal.review.files {
         is_old = before.proposals.row(key) is some(was) and was.review.has_path(file.path)
-        has_handed_over = before.proposals.row(key) is some(was)
-          and entry.asked_for is some(asked)
-          and was.review.handed_over.has(asked)
-        is_old
-          or has_handed_over
-          or proposal.review.goes_as_asked(
-            file,
-            entry.asked_for,
-            project.ownership,
-            person => before.away.row(person) is not none,
-          )
+        has_handed_over =
+          before.proposals.row(key) is some(was) and was.review.handed_over.has(asked)
+        yields = not proposal.review.objectors.has(asked)
+          and any objector, _ in proposal.review.objectors {
+            project.ownership.may_review(objector, file.path, proposal.review.author)
+          }
+
+        if project.ownership.may_review(asked, file.path, proposal.review.author) {
+          file.reviewer == asked or is_old or has_handed_over or yields
+        }
       }
     }
   }

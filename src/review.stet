@@ -7,6 +7,7 @@ import server/store
 import ./ownership { FilePath, Ownership }
 import ./people { Person }
 import ./refusal { Refusal }
+import ./roster { Roster }
 import ./selection { Rank }
 
 pub const max_files = 1_000
@@ -55,13 +56,10 @@ pub type Review {
     @threads.is_empty() and every _, reviewer in @reviewers { reviewer.has_approved }
   }
 
-// `load` counts the other proposals that a person is reviewing.
 pub fn Review.new(
   author: Str,
   paths: Set<FilePath>,
-  ownership: Ownership,
-  load: fn(Str) -> Int,
-  is_away: fn(Str) -> Bool,
+  roster: any Roster,
   asked_for: Person? = none,
 ) -> Review {
   claim result.author == author and result.status is :open and result.objectors.is_empty()
@@ -70,12 +68,12 @@ pub fn Review.new(
     any file in result.files { file.path == path }
   }
 
-  claim result.follows(ownership)
-  claim every file in result.files { result.spares_those_away(file, ownership, is_away) }
-  claim every file in result.files { result.goes_as_asked(file, asked_for, ownership, is_away) }
+  claim result.follows(roster.ownership())
+  claim every file in result.files { result.spares_those_away(file, roster) }
+  claim every file in result.files { result.goes_as_asked(file, asked_for, roster) }
 
   var review = Review { author }
-  files = review.assign(paths.keys(), Map(), Set(), ownership, load, is_away, asked_for)
+  files = review.assign(paths.keys(), Map(), Set(), roster, asked_for)
   review.set_files(files, Set(), 1)
   review
 }

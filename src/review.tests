@@ -1,4 +1,5 @@
 import sim
+import ./fakes { FakeRoster }
 
 fn kite() -> Ownership {
   Ownership {
@@ -10,7 +11,7 @@ fn kite() -> Ownership {
 fn paths(words: Str) -> Set<FilePath> { Set.of(words.words().map(word => FilePath(word))) }
 
 // Zed proposes a change to these files.
-fn proposed(files: Str) -> Review { Review("zed", paths(files), kite(), _ => 0, _ => false) }
+fn proposed(files: Str) -> Review { Review("zed", paths(files), FakeRoster(kite())) }
 
 fn Review.summary(self) -> Text {
   @duties().map(duty => "{duty.person} {duty.task.name} {duty.cause}").join(", ")
@@ -22,7 +23,7 @@ test "a new proposal waits on each of its reviewers" {
 }
 
 test "a proposal that nobody else can review waits on its author" {
-  expect Review("lea", paths("README"), kite(), _ => 0, _ => false).summary() == "lea merge 1"
+  expect Review("lea", paths("README"), FakeRoster(kite())).summary() == "lea merge 1"
 }
 
 test "the last approval passes the turn to the author, who merges" {
@@ -139,7 +140,7 @@ test "an author who asks 200 questions can't keep a reviewer from objecting or a
 }
 
 fn Review.push(edit self, changed: Str, removed: Str, entry: EntryNumber) {
-  @revise("zed", paths(changed), paths(removed), entry, kite(), _ => 0, _ => false)
+  @revise("zed", paths(changed), paths(removed), entry, FakeRoster(kite()))
 }
 
 fn approved_by_both() -> Review {
@@ -208,15 +209,7 @@ test "an approval is refused only if the reviewer's own files changed after they
 
 test "a revision has to be the author's, and make sense" {
   var review = proposed("net/a")
-  expect review.revise(
-    "ann",
-    paths("net/a"),
-    Set(),
-    2,
-    kite(),
-    _ => 0,
-    _ => false,
-  ) fails :not_author
+  expect review.revise("ann", paths("net/a"), Set(), 2, FakeRoster(kite())) fails :not_author
   expect review.push("", "", 2) fails :nothing_changed
   expect review.push("", "net/b", 2) fails :cannot_be_removed
   expect review.push("net/a", "net/a", 2) fails :cannot_be_removed
@@ -236,59 +229,52 @@ fn kite_with(folder: Str, maintainers: List<Person>) -> Ownership {
 
 test "a reviewer who still maintains their files keeps them" {
   var review = approved_by_both()
-  expect not review.reassign(kite_with("net/", ["cy", "ann"]), 4, _ => 0, _ => false)
+  expect not review.reassign(4, FakeRoster(kite_with("net/", ["cy", "ann"])))
   expect review.summary() == "zed merge 3"
 }
 
 test "the approval of someone who's no longer a maintainer doesn't count" {
   var review = approved_by_both()
-  expect review.reassign(kite_with("net/", ["cy"]), 4, _ => 0, _ => false)
+  expect review.reassign(4, FakeRoster(kite_with("net/", ["cy"])))
   expect review.summary() == "cy review 4" and review.has_approved("bo")
 }
 
 test "a reviewer who gains a file has to approve again" {
   var review = approved_by_both()
-  expect review.reassign(kite_with("net/", ["cy", "bo"]), 4, _ => 0, _ => false)
+  expect review.reassign(4, FakeRoster(kite_with("net/", ["cy", "bo"])))
   expect review.summary() == "bo review 4"
   expect review.approve("bo", 3, 5) fails :files_changed
 }
 
 test "a file that only its author maintained gets a reviewer once there is one" {
-  var review = Review("lea", paths("README"), kite(), _ => 0, _ => false)
-  expect review.reassign(kite_with("/", ["cy"]), 2, _ => 0, _ => false)
+  var review = Review("lea", paths("README"), FakeRoster(kite()))
+  expect review.reassign(2, FakeRoster(kite_with("/", ["cy"])))
   expect review.summary() == "cy review 2"
 }
 
 test "a finished proposal keeps its reviewers" {
   var review = approved_by_both()
   review.merge("zed", "lea")
-  expect not review.reassign(kite_with("net/", ["cy"]), 5, _ => 0, _ => false)
+  expect not review.reassign(5, FakeRoster(kite_with("net/", ["cy"])))
 }
 
 test "a reviewer who only loses a file keeps their approval" {
   var review = proposed("net/a net/tls/a")
   review.approve("ann", 1, 2)
-  expect review.reassign(kite_with("net/tls/", ["cy"]), 3, _ => 0, _ => false)
+  expect review.reassign(3, FakeRoster(kite_with("net/tls/", ["cy"])))
   expect review.summary() == "cy review 3" and review.has_approved("ann")
 }
 
 test "a reviewer who drops out and comes back has to approve again" {
   var review = approved_by_both()
-  expect review.reassign(kite_with("net/", ["cy"]), 4, _ => 0, _ => false)
-  expect review.reassign(kite(), 5, _ => 0, _ => false)
+  expect review.reassign(4, FakeRoster(kite_with("net/", ["cy"])))
+  expect review.reassign(5, FakeRoster(kite()))
   expect review.summary() == "ann review 5"
 }
 
-// Cy may now review net/ too. `away` has names, separated by spaces.
+// Cy may now review net/ too.
 fn Review.hand(edit self, by: Str, from: Str, to: Str, entry: EntryNumber, away: Str = "") {
-  @hand_over(
-    by,
-    from,
-    to,
-    entry,
-    kite_with("net/", ["ann", "cy"]),
-    person => away.words().has(person),
-  )
+  @hand_over(by, from, to, entry, FakeRoster(kite_with("net/", ["ann", "cy"]), away))
 }
 
 test "a handover is refused for the first reason that applies" {
@@ -306,7 +292,7 @@ test "a handover is refused for the first reason that applies" {
 test "a handover is one too many only past 200, and if it would pass on something that was raised" {
   (open, keeps_a_file, has_raised) = (each(200, 201), each(true, false), each(true, false))
   files = paths(if keeps_a_file { "net/a ui/a README" } else { "net/a ui/a" })
-  var review = Review("zed", files, kite_with("/", ["ann"]), _ => 0, _ => false)
+  var review = Review("zed", files, FakeRoster(kite_with("/", ["ann"])))
   for at in 1..open { review.ask("zed", "ann", 2 + at) }
   if has_raised { review.ask("ann", "zed", 203) } else { review.ask("bo", "ann", 203) }
 
@@ -339,7 +325,7 @@ test "a new file costs an approval only if nobody else who has to review could t
 ) {
   for _ in 0..20 {
     table = any_table()
-    var earlier = Review("zed", any_paths(), table, _ => 0, _ => false)
+    var earlier = Review("zed", any_paths(), FakeRoster(table))
     for person in earlier.reviewers.keys() {
       if Sim.below(4) > 0 { earlier.approve(person, 1, 2) }
     }
@@ -347,12 +333,12 @@ test "a new file costs an approval only if nobody else who has to review could t
     var review = copy earlier, ownership = table, touched = Set<FilePath>()
     if Sim.below(2) == 0 {
       ownership = any_table()
-      _ = review.reassign(ownership, 3, _ => 0, _ => false)
+      _ = review.reassign(3, FakeRoster(ownership))
     } else {
       changed = any_paths()
       removed =
         Set.of(earlier.files.map(file => file.path)).intersection(any_paths()).difference(changed)
-      review.revise("zed", changed, removed, 3, ownership, _ => 0, _ => false)
+      review.revise("zed", changed, removed, 3, FakeRoster(ownership))
       touched = changed.union(removed)
     }
 
@@ -375,7 +361,7 @@ test "the files that a name doesn't win are placed just as if they had come alon
   others =
     files.filter(path => asked_for == "a" or not table.reviewers_for(path, "zed").has(asked_for))
 
-  named = Review("zed", files, table, _ => 0, person => person == "a", asked_for)
-  unnamed = Review("zed", others, table, _ => 0, person => person == "a")
+  named = Review("zed", files, FakeRoster(table, away: "a"), asked_for)
+  unnamed = Review("zed", others, FakeRoster(table, away: "a"))
   expect named.files.filter(file => others.has(file.path)) == unnamed.files
 }

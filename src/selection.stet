@@ -1,6 +1,7 @@
 // Picks a small set of reviewers that covers some files. Finding the smallest is set cover, which
 // is too slow in general, so this is greedy and then drops whoever turned out to be spare.
 import ./people { Person }
+import ./roster { Roster }
 
 // Those who may review one file.
 pub type Candidates = List<Person>
@@ -19,24 +20,24 @@ pub fn outranks(other: Str, person: Str, ranks: Map<Person, Rank>) -> Bool {
 pub fn shortlist(
   file: Candidates,
   ranks: Map<Person, Rank>,
-  is_away: fn(Str) -> Bool,
+  roster: any Roster,
   asked_for: Person?,
 ) -> Candidates {
   claim every person in result {
     every other in file {
       is_asked_for =
-        asked_for == person and not is_away(person) and not outranks(other, person, ranks)
+        asked_for == person and not roster.is_away(person) and not outranks(other, person, ranks)
       if ranks.has(other) {
         ranks.has(person) and (is_asked_for or ranks[person] <= ranks[other])
       }
     }
   }
 
-  if asked_for is some(person) and file.has(person) and not is_away(person) {
+  if asked_for is some(person) and file.has(person) and not roster.is_away(person) {
     if not file.any(other => outranks(other, person, ranks)) { return [person] }
   }
 
-  prefer_present(narrow(file, ranks), is_away)
+  prefer_present(narrow(file, ranks), roster)
 }
 
 // Leaves only the first in rank, or all of them if none has a rank.
@@ -54,14 +55,15 @@ fn narrow(file: Candidates, ranks: Map<Person, Rank>) -> Candidates {
 }
 
 // Leaves out those who are away, unless they all are.
-fn prefer_present(file: Candidates, is_away: fn(Str) -> Bool) -> Candidates {
+fn prefer_present(file: Candidates, roster: any Roster) -> Candidates {
   claim result.is_empty() == file.is_empty()
   claim every person: Person {
     result.has(person)
-      == (file.has(person) and (not is_away(person) or every other in file { is_away(other) }))
+      == (file.has(person)
+        and (not roster.is_away(person) or every other in file { roster.is_away(other) }))
   }
 
-  present = file.filter(person => not is_away(person))
+  present = file.filter(person => not roster.is_away(person))
   if present.is_empty() { file } else { present }
 }
 

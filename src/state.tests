@@ -1,5 +1,6 @@
 // These tests break each rule in `State.rules` on purpose. The routes never do, so nothing else
 // would notice if a rule were weakened or removed.
+import ./fakes { FakeRoster }
 import ./ownership { FilePath }
 
 // Returns whether the rules let `user_id` make this edit, starting from a State in which Lea leads
@@ -21,7 +22,7 @@ fn add_project(edit state: State, name: Str, lead: Str) {
 
 fn add_proposal(edit state: State, number: Int, title: Str = "Retry") {
   (paths, ownership) = (Set.of<FilePath>(["a"]), Ownership { lead: "lea" })
-  proposal = Proposal("zed", title, paths, Moment.epoch(), ownership, _ => 0, _ => false)
+  proposal = Proposal("zed", title, paths, Moment.epoch(), FakeRoster(ownership))
   state.proposals.put(("kite", number), proposal)
 }
 

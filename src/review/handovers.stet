@@ -9,19 +9,20 @@ pub fn Review.hand_over(
   from: Person,
   to: Person,
   entry: EntryNumber,
-  ownership: Ownership,
-  is_away: fn(Str) -> Bool,
+  roster: any Roster,
 ) {
-  claim succeeds == (old self).allows_handover(by, from, to, ownership, is_away)
+  claim succeeds == (old self).allows_handover(by, from, to, roster)
   claim if fails { identical(self, old self) }
   claim if succeeds {
     old @status is :open
-      and ((old self).involves(by) or by == ownership.lead or (by == to and is_away(from)))
+      and ((old self).involves(by)
+        or by == roster.ownership().lead
+        or (by == to and roster.is_away(from)))
   }
 
-  claim if succeeds { @hands_over_files(old self, from, to, ownership) }
+  claim if succeeds { @hands_over_files(old self, from, to, roster.ownership()) }
   claim if succeeds { @hands_over_threads(old self, from, to) }
-  claim @passes_over_those_away(old self, ownership, is_away)
+  claim @passes_over_those_away(old self, roster)
   claim @keeps_objections(old self) and @approvals_cover_no_new_files(old self)
   claim @blames_new_duties_on(entry, old self)
   claim if (old self).has_threads_in_order() { @has_threads_in_order() }
@@ -58,11 +59,11 @@ pub fn Review.hand_over(
   }
 
   @check_open()
-  may_send = by == from or by == ownership.lead or (by == to and is_away(from))
+  may_send = by == from or by == roster.ownership().lead or (by == to and roster.is_away(from))
   if not may_send { fail Refusal.not_yours_to_hand_over }
-  files = @files_after_handover(from, to, ownership)
+  files = @files_after_handover(from, to, roster.ownership())
   if files == @files { fail Refusal.nothing_to_hand_over }
-  if is_away(to) { fail Refusal.away }
+  if roster.is_away(to) { fail Refusal.away }
 
   // Otherwise `from` could come back with none open and raise more, again and again.
   drops_out = files.all(file => file.reviewer != from)
@@ -114,21 +115,20 @@ pub spec fn Review.allows_handover(
   by: Str,
   from: Person,
   to: Person,
-  ownership: Ownership,
-  is_away: fn(Str) -> Bool,
+  roster: any Roster,
 ) -> Bool {
   opaque  // Its callers only need to know that two calls agree.
-  may_send = by == from or by == ownership.lead or (by == to and is_away(from))
+  may_send = by == from or by == roster.ownership().lead or (by == to and roster.is_away(from))
   gives_a_file = to != from and any file in @files {
-    file.reviewer == from and ownership.may_review(to, file.path, @author)
+    file.reviewer == from and roster.ownership().may_review(to, file.path, @author)
   }
 
   keeps_a_file = any file in @files {
-    file.reviewer == from and not ownership.may_review(to, file.path, @author)
+    file.reviewer == from and not roster.ownership().may_review(to, file.path, @author)
   }
 
   has_room = @threads.size <= 200 or keeps_a_file or every thread in @threads { thread.by != from }
-  @status is :open and may_send and gives_a_file and not is_away(to) and has_room
+  @status is :open and may_send and gives_a_file and not roster.is_away(to) and has_room
 }
 
 // `to` has those of `from`'s files that they may review, and no other file has changed hands.

@@ -8,9 +8,7 @@ fn Review.assign(
   paths: [FilePath],
   ranks: Map<Person, Rank>,
   recalled: Set<Person>,
-  ownership: Ownership,
-  load: fn(Str) -> Int,
-  is_away: fn(Str) -> Bool,
+  roster: any Roster,
   asked_for: Person? = none,
 ) -> List<File> {
   claim result.size == paths.size
@@ -19,29 +17,29 @@ fn Review.assign(
     any file in result { file.path == path }
   }
 
-  claim every file in result { @is_well_placed(file, ownership) }
+  claim every file in result { @is_well_placed(file, roster.ownership()) }
   claim every file in result {
-    if asked_for is some(person) and ownership.may_review(person, file.path, @author) {
+    if asked_for is some(person) and roster.ownership().may_review(person, file.path, @author) {
       is_outranked = any other, _ in ranks {
-        ownership.may_review(other, file.path, @author) and selection.outranks(other, person, ranks)
+        roster.ownership().may_review(other, file.path, @author)
+          and selection.outranks(other, person, ranks)
       }
 
-      file.reviewer == person or is_away(person) or is_outranked
+      file.reviewer == person or roster.is_away(person) or is_outranked
     }
   }
 
   claim every file in result {
-    (file.reviewer is some(person) and ranks.has(person))
-      or @spares_those_away(file, ownership, is_away)
+    (file.reviewer is some(person) and ranks.has(person)) or @spares_those_away(file, roster)
   }
 
   claim every file in result {
     every other, rank in ranks {
-      if ownership.may_review(other, file.path, @author) {
+      if roster.ownership().may_review(other, file.path, @author) {
         file.reviewer is some(person)
           and ranks.has(person)
           and not selection.outranks(other, person, ranks)
-          and (ranks[person] <= rank or (asked_for == person and not is_away(person)))
+          and (ranks[person] <= rank or (asked_for == person and not roster.is_away(person)))
       }
     }
   }
@@ -51,10 +49,10 @@ fn Review.assign(
   approved = Set.of(current.filter(person => @has_approved(person) and not recalled.has(person)))
   seated = current.filter(person => not approved.has(person))
   candidates = paths.map(path => {
-    selection.shortlist(ownership.reviewers_for(path, @author), ranks, is_away, asked_for)
+    selection.shortlist(roster.ownership().reviewers_for(path, @author), ranks, roster, asked_for)
   })
 
-  chosen = selection.choose(candidates, seated, approved, load)
+  chosen = selection.choose(candidates, seated, approved, person => roster.load(person))
   List.filled_by(paths.size, at => File { path: paths[at], reviewer: chosen[at] })
 }
 

@@ -5,15 +5,11 @@ part of review
 // A file that's added may be one that was objected to, under its old name or a new one. Those who
 // have handed over come last. Apart from that, those who are present come first, and then those who
 // are left with no file, since they would otherwise be out of the review.
-fn Review.rank_objectors(
-  self,
-  removed: Set<FilePath>,
-  is_away: fn(Str) -> Bool,
-) -> Map<Person, Rank> {
+fn Review.rank_objectors(self, removed: Set<FilePath>, roster: any Roster) -> Map<Person, Rank> {
   claim every person: Person { result.has(person) == @objectors.has(person) }
   claim every person, rank in result {
     rank.0 == @handed_over.has(person)
-      and rank.1 == is_away(person)
+      and rank.1 == roster.is_away(person)
       and rank.2 == @keeps_a_file(person, removed)
       and rank.3 == @objectors[person]
   }
@@ -23,7 +19,7 @@ fn Review.rank_objectors(
     @objectors.map<(Person, Rank)>(
       (person, first) => (
         person,
-        (@handed_over.has(person), is_away(person), staying.has(person), first),
+        (@handed_over.has(person), roster.is_away(person), staying.has(person), first),
       )
     )
   )
@@ -35,12 +31,10 @@ pub spec fn Review.gives_new_files_to_objectors(
   earlier: Review,
   removed: Set<FilePath>,
   asked_for: Person?,
-  ownership: Ownership,
-  is_away: fn(Str) -> Bool,
+  roster: any Roster,
 ) -> Bool {
   every file in @files {
-    earlier.has_path(file.path)
-      or earlier.passes_over_no_objector(file, removed, asked_for, ownership, is_away)
+    earlier.has_path(file.path) or earlier.passes_over_no_objector(file, removed, asked_for, roster)
   }
 }
 
@@ -49,16 +43,15 @@ spec fn Review.passes_over_no_objector(
   file: File,
   removed: Set<FilePath>,
   asked_for: Person?,
-  ownership: Ownership,
-  is_away: fn(Str) -> Bool,
+  roster: any Roster,
 ) -> Bool {
   every objector, _ in @objectors {
-    if ownership.may_review(objector, file.path, @author) {
+    if roster.ownership().may_review(objector, file.path, @author) {
       file.reviewer is some(person)
-        and if asked_for == person and not is_away(person) {
+        and if asked_for == person and not roster.is_away(person) {
           not @always_yields_to(person, objector)
         } else {
-          @ranks_no_lower(person, objector, removed, is_away)
+          @ranks_no_lower(person, objector, removed, roster)
         }
     }
   }
@@ -71,15 +64,15 @@ spec fn Review.ranks_no_lower(
   person: Str,
   other: Str,
   removed: Set<FilePath>,
-  is_away: fn(Str) -> Bool,
+  roster: any Roster,
 ) -> Bool {
   (has_file, other_has_file) = (@keeps_a_file(person, removed), @keeps_a_file(other, removed))
   @objectors.has(person)
     and @objectors.has(other)
     and if @handed_over.has(person) != @handed_over.has(other) {
       @handed_over.has(other)
-    } else if is_away(person) != is_away(other) {
-      is_away(other)
+    } else if roster.is_away(person) != roster.is_away(other) {
+      roster.is_away(other)
     } else if has_file == other_has_file {
       @objectors[person] <= @objectors[other]
     } else {
@@ -111,27 +104,21 @@ pub spec fn Review.gives_new_files_as_asked(
   self,
   earlier: Review,
   asked_for: Person?,
-  ownership: Ownership,
-  is_away: fn(Str) -> Bool,
+  roster: any Roster,
 ) -> Bool {
   every file in @files {
-    earlier.has_path(file.path) or earlier.goes_as_asked(file, asked_for, ownership, is_away)
+    earlier.has_path(file.path) or earlier.goes_as_asked(file, asked_for, roster)
   }
 }
 
-pub spec fn Review.goes_as_asked(
-  self,
-  file: File,
-  asked_for: Person?,
-  ownership: Ownership,
-  is_away: fn(Str) -> Bool,
-) -> Bool {
+pub spec fn Review.goes_as_asked(self, file: File, asked_for: Person?, roster: any Roster) -> Bool {
   person = asked_for else return true
   yields_to_objector = any objector, _ in @objectors {
-    ownership.may_review(objector, file.path, @author) and @always_yields_to(person, objector)
+    roster.ownership().may_review(objector, file.path, @author)
+      and @always_yields_to(person, objector)
   }
 
-  if ownership.may_review(person, file.path, @author) and not is_away(person) {
+  if roster.ownership().may_review(person, file.path, @author) and not roster.is_away(person) {
     file.reviewer == person or yields_to_objector
   }
 }
@@ -142,30 +129,20 @@ spec fn Review.always_yields_to(self, person: Str, objector: Str) -> Bool {
 }
 
 // The rule for those who are away, as README.md gives it.
-pub spec fn Review.passes_over_those_away(
-  self,
-  earlier: Review,
-  ownership: Ownership,
-  is_away: fn(Str) -> Bool,
-) -> Bool {
+pub spec fn Review.passes_over_those_away(self, earlier: Review, roster: any Roster) -> Bool {
   every file in @files {
     is_due = not earlier.has_path(file.path)
       and file.reviewer is some(person)
       and earlier.objectors.has(person)
-    earlier.files.has(file) or is_due or @spares_those_away(file, ownership, is_away)
+    earlier.files.has(file) or is_due or @spares_those_away(file, roster)
   }
 }
 
 // The file's reviewer is away only if all who may review it are.
-pub spec fn Review.spares_those_away(
-  self,
-  file: File,
-  ownership: Ownership,
-  is_away: fn(Str) -> Bool,
-) -> Bool {
-  if file.reviewer is some(reviewer) and is_away(reviewer) {
+pub spec fn Review.spares_those_away(self, file: File, roster: any Roster) -> Bool {
+  if file.reviewer is some(reviewer) and roster.is_away(reviewer) {
     every person: Person {
-      if ownership.may_review(person, file.path, @author) { is_away(person) }
+      if roster.ownership().may_review(person, file.path, @author) { roster.is_away(person) }
     }
   }
 }

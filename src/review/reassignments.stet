@@ -3,14 +3,8 @@ part of review
 
 // Finds new reviewers for the files whose own no longer maintain them. Whoever gains a file has to
 // review again. Returns whether any file changed hands.
-pub fn Review.reassign(
-  edit self,
-  ownership: Ownership,
-  entry: EntryNumber,
-  load: fn(Str) -> Int,
-  is_away: fn(Str) -> Bool,
-) -> Bool {
-  claim if @status is :open { @follows(ownership) }
+pub fn Review.reassign(edit self, entry: EntryNumber, roster: any Roster) -> Bool {
+  claim if @status is :open { @follows(roster.ownership()) }
   claim every was in old @files {
     any file in @files { file.path == was.path }
   }
@@ -23,25 +17,23 @@ pub fn Review.reassign(
     }
   }
 
-  claim every file in @files {
-    (old @files).has(file) or @spares_those_away(file, ownership, is_away)
-  }
+  claim every file in @files { (old @files).has(file) or @spares_those_away(file, roster) }
 
-  claim @moves_only_misplaced_files(old self, ownership)
+  claim @moves_only_misplaced_files(old self, roster.ownership())
   claim @keeps_approvals_without_new_files(old self)
   claim @keeps_threads_of_those_who_stay(old self)
   claim @dates_new_files(old self, entry)
   claim @blames_new_duties_on(entry, old self)
   claim identical(@objectors, old @objectors)
-  claim if (old self).follows(ownership) { not result }
+  claim if (old self).follows(roster.ownership()) { not result }
   claim result or identical(self, old self)
 
   if @status is not :open { return false }
-  misplaced = @files.filter(file => not @may_stay(file, ownership))
+  misplaced = @files.filter(file => not @may_stay(file, roster.ownership()))
   if misplaced.is_empty() { return false }
 
-  moved = @assign(misplaced.map(file => file.path), Map(), Set(), ownership, load, is_away)
-  kept = @files.filter(file => @may_stay(file, ownership))
+  moved = @assign(misplaced.map(file => file.path), Map(), Set(), roster)
+  kept = @files.filter(file => @may_stay(file, roster.ownership()))
   @set_files(kept + moved, reviewers_of(moved), entry)
   true
 }

@@ -9,9 +9,7 @@ pub fn Review.revise(
   changed: Set<FilePath>,
   removed: Set<FilePath>,
   entry: EntryNumber,
-  ownership: Ownership,
-  load: fn(Str) -> Int,
-  is_away: fn(Str) -> Bool,
+  roster: any Roster,
   asked_for: Person? = none,
 ) {
   claim if fails { identical(self, old self) }
@@ -53,30 +51,30 @@ pub fn Review.revise(
   }
 
   claim if succeeds {
-    every file in @files { (old @files).has(file) or @is_well_placed(file, ownership) }
+    every file in @files {
+      (old @files).has(file) or @is_well_placed(file, roster.ownership())
+    }
   }
 
   claim @moves_no_file(old self)
-  claim @undoes_no_handover(old self, ownership)
+  claim @undoes_no_handover(old self, roster.ownership())
   claim @remembers_who_handed_over(old self)
-  claim @gives_new_files_as_asked(old self, asked_for, ownership, is_away)
-  claim @gives_new_files_to_objectors(old self, removed, asked_for, ownership, is_away)
-  claim @passes_over_those_away(old self, ownership, is_away)
+  claim @gives_new_files_as_asked(old self, asked_for, roster)
+  claim @gives_new_files_to_objectors(old self, removed, asked_for, roster)
+  claim @passes_over_those_away(old self, roster)
 
   @check_open()
   if by != @author { fail Refusal.not_author }
   touched = @files.filter(file => changed.has(file.path) or removed.has(file.path))
-  ranks = @rank_objectors(removed, is_away)
+  ranks = @rank_objectors(removed, roster)
   paths = @added_paths(changed, removed)
-  added = @assign(paths, ranks, reviewers_of(touched), ownership, load, is_away, asked_for)
-  prove every file in added { @goes_as_asked(file, asked_for, ownership, is_away) }
-  prove every file in added {
-    @passes_over_no_objector(file, removed, asked_for, ownership, is_away)
-  }
+  added = @assign(paths, ranks, reviewers_of(touched), roster, asked_for)
+  prove every file in added { @goes_as_asked(file, asked_for, roster) }
+  prove every file in added { @passes_over_no_objector(file, removed, asked_for, roster) }
 
   prove every file in added {
     is_objectors = file.reviewer is some(person) and @objectors.has(person)
-    not @has_path(file.path) and (is_objectors or @spares_those_away(file, ownership, is_away))
+    not @has_path(file.path) and (is_objectors or @spares_those_away(file, roster))
   }
 
   files = (@files + added).filter(file => not removed.has(file.path))
