@@ -6,6 +6,7 @@ import server/scenarios { Reply, TestClient, wait }
 import ./changes
 import ./ownership { FilePath, Ownership }
 import ./proposal { Move }
+import ./review { Revision }
 import ./scenes {
   count_accepted, Kite, owners_table, post, propose, set_up_kite, sign_up, with_server,
 }
@@ -162,7 +163,7 @@ fn State.play(edit self, action: Action) {
     })
     :comment(by) => @move(by, :comment)
     :object(by) => @move(by, :object)
-    :revise(added) => @move(:zed, :revise(files_in(added), Set()))
+    :revise(added) => @move(:zed, :revise(Revision { changed: files_in(added) }))
     :hand_over(from, to) => @move(from, :hand_over(from.id(), to.id()))
     :set_table(rows) => @set_table(rows, @measure(rows))
     :go_away(who) => @away.put(who.id(), Absence {})

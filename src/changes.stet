@@ -8,7 +8,7 @@ import ./people { Person }
 import ./proposal { Move, Proposal }
 import ./review { Status }
 import ./roster { Roster }
-import ./state { Entry, Project, ProposalKey, State, Sweep }
+import ./state { Entry, Project, ProposalKey, SavedMove, State, Sweep }
 import ./table_cost { Costs }
 
 type StoredRoster { state: read State, table: read Ownership }
@@ -39,31 +39,23 @@ pub fn propose(
 }
 
 // Returns the proposal as the move leaves it.
-pub fn make_move(
-  edit state: State,
-  tx: Tx,
-  key: ProposalKey,
-  move: Move,
-  text: Str,
-  asked_for: Person? = none,
-) -> Proposal {
+pub fn make_move(edit state: State, tx: Tx, key: ProposalKey, move: Move, text: Str) -> Proposal {
   table = error.found(state.projects.get(key.0)).ownership
   var proposal = error.found(state.proposals.get(key))
 
   // The sweep may not have got here yet, and a maintainer who was removed mustn't act meanwhile.
   if move is not :comment { reassign(edit state, tx, key, edit proposal, table) }
-  proposal.apply(tx.user_id, move, tx.now, StoredRoster { state, table }, asked_for) catch refusal {
+  proposal.apply(tx.user_id, move, tx.now, StoredRoster { state, table }) catch refusal {
     fail error.new(refusal.status, "{refusal.message}", code: "{refusal}")
   }
 
-  is_close_by_author = move is :close and tx.user_id == proposal.review.author
   entry = Entry {
     by: tx.user_id,
     at: tx.now,
-    event: :moved(move),
+    event: :moved(SavedMove(move)),
     text,
-    asked_for,
-    is_close_by_author,
+    asked_for: if move is :revise(revision) { revision.asked_for } else { none },
+    is_close_by_author: move is :close and tx.user_id == proposal.review.author,
   }
 
   save(edit state, key, proposal, entry)

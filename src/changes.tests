@@ -2,6 +2,7 @@ import tasks
 import server/saved_state
 import server/scenarios { becomes_true, TestClient, wait }
 import ./people { Person }
+import ./review { Revision }
 import ./scenes { Kite, owners_table, post, set_up_kite, with_server }
 
 fn inbox_size(client: TestClient) -> Int { client.get("/inbox").int_at("items.size") }
@@ -170,8 +171,8 @@ test "a revision that comes before the sweep can't choose who gets the files tha
   key = propose(edit state, as_person("zed"), "kite", "Retry", "", Set.of<FilePath>(["a"]))
 
   set_maintainers(edit state, ["bo", "cy"])
-  move = Move.revise(Set.of<FilePath>(["a", "b"]), Set())
-  proposal = make_move(edit state, as_person("zed"), key, move, "", asked_for: "cy")
+  move = Move.revise(Revision { changed: Set.of<FilePath>(["a", "b"]), asked_for: "cy" })
+  proposal = make_move(edit state, as_person("zed"), key, move, "")
   expect proposal.review.files.map(file => file.reviewer) == ["bo", "cy"]
   expect state.entries.all().values().map(entry => entry.asked_for) == [none, none, "cy"]
 }

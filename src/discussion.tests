@@ -23,3 +23,14 @@ test "anyone who's signed in can read a discussion in order" with scenarios {
     expect rest.int_at("entries.1.entry") == 5 and rest.int_at("entries.1.seen") == 4
   })
 }
+
+test "a discussion shows whether it ended in a merge or a close" with scenarios {
+  ending = each("merge", "close")
+  with_server(() => {
+    Kite { ann, zed, .. } = set_up_kite()
+    _ = propose(zed, "net/a")
+    scenes.approve(ann, seen: 1)
+    _ = post(zed, ending, `{}`)
+    expect zed.get("/projects/kite/proposals/1/entries").text_at("entries.2.kind") == ending
+  })
+}

@@ -6,9 +6,9 @@ import ./allowance
 import ./changes
 import ./large_requests
 import ./ownership { FilePath }
-import ./people { name_of, Person }
+import ./people { name_of }
 import ./proposal { Move }
-import ./review { EntryNumber, max_files, Status }
+import ./review { EntryNumber, max_files, Revision, Status }
 import ./state { database, EntryText, ProposalKey }
 
 pub fn add_routes(edit router: http.Router<Text>) {
@@ -34,7 +34,7 @@ data Question is Json { to: Text, text: Words }
 data Answer is Json { entry: EntryNumber, text: Words }
 data Approval is Json { seen: EntryNumber, text: EntryText = "" }
 
-data Revision is Json {
+data NewRevision is Json {
   changed: Files = [],
   removed: Files = [],
   text: EntryText = "",
@@ -65,10 +65,16 @@ fn approve(caller: Caller, request: Request, project: Str, number: Int, new: App
   make(caller, request, (project, number), :approve(new.seen), new.text)
 }
 
-fn revise(caller: Caller, request: Request, project: Str, number: Int, new: Revision) -> Response {
+fn revise(
+  caller: Caller,
+  request: Request,
+  project: Str,
+  number: Int,
+  new: NewRevision,
+) -> Response {
   asked_for = new.reviewer.map(name => people.named(database.members(), name, "reviewer"))
-  move = Move.revise(Set.of(new.changed), Set.of(new.removed))
-  make(caller, request, (project, number), move, new.text, asked_for)
+  revision = Revision { changed: Set.of(new.changed), removed: Set.of(new.removed), asked_for }
+  make(caller, request, (project, number), :revise(revision), new.text)
 }
 
 fn merge(caller: Caller, request: Request, project: Str, number: Int, new: Ending) -> Response {
@@ -93,16 +99,9 @@ fn hand_over(
 
 data Outcome is Json { entry: Int, status: Status, waiting_on: List<Text> }
 
-fn make(
-  caller: Caller,
-  request: Request,
-  key: ProposalKey,
-  move: Move,
-  text: Str,
-  asked_for: Person? = none,
-) -> Response {
+fn make(caller: Caller, request: Request, key: ProposalKey, move: Move, text: Str) -> Response {
   allowance.write(request, caller, (state, tx) => {
-    proposal = changes.make_move(edit state, tx, key, move, text, asked_for)
+    proposal = changes.make_move(edit state, tx, key, move, text)
     Created(Outcome {
       entry: proposal.last_entry,
       status: proposal.review.status,

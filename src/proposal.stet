@@ -2,7 +2,7 @@
 import server/store
 import ./ownership { FilePath }
 import ./people { Person }
-import ./review { EntryNumber, Review, Status, Thread }
+import ./review { EntryNumber, Review, Revision, Status, Thread }
 import ./roster { Roster }
 import ./waits { Waits }
 
@@ -12,7 +12,7 @@ pub type Move =
   | object
   | answer(to: EntryNumber)
   | approve(seen: EntryNumber)
-  | revise(changed: Set<FilePath>, removed: Set<FilePath>)
+  | revise(Revision)
   | merge
   | close
   | hand_over(from: Person, to: Person)
@@ -57,16 +57,8 @@ pub fn Proposal.new(
   Proposal { title, review, waits }
 }
 
-// Makes the move, as the discussion's next entry, or fails with a Refusal. `asked_for` is the
-// reviewer that a revision names.
-pub fn Proposal.apply(
-  edit self,
-  by: Str,
-  move: Move,
-  now: Moment,
-  roster: any Roster,
-  asked_for: Person? = none,
-) {
+// Makes the move, as the discussion's next entry, or fails with a Refusal.
+pub fn Proposal.apply(edit self, by: Str, move: Move, now: Moment, roster: any Roster) {
   // Call `reassign` first, or someone who's no longer a maintainer could act as one.
   proved require if move is not :comment and @review.status is :open {
     @review.follows(roster.ownership())
@@ -105,7 +97,7 @@ pub fn Proposal.apply(
   // reviewer their approval.
   claim every person: Person {
     if (old @review).has_approved(person) and not @review.has_approved(person) {
-      move is :revise(_, _)
+      move is :revise(_)
         or (move is :object and by == person)
         or (move is :hand_over(from, to)
           and (person == to or (person == from and not @review.reviewers.has(from))))
@@ -151,16 +143,16 @@ pub fn Proposal.apply(
   claim @review.undoes_no_handover(old @review, roster.ownership())
 
   // Only a revision or a handover changes the files.
-  claim if move is not :revise(_, _) | :hand_over(_, _) { @review.files == old @review.files }
+  claim if move is not :revise(_) | :hand_over(_, _) { @review.files == old @review.files }
   claim if succeeds and move is :hand_over(from, to) {
     @review.hands_over_files(old @review, from, to, roster.ownership())
   }
 
-  claim if succeeds and move is :revise(changed, removed) {
-    @review.keeps_unaffected_approvals(old @review, changed, removed)
+  claim if succeeds and move is :revise(revision) {
+    @review.keeps_unaffected_approvals(old @review, revision)
       and @review.moves_no_file(old @review)
-      and @review.gives_new_files_as_asked(old @review, asked_for, roster)
-      and @review.gives_new_files_to_objectors(old @review, removed, asked_for, roster)
+      and @review.gives_new_files_as_asked(old @review, revision.asked_for, roster)
+      and @review.gives_new_files_to_objectors(old @review, revision, roster)
   }
 
   claim @review.passes_over_those_away(old @review, roster)
@@ -168,8 +160,7 @@ pub fn Proposal.apply(
   // An approval has to have seen the last revision of its reviewer's files, or handover to them.
   claim if succeeds {
     every person, reviewer in @review.reviewers {
-      is_affected = move is :revise(changed, removed)
-        and @review.is_affected(person, old @review, changed, removed)
+      is_affected = move is :revise(revision) and @review.is_affected(person, old @review, revision)
       if is_affected or (move is :hand_over(_, to) and to == person) {
         reviewer.files_changed_in == @last_entry
       } else {
@@ -207,7 +198,7 @@ pub fn Proposal.apply(
     :object => @review.object(by, entry)
     :answer(to) => @review.answer(by, to, entry)
     :approve(seen) => @review.approve(by, seen, entry)
-    :revise(changed, removed) => @review.revise(by, changed, removed, entry, roster, asked_for)
+    :revise(revision) => @review.revise(by, revision, entry, roster)
     :merge => @review.merge(by, roster.ownership().lead)
     :close => @review.close(by, roster.ownership().lead)
     :hand_over(from, to) => @review.hand_over(by, from, to, entry, roster)
@@ -239,7 +230,7 @@ spec fn Proposal.allows(self, by: Str, move: Move, roster: any Roster) -> Bool {
     }
     :approve(seen) => review.reviewers.get(by) is some(reviewer)
       and reviewer.files_changed_in <= seen <= @last_entry
-    :revise(changed, removed) => by == review.author and review.can_be_revised(changed, removed)
+    :revise(revision) => by == review.author and review.can_be_revised(revision)
     :merge => may_finish
       and review.threads.is_empty()
       and every _, reviewer in review.reviewers { reviewer.has_approved }
@@ -260,9 +251,8 @@ spec fn Proposal.has_settled(self, thread: Thread, earlier: Proposal, by: Str, m
   match move {
     :answer(to) => thread.entry == to
     :approve(_) => thread.kind is :objection and thread.by == by
-    :revise(changed, removed) => not @review.involves_both(thread)
-      or (thread.kind is :objection
-        and @review.is_affected(thread.by, earlier.review, changed, removed))
+    :revise(revision) => not @review.involves_both(thread)
+      or (thread.kind is :objection and @review.is_affected(thread.by, earlier.review, revision))
     :comment | :ask(_) | :object | :merge | :close | :hand_over(_, _) => false
   }
 }

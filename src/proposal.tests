@@ -37,7 +37,7 @@ test "each person's time follows their own turns, and stops at the merge" {
 test "neither a comment nor a revision restarts a turn that's under way" {
   var proposal = proposed()
   proposal.play(5, each("cy", "zed", "ann"), :comment)
-  proposal.play(6, "zed", :revise(Set.of<FilePath>(["net/a"]), Set()))
+  proposal.play(6, "zed", :revise(Revision { changed: Set.of<FilePath>(["net/a"]) }))
   expect proposal.waits.of("ann").running_since == at(0)
 }
 
@@ -54,7 +54,7 @@ test "an objector stays one, with their first objection, whatever becomes of it"
   proposal.play(2, "ann", :object)
   proposal.play(3, "ann", :object)
   proposal.play(4, "ann", each(Move.answer(3), :approve(4)))
-  proposal.play(5, "zed", :revise(Set(), Set.of<FilePath>(["net/a"])))
+  proposal.play(5, "zed", :revise(Revision { removed: Set.of<FilePath>(["net/a"]) }))
   expect proposal.review.objectors == Map.of_pairs([("ann", 3)])
 }
 

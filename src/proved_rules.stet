@@ -2,7 +2,7 @@
 // them, including any that are added later. They never run, so they can look at every row.
 import ./ownership { Ownership }
 import ./people { Person }
-import ./review { Review }
+import ./review { Review, Revision }
 import ./state { ProposalKey, State }
 
 // Nothing is merged without the approvals that the project's table asks for at that moment.
@@ -69,7 +69,7 @@ pub spec fn approvals_are_not_lost(before: State, after: State) -> Bool {
             and match entry.event {
               :moved(:object) => entry.by == person
               :moved(:revise(changed, removed)) =>
-                proposal.review.is_affected(person, was.review, changed, removed)
+                proposal.review.is_affected(person, was.review, Revision { changed, removed })
               :moved(:hand_over(from, to)) =>
                 person == to or (person == from and not proposal.review.reviewers.has(from))
               else => false

@@ -140,7 +140,8 @@ test "an author who asks 200 questions can't keep a reviewer from objecting or a
 }
 
 fn Review.push(edit self, changed: Str, removed: Str, entry: EntryNumber) {
-  @revise("zed", paths(changed), paths(removed), entry, FakeRoster(kite()))
+  revision = Revision { changed: paths(changed), removed: paths(removed) }
+  @revise("zed", revision, entry, FakeRoster(kite()))
 }
 
 fn approved_by_both() -> Review {
@@ -209,7 +210,8 @@ test "an approval is refused only if the reviewer's own files changed after they
 
 test "a revision has to be the author's, and make sense" {
   var review = proposed("net/a")
-  expect review.revise("ann", paths("net/a"), Set(), 2, FakeRoster(kite())) fails :not_author
+  revision = Revision { changed: paths("net/a") }
+  expect review.revise("ann", revision, 2, FakeRoster(kite())) fails :not_author
   expect review.push("", "", 2) fails :nothing_changed
   expect review.push("", "net/b", 2) fails :cannot_be_removed
   expect review.push("net/a", "net/a", 2) fails :cannot_be_removed
@@ -338,7 +340,7 @@ test "a new file costs an approval only if nobody else who has to review could t
       changed = any_paths()
       removed =
         Set.of(earlier.files.map(file => file.path)).intersection(any_paths()).difference(changed)
-      review.revise("zed", changed, removed, 3, FakeRoster(ownership))
+      review.revise("zed", Revision { changed, removed }, 3, FakeRoster(ownership))
       touched = changed.union(removed)
     }
 

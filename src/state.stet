@@ -3,10 +3,11 @@ import server/members { Members }
 import server/saved_state { Tx }
 import server/store
 import ./allowance { Usage }
-import ./ownership { Ownership }
+import ./ownership { FilePath, Ownership }
 import ./people { Person }
 import ./proposal { Move, Proposal }
 import ./proved_rules
+import ./review { EntryNumber }
 
 const max_projects_per_lead = 100
 const max_daily_entries = 2_000
@@ -63,7 +64,34 @@ pub ProposalIndexes is store.Indexes<ProposalKey, Proposal> {
 
 pub type EntryText = Text where it.size <= 16_000
 
-pub type Event = proposed | reassigned | moved(Move)
+pub type Event = proposed | reassigned | moved(SavedMove)
+
+// A Move as an Entry keeps it. A saved case can't gain a value, so the reviewer whom a revision
+// asks for is a field of the Entry.
+pub type SavedMove =
+  | comment
+  | ask(to: Person)
+  | object
+  | answer(to: EntryNumber)
+  | approve(seen: EntryNumber)
+  | revise(changed: Set<FilePath>, removed: Set<FilePath>)
+  | merge
+  | close
+  | hand_over(from: Person, to: Person)
+
+pub fn SavedMove.new(move: Move) -> SavedMove {
+  match move {
+    :comment => :comment
+    :ask(to) => :ask(to)
+    :object => :object
+    :answer(to) => :answer(to)
+    :approve(seen) => :approve(seen)
+    :revise(revision) => :revise(revision.changed, revision.removed)
+    :merge => :merge
+    :close => :close
+    :hand_over(from, to) => :hand_over(from, to)
+  }
+}
 
 // What the API calls an entry.
 pub table Event.kind(self) -> Str {
@@ -86,8 +114,7 @@ pub data Entry {
   at: Moment,
   event: Event,
   text: Text,
-  // The reviewer that a proposal or a revision named. A saved case of Event can't gain a value.
-  asked_for: Person? = none,
+  asked_for: Person? = none,  // The reviewer that a proposal or a revision named.
   is_close_by_author: Bool = false,
 }
 

@@ -1,7 +1,6 @@
 // These tests break each rule in `State.rules` on purpose. The routes never do, so nothing else
 // would notice if a rule were weakened or removed.
 import ./fakes { FakeRoster }
-import ./ownership { FilePath }
 
 // Returns whether the rules let `user_id` make this edit, starting from a State in which Lea leads
 // one project, and Zed has posted one proposal to it.

@@ -25,33 +25,31 @@ fn Review.rank_objectors(self, removed: Set<FilePath>, roster: any Roster) -> Ma
   )
 }
 
-// The rule for objectors, as README.md gives it. `removed` and `asked_for` are the revision's.
+// The rule for objectors, as README.md gives it.
 pub spec fn Review.gives_new_files_to_objectors(
   self,
   earlier: Review,
-  removed: Set<FilePath>,
-  asked_for: Person?,
+  revision: Revision,
   roster: any Roster,
 ) -> Bool {
   every file in @files {
-    earlier.has_path(file.path) or earlier.passes_over_no_objector(file, removed, asked_for, roster)
+    earlier.has_path(file.path) or earlier.passes_over_no_objector(file, revision, roster)
   }
 }
 
 spec fn Review.passes_over_no_objector(
   self,
   file: File,
-  removed: Set<FilePath>,
-  asked_for: Person?,
+  revision: Revision,
   roster: any Roster,
 ) -> Bool {
   every objector, _ in @objectors {
     if roster.ownership().may_review(objector, file.path, @author) {
       file.reviewer is some(person)
-        and if asked_for == person and not roster.is_away(person) {
+        and if revision.asked_for == person and not roster.is_away(person) {
           not @always_yields_to(person, objector)
         } else {
-          @ranks_no_lower(person, objector, removed, roster)
+          @ranks_no_lower(person, objector, revision.removed, roster)
         }
     }
   }

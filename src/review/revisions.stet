@@ -1,21 +1,24 @@
 // Revisions, by which the author edits, adds and removes files.
 part of review
 
-// `changed` has the files that were edited or added, and `removed` has those that the proposal no
-// longer touches. Those who review them start again, which settles their objections.
+pub data Revision {
+  changed: Set<FilePath> = Set(),  // The files that were edited or added.
+  removed: Set<FilePath> = Set(),  // The files that the proposal no longer touches.
+  asked_for: Person? = none,       // The reviewer whom the author wants for the added files.
+}
+
+// Those who review the revision's files start again, which settles their objections.
 pub fn Review.revise(
   edit self,
   by: Str,
-  changed: Set<FilePath>,
-  removed: Set<FilePath>,
+  revision: Revision,
   entry: EntryNumber,
   roster: any Roster,
-  asked_for: Person? = none,
 ) {
   claim if fails { identical(self, old self) }
   claim succeeds
-    == (old @status is :open and by == old @author and (old self).can_be_revised(changed, removed))
-  claim if succeeds { @keeps_unaffected_approvals(old self, changed, removed) }
+    == (old @status is :open and by == old @author and (old self).can_be_revised(revision))
+  claim if succeeds { @keeps_unaffected_approvals(old self, revision) }
   claim @approvals_cover_no_new_files(old self)
   claim @blames_new_duties_on(entry, old self)
   claim identical(@objectors, old @objectors)
@@ -23,7 +26,7 @@ pub fn Review.revise(
 
   claim if succeeds {
     every thread: Thread {
-      is_settled = thread.kind is :objection and @is_affected(thread.by, old self, changed, removed)
+      is_settled = thread.kind is :objection and @is_affected(thread.by, old self, revision)
       @threads.has(thread)
         == ((old @threads).has(thread) and @involves_both(thread) and not is_settled)
     }
@@ -31,7 +34,7 @@ pub fn Review.revise(
 
   claim if succeeds {
     every person, reviewer in @reviewers {
-      if @is_affected(person, old self, changed, removed) {
+      if @is_affected(person, old self, revision) {
         reviewer.files_changed_in == entry
       } else {
         reviewer.files_changed_in == (old self).files_changed_in(person)
@@ -41,11 +44,11 @@ pub fn Review.revise(
 
   // No file slips out of the review or changes hands, and a new one goes to a maintainer.
   claim if succeeds {
-    every file in old @files { removed.has(file.path) or @files.has(file) }
+    every file in old @files { revision.removed.has(file.path) or @files.has(file) }
   }
 
   claim if succeeds {
-    every path in changed {
+    every path in revision.changed {
       any file in @files { file.path == path }
     }
   }
@@ -59,18 +62,19 @@ pub fn Review.revise(
   claim @moves_no_file(old self)
   claim @undoes_no_handover(old self, roster.ownership())
   claim @remembers_who_handed_over(old self)
-  claim @gives_new_files_as_asked(old self, asked_for, roster)
-  claim @gives_new_files_to_objectors(old self, removed, asked_for, roster)
+  claim @gives_new_files_as_asked(old self, revision.asked_for, roster)
+  claim @gives_new_files_to_objectors(old self, revision, roster)
   claim @passes_over_those_away(old self, roster)
 
   @check_open()
   if by != @author { fail Refusal.not_author }
+  Revision { changed, removed, asked_for } = revision
   touched = @files.filter(file => changed.has(file.path) or removed.has(file.path))
   ranks = @rank_objectors(removed, roster)
-  paths = @added_paths(changed, removed)
+  paths = @added_paths(revision)
   added = @assign(paths, ranks, reviewers_of(touched), roster, asked_for)
   prove every file in added { @goes_as_asked(file, asked_for, roster) }
-  prove every file in added { @passes_over_no_objector(file, removed, asked_for, roster) }
+  prove every file in added { @passes_over_no_objector(file, revision, roster) }
 
   prove every file in added {
     is_objectors = file.reviewer is some(person) and @objectors.has(person)
@@ -84,23 +88,24 @@ pub fn Review.revise(
   @threads.retain(thread => not (thread.kind is :objection and recalled.has(thread.by)))
   @set_files(files, recalled, entry)
   prove every person: Person {
-    recalled.has(person) == @is_affected(person, old self, changed, removed)
+    recalled.has(person) == @is_affected(person, old self, revision)
   }
 }
 
 // Returns the paths that a revision adds to the proposal, or fails if it makes no sense.
-fn Review.added_paths(self, changed: Set<FilePath>, removed: Set<FilePath>) -> List<FilePath> {
-  claim succeeds == @can_be_revised(changed, removed)
+fn Review.added_paths(self, revision: Revision) -> List<FilePath> {
+  claim succeeds == @can_be_revised(revision)
   claim if succeeds {
-    every path in changed {
-      not removed.has(path) and (result.has(path) or any file in @files { file.path == path })
+    every path in revision.changed {
+      not revision.removed.has(path) and (result.has(path) or @has_path(path))
     }
   }
 
   claim if succeeds {
-    every path in result { changed.has(path) and not @has_path(path) }
+    every path in result { revision.changed.has(path) and not @has_path(path) }
   }
 
+  Revision { changed, removed, .. } = revision
   present = Set.of(@files.map(file => file.path))
   prove every path: FilePath { present.has(path) == @has_path(path) }
   if changed.is_empty() and removed.is_empty() { fail Refusal.nothing_changed }
@@ -112,8 +117,9 @@ fn Review.added_paths(self, changed: Set<FilePath>, removed: Set<FilePath>) -> L
   added
 }
 
-pub spec fn Review.can_be_revised(self, changed: Set<FilePath>, removed: Set<FilePath>) -> Bool {
+pub spec fn Review.can_be_revised(self, revision: Revision) -> Bool {
   opaque  // Its callers only need to know that two calls agree.
+  Revision { changed, removed, .. } = revision
   added = changed.keys().count(path => not @has_path(path))
   changed.size + removed.size > 0
     and 1 <= @files.size + added - removed.size <= 1_000
@@ -125,26 +131,15 @@ pub spec fn Review.moves_no_file(self, earlier: Review) -> Bool {
 }
 
 // Those who have approved are just those who had, and none of whose files the revision touched.
-pub spec fn Review.keeps_unaffected_approvals(
-  self,
-  earlier: Review,
-  changed: Set<FilePath>,
-  removed: Set<FilePath>,
-) -> Bool {
+pub spec fn Review.keeps_unaffected_approvals(self, earlier: Review, revision: Revision) -> Bool {
   every person: Person {
     @has_approved(person)
-      == (earlier.has_approved(person) and not @is_affected(person, earlier, changed, removed))
+      == (earlier.has_approved(person) and not @is_affected(person, earlier, revision))
   }
 }
 
-pub spec fn Review.is_affected(
-  self,
-  person: Str,
-  earlier: Review,
-  changed: Set<FilePath>,
-  removed: Set<FilePath>,
-) -> Bool {
-  earlier.reviews_any(person, removed) or @reviews_any(person, changed)
+pub spec fn Review.is_affected(self, person: Str, earlier: Review, revision: Revision) -> Bool {
+  earlier.reviews_any(person, revision.removed) or @reviews_any(person, revision.changed)
 }
 
 spec fn Review.reviews_any(self, person: Str, paths: Set<FilePath>) -> Bool {
