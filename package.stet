@@ -9,4 +9,4 @@ limits src/main.stet
   // Every change has to prove the rules in src/state.stet.
   nobody may use saved_state.Tx.skip_proof
   // A route's reply may be kept for its idempotency key, so it has to be counted.
-  only src/allowance may use saved_state.Database.write
+  only src/quotas may use saved_state.Database.write

@@ -2,7 +2,7 @@
 import json { Json }
 import server/http { Request, Response, SignedIn }
 import server/verbs { Verbs }
-import ./allowance
+import ./quotas
 import ./state { Absence, database }
 
 pub fn add_routes(edit router: http.Router<Text>) {
@@ -17,7 +17,7 @@ fn show(caller: SignedIn<Text>) -> Setting {
 }
 
 fn set(caller: SignedIn<Text>, request: Request, new: Setting) -> Response {
-  allowance.write(request, caller, (state, tx) => {
+  quotas.write(request, caller, (state, tx) => {
     if new.away { state.away.put(tx.user_id, Absence {}) } else { state.away.remove(tx.user_id) }
     http.json_of(200, new)
   })

@@ -2,10 +2,10 @@
 // discussion.
 import error
 import server/saved_state { Tx }
-import ./allowance
 import ./ownership { FilePath, Ownership }
 import ./people { Person }
 import ./proposal { Move, Proposal }
+import ./quotas
 import ./review { Status }
 import ./roster { Roster }
 import ./state { Entry, Project, ProposalKey, SavedMove, State, Sweep }
@@ -65,7 +65,7 @@ pub fn make_move(edit state: State, tx: Tx, key: ProposalKey, move: Move, text: 
 // Saves a project's new table, and starts the Sweep that takes it to the open proposals.
 pub fn set_table(edit state: State, tx: Tx, name: Str, take project: Project, measured: Costs) {
   cost = table_cost.total(state, name, measured)
-  allowance.charge_for_table(edit state, tx, cost)
+  quotas.charge_for_table(edit state, tx, cost)
   state.projects.put(name, project)
   state.sweeps.put(name, Sweep { due: tx.now })
 }
@@ -94,7 +94,7 @@ fn reassign(
 
   text = "Files changed hands, because the ownership table changed."
   entry = Entry { by: none, at: tx.now, event: :reassigned, text }
-  allowance.excuse(edit state, tx, key, proposal, entry)
+  quotas.excuse(edit state, tx, key, proposal, entry)
   save(edit state, key, proposal, entry)
 }
 

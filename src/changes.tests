@@ -231,7 +231,7 @@ test "the bytes of a close count, whoever's proposal it is" {
   set_maintainers(edit state, ["ann"])
   key = propose(edit state, as_person("zed"), "kite", "Retry", "", Set.of<FilePath>(["a"]))
   closer = each("ann", "zed")
-  state.usage.put(closer, allowance.Usage { since: Moment.epoch(), bytes: 49_990_000 })
+  state.usage.put(closer, quotas.Usage { since: Moment.epoch(), bytes: 49_990_000 })
   for (size, has_room) in [(16_000, false), (1_000, true)] {
     text = "a".repeat(size)
     expect state.accepts(closer, (it, tx) => { _ = make_move(edit it, tx, key, :close, text) })

@@ -10,13 +10,13 @@ import server/http
 import server/members
 import server/saved_state
 import ./accounts
-import ./allowance
 import ./away
 import ./discussion
 import ./inbox
 import ./moves
 import ./projects
 import ./proposals
+import ./quotas
 import ./state { database }
 
 fn add_routes(edit router: http.Router<Text>) {
@@ -40,7 +40,7 @@ fn main() {
   host = settings.host("HOST") else "127.0.0.1"
   port = settings.port("PORT") else 8080
 
-  http_config = http.Config { max_body: 128 << 10, max_kept_response: allowance.max_kept_reply }
+  http_config = http.Config { max_body: 128 << 10, max_kept_response: quotas.max_kept_reply }
 
   // Check the settings first, since opening the data may upgrade it, and that can't be undone.
   http_config.validate(host)

@@ -2,12 +2,12 @@
 import json { Json }
 import server/http { Created, Reply, Request, Response, SignedIn }
 import server/verbs { Verbs }
-import ./allowance
 import ./changes
 import ./large_requests
 import ./ownership { FilePath }
 import ./people { name_of }
 import ./proposal { Move }
+import ./quotas
 import ./review { EntryNumber, max_files, Revision, Status }
 import ./state { database, EntryText, ProposalKey }
 
@@ -100,7 +100,7 @@ fn hand_over(
 data Outcome is Json { entry: Int, status: Status, waiting_on: List<Text> }
 
 fn make(caller: Caller, request: Request, key: ProposalKey, move: Move, text: Str) -> Response {
-  allowance.write(request, caller, (state, tx) => {
+  quotas.write(request, caller, (state, tx) => {
     proposal = changes.make_move(edit state, tx, key, move, text)
     Created(Outcome {
       entry: proposal.last_entry,

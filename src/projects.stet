@@ -5,11 +5,11 @@ import server/http { Created, Reply, Request, Response, SignedIn }
 import server/jobs
 import server/members { Members }
 import server/verbs { Verbs }
-import ./allowance
 import ./changes
 import ./large_requests
 import ./ownership { Folder, Ownership }
 import ./people { Person }
+import ./quotas
 import ./state { database, Project, ProjectName, State }
 import ./table_cost
 
@@ -44,7 +44,7 @@ fn view(members: Members, name: Str, ownership: Ownership) -> ProjectView {
 data NewProject is Json { name: ProjectName }
 
 fn create(caller: SignedIn<Text>, request: Request, new: NewProject) -> Response {
-  allowance.write(request, caller, (state, tx) => {
+  quotas.write(request, caller, (state, tx) => {
     if state.projects.has(new.name) { fail error.conflict("that name is taken", code: "taken") }
     ownership = Ownership { lead: tx.user_id }
     state.projects.insert(new.name, Project { ownership })
@@ -69,7 +69,7 @@ fn set_owners(caller: SignedIn<Text>, request: Request, project: Str, new: NewOw
     table_cost.measure(state, project, found.ownership)
   })
 
-  allowance.write(request, caller, (state, tx) => {
+  quotas.write(request, caller, (state, tx) => {
     found = with_table(state, tx.members, tx.user_id, project, new.owners)
     changes.set_table(edit state, tx, project, found, measured)
     http.json_of(200, view(tx.members, project, found.ownership))

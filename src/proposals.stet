@@ -4,13 +4,13 @@ import json { Json }
 import server/http { Created, Reply, Request, Response, SignedIn }
 import server/members { Members }
 import server/verbs { Verbs }
-import ./allowance
 import ./changes
 import ./large_requests
 import ./ownership { FilePath }
 import ./paging { Paging }
 import ./people { name_of }
 import ./proposal { Proposal }
+import ./quotas
 import ./review { max_files, Status, Task }
 import ./state { database, EntryText, ProposalKey, snapshot, State }
 
@@ -28,7 +28,7 @@ data NewProposal is Json { title: Title, text: EntryText = "", files: Files, rev
 
 fn create(caller: SignedIn<Text>, request: Request, project: Str, new: NewProposal) -> Response {
   asked_for = new.reviewer.map(name => people.named(database.members(), name, "reviewer"))
-  allowance.write(request, caller, (state, tx) => {
+  quotas.write(request, caller, (state, tx) => {
     key = changes.propose(
       edit state,
       tx,

@@ -2,15 +2,12 @@
 import server/members { Members }
 import server/saved_state { Tx }
 import server/store
-import ./allowance { Usage }
 import ./ownership { FilePath, Ownership }
 import ./people { Person }
 import ./proposal { Move, Proposal }
 import ./proved_rules
+import ./quotas { Usage }
 import ./review { EntryNumber }
-
-const max_projects_per_lead = 100
-const max_daily_entries = 2_000
 
 const name_characters = ascii_set("abcdefghijklmnopqrstuvwxyz0123456789-_")
 
@@ -118,12 +115,6 @@ pub data Entry {
   is_close_by_author: Bool = false,
 }
 
-// Whose daily entries this is one of. Closing someone else's proposal is free, or spam could use up
-// a maintainer's.
-fn Entry.counts_against(self) -> Person? {
-  if @event is :moved(:close) and not @is_close_by_author { none } else { @by }
-}
-
 // The project's name, the proposal's number and the entry's number.
 pub type EntryKey = (Text, Int, Int)
 
@@ -132,7 +123,7 @@ pub data EntryIndexes { writer: store.Index<(Person, Moment)> }
 
 pub EntryIndexes is store.Indexes<EntryKey, Entry> {
   fn add_keys(edit self, _key: EntryKey, entry: Entry) {
-    if entry.counts_against() is some(writer) { @writer.add((writer, entry.at)) }
+    if quotas.counts_against(entry) is some(writer) { @writer.add((writer, entry.at)) }
   }
 }
 
@@ -179,12 +170,12 @@ pub State is saved_state.Stored {
   keeps_members = true
 
   fn add_to_change(before: State, edit after: State, edit tx: Tx) {
-    allowance.charge(before, edit after, tx)
+    quotas.charge(before, edit after, tx)
   }
 
   fn rules(before: State, after: State, edit tx: Tx) {
     // A new table won't compile until it's listed here.
-    State { projects, proposals, entries, sweeps, away, usage } = after
+    State { projects, proposals, entries, sweeps: _, away, usage: _ } = after
 
     only_lead = projects.all_old_rows(
       before.projects,
@@ -197,12 +188,6 @@ pub State is saved_state.Stored {
       )
     kept_only_lead = tx.keeps_rule("only its lead sets up a project", only_lead)
     proved require kept_only_lead
-
-    tx.guard_rule(
-      "a person leads a limited number of projects",
-      projects.count_by(it => it.lead, tx.user_id) <= max_projects_per_lead,
-      message: "You lead too many projects.",
-    )
 
     is_recorded = proposals.all_changes(before.proposals, ((project, number), _, _) => {
       entries.count_under((project, number)) > before.entries.count_under((project, number))
@@ -227,39 +212,7 @@ pub State is saved_state.Stored {
     kept_is_own = tx.keeps_rule("nobody says whether another is away", is_own)
     proved require kept_is_own
 
-    within_quota = entries.all_new_values(
-      before.entries,
-      entry => entry.counts_against(),
-      by => {
-        writer = by else return true
-        last_day = entries.all_by(it => it.writer).under(writer).after((writer, tx.now - 24h))
-        last_day.count() <= max_daily_entries
-      },
-    )
-
-    tx.guard_rule(
-      "a person writes a limited number of entries a day",
-      within_quota,
-      message: "You have written too much in the last 24 hours.",
-    )
-
-    // Someone whose quota is spent may still go away or come back, even under a key.
-    touches_no_project = projects.all_changes(before.projects, (_, _, _) => false)
-      and proposals.all_changes(before.proposals, (_, _, _) => false)
-      and entries.all_changes(before.entries, (_, _, _) => false)
-      and sweeps.all_changes(before.sweeps, (_, _, _) => false)
-    tx.guard_rule(
-      "a person stores a limited number of bytes a day",
-      touches_no_project or (usage.get(tx.user_id)?.bytes else 0) <= allowance.max_daily_bytes,
-      message: "You have stored too much today.",
-    )
-
-    // Only a new table adds to this count, so nothing else is refused for it.
-    tx.guard_rule(
-      "a person's tables add a limited number of bytes a day to proposals",
-      (usage.get(tx.user_id)?.table_bytes else 0) <= allowance.max_daily_table_bytes,
-      message: "Your tables would add too much to open proposals today.",
-    )
+    quotas.enforce(before, after, edit tx)
 
     // Only the tests that break a rule on purpose skip these.
     if not tx.skips_proof {

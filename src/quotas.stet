@@ -1,5 +1,5 @@
-// Counts the memory that each person's changes take in a day. Every row is in memory, and once
-// that's full, nobody can write.
+// The four quotas on what a person stores, and the counting that they need. Every row is in memory,
+// and once that's full, nobody can write.
 import bytes
 import server/http { Request, Response, SignedIn }
 import server/saved_state { Tx }
@@ -8,8 +8,10 @@ import ./proposal { Proposal }
 import ./state { database, Entry, ProposalKey, State }
 import ./table_cost
 
-pub const max_daily_bytes = 50_000_000
-pub const max_daily_table_bytes = 50_000_000
+const max_projects_per_lead = 100
+const max_daily_entries = 2_000
+const max_daily_bytes = 50_000_000
+const max_daily_table_bytes = 50_000_000
 
 // The store keeps only the key of a longer one.
 pub const max_kept_reply = 1 << 20
@@ -25,6 +27,57 @@ pub data Usage {
   table_bytes: Int = 0,
   // The part of the change under way that's a table's doing. It's 0 between changes.
   excused_bytes: Int = 0,
+}
+
+// Refuses a change that would take its sender past a quota.
+pub fn enforce(before: State, after: State, edit tx: Tx) {
+  tx.guard_rule(
+    "a person leads a limited number of projects",
+    after.projects.count_by(it => it.lead, tx.user_id) <= max_projects_per_lead,
+    message: "You lead too many projects.",
+  )
+
+  tx.guard_rule(
+    "a person writes a limited number of entries a day",
+    has_room_for_entries(before, after, tx.now),
+    message: "You have written too much in the last 24 hours.",
+  )
+
+  // Someone whose quota is spent may still go away or come back, even under a key.
+  usage = after.usage.get(tx.user_id)
+  tx.guard_rule(
+    "a person stores a limited number of bytes a day",
+    touches_no_project(before, after) or (usage?.bytes else 0) <= max_daily_bytes,
+    message: "You have stored too much today.",
+  )
+
+  // Only a new table adds to this count, so nothing else is refused for it.
+  tx.guard_rule(
+    "a person's tables add a limited number of bytes a day to proposals",
+    (usage?.table_bytes else 0) <= max_daily_table_bytes,
+    message: "Your tables would add too much to open proposals today.",
+  )
+}
+
+// Whose daily entries this is one of. Closing someone else's proposal is free, or spam could use up
+// a maintainer's.
+pub fn counts_against(entry: Entry) -> Person? {
+  if entry.event is :moved(:close) and not entry.is_close_by_author { none } else { entry.by }
+}
+
+fn has_room_for_entries(before: State, after: State, now: Moment) -> Bool {
+  after.entries.all_new_values(before.entries, counts_against, by => {
+    writer = by else return true
+    last_day = after.entries.all_by(it => it.writer).under(writer).after((writer, now - 24h))
+    last_day.count() <= max_daily_entries
+  })
+}
+
+fn touches_no_project(before: State, after: State) -> Bool {
+  after.projects.all_changes(before.projects, (_, _, _) => false)
+    and after.proposals.all_changes(before.proposals, (_, _, _) => false)
+    and after.entries.all_changes(before.entries, (_, _, _) => false)
+    and after.sweeps.all_changes(before.sweeps, (_, _, _) => false)
 }
 
 // Makes a route's change, and counts what the store keeps for its idempotency key. That isn't in
