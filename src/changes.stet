@@ -44,7 +44,13 @@ pub fn make_move(edit state: State, tx: Tx, key: ProposalKey, move: Move, text: 
   var proposal = error.found(state.proposals.get(key))
 
   // The sweep may not have got here yet, and a maintainer who was removed mustn't act meanwhile.
-  if move is not :comment { reassign(edit state, tx, key, edit proposal, table) }
+  var by_table = 0
+  if move is not :comment
+      and reassign(edit proposal, tx.now, StoredRoster { state, table }) is some(reassignment) {
+    by_table = quotas.growth(state, key, proposal, reassignment)
+    save(edit state, key, proposal, reassignment)
+  }
+
   proposal.apply(tx.user_id, move, tx.now, StoredRoster { state, table }) catch refusal {
     fail error.new(refusal.status, "{refusal.message}", code: "{refusal}")
   }
@@ -56,6 +62,11 @@ pub fn make_move(edit state: State, tx: Tx, key: ProposalKey, move: Move, text: 
     text,
     asked_for: if move is :revise(revision) { revision.asked_for } else { none },
     is_close_by_author: move is :close and tx.user_id == proposal.review.author,
+  }
+
+  if by_table != 0 {
+    by_move = quotas.growth(state, key, proposal, entry)
+    quotas.excuse(edit state, tx, by_table, by_move)
   }
 
   save(edit state, key, proposal, entry)
@@ -79,23 +90,19 @@ pub fn sweep(edit state: State, edit tx: Tx, project: Str) {
 
   table = (state.projects.get(key.0) else panic("projects are never removed")).ownership
   var proposal = state.proposals.get(key) else panic("proposals are never removed")
-  reassign(edit state, tx, key, edit proposal, table)
+  if reassign(edit proposal, tx.now, StoredRoster { state, table }) is some(entry) {
+    save(edit state, key, proposal, entry)
+  }
+
   state.sweeps.put(project, Sweep { due: due + 1ms, after: key.1 })
 }
 
-fn reassign(
-  edit state: State,
-  tx: Tx,
-  key: ProposalKey,
-  edit proposal: Proposal,
-  table: Ownership,
-) {
-  if not proposal.reassign(tx.now, StoredRoster { state, table }) { return }
+// Brings the proposal into line with the table. If that moves a file, it returns the entry to save.
+fn reassign(edit proposal: Proposal, now: Moment, roster: StoredRoster) -> Entry? {
+  if not proposal.reassign(now, roster) { return none }
 
   text = "Files changed hands, because the ownership table changed."
-  entry = Entry { by: none, at: tx.now, event: :reassigned, text }
-  quotas.excuse(edit state, tx, key, proposal, entry)
-  save(edit state, key, proposal, entry)
+  Entry { by: none, at: now, event: :reassigned, text }
 }
 
 fn save(edit state: State, key: ProposalKey, take proposal: Proposal, take entry: Entry) {

@@ -25,8 +25,6 @@ pub data Usage {
   bytes: Int = 0,
   // What their tables add to proposals is kept apart, since other people decide how much that is.
   table_bytes: Int = 0,
-  // The part of the change under way that's a table's doing. It's 0 between changes.
-  excused_bytes: Int = 0,
 }
 
 // Refuses a change that would take its sender past a quota.
@@ -104,6 +102,7 @@ fn bytes_kept_for(reply: Response) -> Int {
   bytes_per_key + if body.size <= max_kept_reply { body.size } else { 0 }
 }
 
+// Counts a change against its sender. Removing something gives nothing back.
 pub fn charge(before: State, edit after: State, tx: Tx) {
   // A step of a sweep is made by nobody, and its table has paid for it.
   if tx.user_id == "" { return }
@@ -113,18 +112,21 @@ pub fn charge(before: State, edit after: State, tx: Tx) {
   files_added = Int(after.proposals.total_change(before.proposals, row => row.review.files.size))
   added = bytes_added(before, after)
   update(edit after, tx, usage => {
-    usage.bytes += max(added - usage.excused_bytes, 0)
+    usage.bytes += max(added, 0)
     usage.bytes += max(files_added, 0) * table_cost.bytes_per_reviewer
-    usage.excused_bytes = 0
   })
 }
 
-// Call this just before saving what a table has done to a proposal. The table has paid for that, so
-// the person whose move set it off doesn't.
-pub fn excuse(edit state: State, tx: Tx, key: ProposalKey, proposal: Proposal, entry: Entry) {
-  if tx.user_id == "" { return }
+// A move may bring a new table to its proposal, which that table has paid for. `charge` will count
+// the bytes of both, so this corrects the count to those of the move alone.
+pub fn excuse(edit state: State, tx: Tx, by_table: Int, by_move: Int) {
+  update(edit state, tx, usage => usage.bytes += max(by_move, 0) - max(by_table + by_move, 0))
+}
+
+// The bytes that saving this proposal and its entry would add, which may be negative.
+pub fn growth(state: State, key: ProposalKey, proposal: Proposal, entry: Entry) -> Int {
   was = state.proposals.read(key, row => size_of(row)) else panic("proposals are never removed")
-  update(edit state, tx, usage => usage.excused_bytes += size_of(proposal) - was + size_of(entry))
+  size_of(proposal) - was + size_of(entry)
 }
 
 // `cost` is the most that the table can add to proposals.
