@@ -8,7 +8,7 @@ import ./ownership { FilePath, Ownership }
 import ./people { Person }
 import ./refusal { Refusal }
 import ./roster { Roster }
-import ./selection { Rank }
+import ./selection { Candidates }
 
 pub const max_files = 1_000
 

@@ -1,71 +1,9 @@
 // Picks a small set of reviewers that covers some files. Finding the smallest is set cover, which
 // is too slow in general, so this is greedy and then drops whoever turned out to be spare.
 import ./people { Person }
-import ./roster { Roster }
 
 // Those who may review one file.
 pub type Candidates = List<Person>
-
-// A person's right to a file ahead of other candidates. The lowest comes first. Being asked for
-// outweighs all but its first part.
-pub type Rank = (Bool, Bool, Bool, Int)
-
-// Whether `other` comes before `person` even if `person` is asked for.
-pub fn outranks(other: Str, person: Str, ranks: Map<Person, Rank>) -> Bool {
-  ranks.has(other) and (not ranks.has(person) or (ranks[person].0 and not ranks[other].0))
-}
-
-// Leaves the candidates who have the best right to a file. One who's asked for and is present gets
-// it, unless another outranks them.
-pub fn shortlist(
-  file: Candidates,
-  ranks: Map<Person, Rank>,
-  roster: any Roster,
-  asked_for: Person?,
-) -> Candidates {
-  claim every person in result {
-    every other in file {
-      is_asked_for =
-        asked_for == person and not roster.is_away(person) and not outranks(other, person, ranks)
-      if ranks.has(other) {
-        ranks.has(person) and (is_asked_for or ranks[person] <= ranks[other])
-      }
-    }
-  }
-
-  if asked_for is some(person) and file.has(person) and not roster.is_away(person) {
-    if not file.any(other => outranks(other, person, ranks)) { return [person] }
-  }
-
-  prefer_present(narrow(file, ranks), roster)
-}
-
-// Leaves only the first in rank, or all of them if none has a rank.
-fn narrow(file: Candidates, ranks: Map<Person, Rank>) -> Candidates {
-  claim result.is_empty() == file.is_empty()
-  claim every person in result { file.has(person) }
-  claim every person in result {
-    every other in file {
-      if ranks.has(other) { ranks.has(person) and ranks[person] <= ranks[other] }
-    }
-  }
-
-  first = file.filter(person => ranks.has(person)).min_by(person => ranks[person]) else return file
-  [first]
-}
-
-// Leaves out those who are away, unless they all are.
-fn prefer_present(file: Candidates, roster: any Roster) -> Candidates {
-  claim result.is_empty() == file.is_empty()
-  claim every person: Person {
-    result.has(person)
-      == (file.has(person)
-        and (not roster.is_away(person) or every other in file { roster.is_away(other) }))
-  }
-
-  present = file.filter(person => not roster.is_away(person))
-  if present.is_empty() { file } else { present }
-}
 
 // Returns a reviewer for each file, or none for one that has no candidates. Those in `seated` have
 // to review anyway, so they take all that they can. A file costs those in `approved` their

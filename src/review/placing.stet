@@ -20,12 +20,12 @@ fn Review.assign(
   claim every file in result { @is_well_placed(file, roster.ownership()) }
   claim every file in result {
     if asked_for is some(person) and roster.ownership().may_review(person, file.path, @author) {
-      is_outranked = any other, _ in ranks {
+      is_overruled = any other, _ in ranks {
         roster.ownership().may_review(other, file.path, @author)
-          and selection.outranks(other, person, ranks)
+          and overrules_asking(other, person, ranks)
       }
 
-      file.reviewer == person or roster.is_away(person) or is_outranked
+      file.reviewer == person or roster.is_away(person) or is_overruled
     }
   }
 
@@ -38,7 +38,7 @@ fn Review.assign(
       if roster.ownership().may_review(other, file.path, @author) {
         file.reviewer is some(person)
           and ranks.has(person)
-          and not selection.outranks(other, person, ranks)
+          and not overrules_asking(other, person, ranks)
           and (ranks[person] <= rank or (asked_for == person and not roster.is_away(person)))
       }
     }
@@ -49,7 +49,7 @@ fn Review.assign(
   approved = Set.of(current.filter(person => @has_approved(person) and not recalled.has(person)))
   seated = current.filter(person => not approved.has(person))
   candidates = paths.map(path => {
-    selection.shortlist(roster.ownership().reviewers_for(path, @author), ranks, roster, asked_for)
+    shortlist(roster.ownership().reviewers_for(path, @author), ranks, roster, asked_for)
   })
 
   chosen = selection.choose(candidates, seated, approved, person => roster.load(person))

@@ -2,27 +2,102 @@
 // who are present.
 part of review
 
-// A file that's added may be one that was objected to, under its old name or a new one. Those who
-// have handed over come last. Apart from that, those who are present come first, and then those who
-// are left with no file, since they would otherwise be out of the review.
+// An objector's place in the line for a file that a revision adds, which may be one that was
+// objected to, under its old name or a new one. The fields count in this order, and false or the
+// lower number comes first. Anyone who isn't an objector has no rank, and comes after them all.
+data Rank {
+  has_handed_over: Bool,
+  is_away: Bool,
+  keeps_a_file: Bool,  // One who doesn't would otherwise be out of the review.
+  first_objection: EntryNumber,
+}
+
+Rank is Ordered
+
 fn Review.rank_objectors(self, removed: Set<FilePath>, roster: any Roster) -> Map<Person, Rank> {
   claim every person: Person { result.has(person) == @objectors.has(person) }
   claim every person, rank in result {
-    rank.0 == @handed_over.has(person)
-      and rank.1 == roster.is_away(person)
-      and rank.2 == @keeps_a_file(person, removed)
-      and rank.3 == @objectors[person]
+    rank.has_handed_over == @handed_over.has(person)
+      and rank.is_away == roster.is_away(person)
+      and rank.keeps_a_file == @keeps_a_file(person, removed)
+      and rank.first_objection == @objectors[person]
   }
 
   staying = reviewers_of(@files.filter(file => not removed.has(file.path)))
   Map.of_pairs(
     @objectors.map<(Person, Rank)>(
-      (person, first) => (
+      (person, first_objection) => (
         person,
-        (@handed_over.has(person), roster.is_away(person), staying.has(person), first),
+        Rank {
+          has_handed_over: @handed_over.has(person),
+          is_away: roster.is_away(person),
+          keeps_a_file: staying.has(person),
+          first_objection,
+        },
       )
     )
   )
+}
+
+// Leaves the candidates who have the best right to a file. One who's asked for and is present gets
+// it, unless an objector overrules that.
+fn shortlist(
+  file: Candidates,
+  ranks: Map<Person, Rank>,
+  roster: any Roster,
+  asked_for: Person?,
+) -> Candidates {
+  claim every person in result {
+    every other in file {
+      is_asked_for = asked_for == person
+        and not roster.is_away(person)
+        and not overrules_asking(other, person, ranks)
+      if ranks.has(other) {
+        ranks.has(person) and (is_asked_for or ranks[person] <= ranks[other])
+      }
+    }
+  }
+
+  if asked_for is some(person) and file.has(person) and not roster.is_away(person) {
+    if not file.any(other => overrules_asking(other, person, ranks)) { return [person] }
+  }
+
+  prefer_present(narrow(file, ranks), roster)
+}
+
+// Being asked for puts a person first in line, except that it can't get around an objection or undo
+// a handover.
+fn overrules_asking(other: Str, asked_for: Str, ranks: Map<Person, Rank>) -> Bool {
+  objector = ranks.get(other) else return false
+  asked = ranks.get(asked_for) else return true
+  asked.has_handed_over and not objector.has_handed_over
+}
+
+// Leaves only the first in rank, or all of them if none has a rank.
+fn narrow(file: Candidates, ranks: Map<Person, Rank>) -> Candidates {
+  claim result.is_empty() == file.is_empty()
+  claim every person in result { file.has(person) }
+  claim every person in result {
+    every other in file {
+      if ranks.has(other) { ranks.has(person) and ranks[person] <= ranks[other] }
+    }
+  }
+
+  first = file.filter(person => ranks.has(person)).min_by(person => ranks[person]) else return file
+  [first]
+}
+
+// Leaves out those who are away, unless they all are.
+fn prefer_present(file: Candidates, roster: any Roster) -> Candidates {
+  claim result.is_empty() == file.is_empty()
+  claim every person: Person {
+    result.has(person)
+      == (file.has(person)
+        and (not roster.is_away(person) or every other in file { roster.is_away(other) }))
+  }
+
+  present = file.filter(person => not roster.is_away(person))
+  if present.is_empty() { file } else { present }
 }
 
 // The rule for objectors, as README.md gives it.
