@@ -2,16 +2,15 @@
 import json { Json }
 import server/scenarios { kill, start, TestClient, wait }
 import ./scenes {
-  approve, duties, object, owners_table, post, propose, reviewers, revise, set_away,
-  set_net_maintainers, sign_up_team, Team, with_server,
+  approve, duties, object, post, propose, reviewers, revise, set_away, set_owners, sign_up_team,
+  Team, with_server,
 }
 
 with scenarios
 
 fn set_up() -> Team {
   team = sign_up_team()
-  owners = owners_table(["net/ ann bob", "ui/ cyd bob", "doc/ ann"])
-  expect team.lea.put("/projects/kite/owners", owners).status() == 200
+  set_owners(team.lea, ["net/ ann bob", "ui/ cyd bob", "doc/ ann"])
   team
 }
 
@@ -140,7 +139,7 @@ test "a new table takes no notice of who was asked for" {
   with_server(() => {
     Team { lea, zed, .. } = set_up()
     _ = propose(zed, "net/a.c", naming: "cyd")
-    set_net_maintainers(lea, "bob cyd")
+    set_owners(lea, ["net/ bob cyd", "doc/ ann", "ui/ cyd"])
     wait(5s)
     expect reviewers(zed) == "bob: net/a.c" and names_asked_for(zed) == "1 cyd"
   })

@@ -1,6 +1,6 @@
 import server/scenarios { anonymous, kill, start, wait }
 import ./scenes {
-  approve, duties, object, propose, reviewers, revise, set_away, set_net_maintainers, set_up_team,
+  approve, duties, object, propose, reviewers, revise, set_away, set_owners, set_up_team, sign_up,
   Team, with_server,
 }
 
@@ -37,7 +37,7 @@ test "going away is shown, outlasts a restart, and leaves a turn as it was" {
 
 test "a person who is signed in says true or false, as often as they like" {
   with_server(() => {
-    ann = scenes.sign_up("ann")
+    ann = sign_up("ann")
     for is_away in [false, true, true] { set_away(ann, is_away) }
     for body in [`{}`, `{"away":null}`, `{"away":"no"}`] {
       expect ann.put("/away", body).status() == 400
@@ -70,7 +70,7 @@ test "a new table passes over a reviewer who is away, and they can still approve
   with_server(() => {
     Team { lea, cyd, zed, .. } = set_up_team()
     set_away(cyd, true)
-    set_net_maintainers(lea, "cyd bob")
+    set_owners(lea, ["net/ cyd bob", "doc/ ann", "ui/ cyd"])
     wait(5s)
     expect duties(zed) == "cyd review 1, bob review 2"
 

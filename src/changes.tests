@@ -3,9 +3,10 @@ import server/saved_state
 import server/scenarios { becomes_true, TestClient, wait }
 import ./people { Person }
 import ./review { Revision }
-import ./scenes { Kite, owners_table, post, set_up_kite, with_server }
-
-fn inbox_size(client: TestClient) -> Int { client.get("/inbox").int_at("items.size") }
+import ./scenes {
+  inbox_size, Kite, object, post, reviewers, send_table, set_owners, set_up_kite,
+  set_up_sole_maintainer, sign_up_team, Team, with_server,
+}
 
 test "a new ownership table moves every open review, and the time starts afresh" with scenarios {
   with_server(() => {
@@ -14,7 +15,7 @@ test "a new ownership table moves every open review, and the time starts afresh"
     _ = post(zed, "close", `{}`)
     wait(1h)
 
-    _ = lea.put("/projects/kite/owners", owners_table(["net/ bo"]))
+    set_owners(lea, ["net/ bo"])
     expect becomes_true(5s, () => inbox_size(ann) == 0 and inbox_size(bo) == 24)
     expect bo.get("/inbox").text_at("items.0.comment.kind") == "reassignment"
     expect bo.get("/inbox").int_at("items.0.total_seconds") < 60
@@ -29,10 +30,10 @@ test "a new ownership table moves every open review, and the time starts afresh"
 
 test "a lead who empties the table can merge her own work, despite an objection" with scenarios {
   with_server(() => {
-    scenes.Team { lea, ann, .. } = scenes.set_up_sole_maintainer()
+    Team { lea, ann, .. } = set_up_sole_maintainer()
     _ = scenes.propose(lea, "a")
-    scenes.object(ann)
-    expect lea.put("/projects/kite/owners", owners_table([])).status() == 200
+    object(ann)
+    set_owners(lea, [])
     wait(5s)
 
     entries = lea.get("/projects/kite/proposals/1/entries")
@@ -48,12 +49,12 @@ test "a lead who empties the table can merge her own work, despite an objection"
 
 test "a reviewer whose files a table all moves still counts as having to review" with scenarios {
   with_server(() => {
-    scenes.Team { lea, bob, zed, .. } = scenes.sign_up_team()
-    _ = lea.put("/projects/kite/owners", owners_table(["net/ ann", "ui/ bob", "doc/ cyd"]))
+    Team { lea, bob, zed, .. } = sign_up_team()
+    set_owners(lea, ["net/ ann", "ui/ bob", "doc/ cyd"])
     _ = scenes.propose(zed, "net/a ui/b doc/c")
-    _ = lea.put("/projects/kite/owners", owners_table(["net/ cyd", "doc/ cyd", "ui/ cyd ann"]))
+    set_owners(lea, ["net/ cyd", "doc/ cyd", "ui/ cyd ann"])
     wait(5s)
-    expect scenes.reviewers(zed) == "cyd: doc/c net/a, ann: ui/b" and inbox_size(bob) == 0
+    expect reviewers(zed) == "cyd: doc/c net/a, ann: ui/b" and inbox_size(bob) == 0
   })
 }
 
@@ -62,7 +63,7 @@ test "whatever fails, a table that was saved reaches each proposal once" with sc
     Kite { lea, ann, bo, zed } = set_up_kite()
     for _ in 0..3 { _ = scenes.propose(zed, "net/a") }
     reply = simulate(() => {
-      sent = lea.put("/projects/kite/owners", owners_table(["net/ bo"]))
+      sent = send_table(lea, ["net/ bo"])
       wait(1s)
       sent
     })
@@ -83,7 +84,7 @@ test "a merge that races with a new table comes before it, or waits for the new 
     _ = scenes.propose(zed, "net/a")
     _ = post(ann, "approvals", `{"seen":1}`)
     statuses = simulate(only: [], () => tasks.map_index(2, i => if i == 0 {
-      lea.put("/projects/kite/owners", owners_table(["net/ bo"])).status()
+      send_table(lea, ["net/ bo"]).status()
     } else {
       post(zed, "merge", `{}`).status()
     }))
@@ -100,9 +101,9 @@ test "a table that's replaced partway through its sweep leaves no proposal behin
   with_server(() => {
     Kite { lea, ann, bo, zed } = set_up_kite()
     for _ in 0..40 { _ = scenes.propose(zed, "net/a") }
-    _ = lea.put("/projects/kite/owners", owners_table(["net/ bo"]))
+    set_owners(lea, ["net/ bo"])
     wait(50ms)
-    _ = lea.put("/projects/kite/owners", owners_table(["net/ lea"]))
+    set_owners(lea, ["net/ lea"])
     wait(5s)
 
     expect (inbox_size(ann), inbox_size(bo), inbox_size(lea)) == (0, 0, 40)
@@ -123,8 +124,7 @@ test "a sweep that's disturbed partway through still reaches every open proposal
   with_server(() => {
     Kite { lea, ann, bo, zed } = set_up_kite()
     for _ in 0..40 { _ = scenes.propose(zed, "net/a") }
-    table = owners_table(["net/ bo"])
-    _ = lea.put("/projects/kite/owners", table)
+    set_owners(lea, ["net/ bo"])
     wait(50ms)
     expect 0 < inbox_size(bo) < 40
 
@@ -136,7 +136,7 @@ test "a sweep that's disturbed partway through still reaches every open proposal
         }
         :closing => _ = post(zed, "close", `{}`)
         :clock_moved(hours) => scenarios.move_clock(1h * hours)
-        :table_saved_again => expect lea.put("/projects/kite/owners", table).status() == 200
+        :table_saved_again => set_owners(lea, ["net/ bo"])
       }
     }
 

@@ -1,5 +1,5 @@
 import server/scenarios
-import ./scenes { Kite, post, propose, set_up_kite, with_server }
+import ./scenes { approve, Kite, post, propose, set_up_kite, with_server }
 
 test "anyone who's signed in can read a discussion in order" with scenarios {
   with_server(() => {
@@ -29,7 +29,7 @@ test "a discussion shows whether it ended in a merge or a close" with scenarios 
   with_server(() => {
     Kite { ann, zed, .. } = set_up_kite()
     _ = propose(zed, "net/a")
-    scenes.approve(ann, seen: 1)
+    approve(ann, seen: 1)
     _ = post(zed, ending, `{}`)
     expect zed.get("/projects/kite/proposals/1/entries").text_at("entries.2.kind") == ending
   })

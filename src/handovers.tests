@@ -2,7 +2,8 @@ import json
 import tasks
 import server/scenarios { kill, Reply, start, TestClient, wait }
 import ./scenes {
-  approve, duties, object, post, reviewers, revise, set_away, set_up_team, Team, with_server,
+  approve, duties, inbox_size, object, post, propose, reviewers, revise, set_away, set_owners,
+  set_up_team, sign_up_team, Team, with_server,
 }
 
 with scenarios
@@ -125,8 +126,7 @@ test "whoever takes over from an objector becomes one, and the other stays one" 
     revise(zed, add: "net/e.c")
     expect reviewers(zed) == "bob: net/a.c net/c.c net/d.c net/e.c, cyd: ui/b.c"
 
-    owners = scenes.owners_table(["net/ bob", "ui/ cyd ann"])
-    expect lea.put("/projects/kite/owners", owners).status() == 200
+    set_owners(lea, ["net/ bob", "ui/ cyd ann"])
     revise(zed, add: "ui/f.c", naming: "cyd")
     expect reviewers(zed).ends_with("cyd: ui/b.c, ann: ui/f.c")
   })
@@ -180,10 +180,9 @@ test "of two who race to take over, just one gets the files and the objection" {
 
 // Bob has objected to net/a in entry 2, and handed it over to Ann in entry 3.
 fn set_up_objectors_handover() -> Team {
-  team = scenes.sign_up_team()
-  owners = scenes.owners_table(["net/ ann bob", "doc/ cyd bob"])
-  expect team.lea.put("/projects/kite/owners", owners).status() == 200
-  expect scenes.propose(team.zed, "net/a", naming: "bob").status() == 201
+  team = sign_up_team()
+  set_owners(team.lea, ["net/ ann bob", "doc/ cyd bob"])
+  expect propose(team.zed, "net/a", naming: "bob").status() == 201
   object(team.bob)
   expect hand_over(team.bob, "bob", "ann").int_at("entry") == 3
   team
@@ -201,7 +200,7 @@ test "a rename doesn't undo an objector's handover, even if it asks for him" {
     expect reviewers(zed) == "ann: net/b"
     inbox = ann.get("/inbox")
     expect inbox.text_at("items.0.task") == "review" and inbox.int_at("items.0.comment.entry") == 5
-    expect bob.get("/inbox").int_at("items.size") == 0
+    expect inbox_size(bob) == 0
     expect refusal(post(zed, "merge", `{}`)) == "409 not_ready"
   })
 }
@@ -219,12 +218,12 @@ test "an objector who handed over is the last of the objectors, until he has a f
 
 test "an objector who handed over has his old place once a table gives him a file" {
   with_server(() => {
-    Team { lea, bob, zed, .. } = scenes.sign_up_team()
-    _ = lea.put("/projects/kite/owners", scenes.owners_table(["net/ ann bob", "ui/ cyd"]))
-    _ = scenes.propose(zed, "net/a ui/b", naming: "bob")
+    Team { lea, bob, zed, .. } = sign_up_team()
+    set_owners(lea, ["net/ ann bob", "ui/ cyd"])
+    _ = propose(zed, "net/a ui/b", naming: "bob")
     object(bob)
     expect hand_over(bob, "bob", "ann").int_at("entry") == 3
-    _ = lea.put("/projects/kite/owners", scenes.owners_table(["net/ ann bob", "ui/ bob"]))
+    set_owners(lea, ["net/ ann bob", "ui/ bob"])
     wait(5s)
     expect entry_field(zed, 4, "kind") == "reassignment"
 
@@ -237,8 +236,7 @@ test "among objectors who have all handed over, the usual order holds" {
   (naming, expected) = each<(Str?, Str)>((none, "bob"), ("ann", "ann"))
   with_server(() => {
     Team { lea, ann, zed, .. } = set_up_objectors_handover()
-    owners = scenes.owners_table(["net/ ann cyd", "doc/ lea ann bob"])
-    expect lea.put("/projects/kite/owners", owners).status() == 200
+    set_owners(lea, ["net/ ann cyd", "doc/ lea ann bob"])
     expect hand_over(ann, "ann", "cyd").status() == 201
     revise(zed, add: "doc/c", naming: naming)
     expect reviewers(zed) == "cyd: net/a, {expected}: doc/c"

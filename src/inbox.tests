@@ -1,6 +1,6 @@
 import tasks
 import server/scenarios { anonymous, kill, start, TestClient, wait }
-import ./scenes { Kite, post, propose, set_up_kite, with_server }
+import ./scenes { Kite, post, propose, send_table, set_up_kite, with_server }
 
 with scenarios
 
@@ -77,7 +77,7 @@ test "if the one whom I asked drops out, my item has the entry that gave me the 
     _ = if each(true, false) {
       post(zed, "revisions", `{"removed":["ui/a"]}`)
     } else {
-      lea.put("/projects/kite/owners", scenes.owners_table(["net/ ann"]))
+      send_table(lea, ["net/ ann"])
     }
 
     wait(5s)

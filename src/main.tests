@@ -4,18 +4,21 @@ import tasks
 import server/access_test { Customer }
 import server/request_search
 import server/scenarios { TestClient, anonymous, kill, start, wait }
-import ./scenes { Kite, log_in, owners_table, propose, set_up_kite, sign_up, with_server }
+import ./scenes {
+  create_project, Kite, log_in, post, propose, send_table, set_owners, set_up_kite,
+  set_up_sole_maintainer, sign_up, with_server,
+}
 
 test "a project's name is taken once, and stays taken after a crash" with scenarios {
   with_server(() => {
     (lea, bo) = (sign_up("lea"), sign_up("bo"))
-    expect anonymous().post("/projects", `{"name":"kite"}`).status() == 401
-    expect lea.post("/projects", `{"name":"a/b"}`).status() == 400
-    expect lea.post("/projects", `{"name":"kite"}`).text_at("lead") == "lea"
+    expect create_project(anonymous(), "kite").status() == 401
+    expect create_project(lea, "a/b").status() == 400
+    expect create_project(lea, "kite").text_at("lead") == "lea"
 
     kill()
     start([])
-    expect bo.post("/projects", `{"name":"kite"}`).status() == 409
+    expect create_project(bo, "kite").status() == 409
   })
 }
 
@@ -24,7 +27,7 @@ test "of those who race for a project's name, just one becomes its lead" with sc
     names = ["lea", "ann", "bo"]
     clients = names.map(name => sign_up(name))
     statuses = simulate(only: [], () => {
-      tasks.map_index(3, i => clients[i].post("/projects", `{"name":"kite"}`).status())
+      tasks.map_index(3, i => create_project(clients[i], "kite").status())
     })
 
     expect statuses.sorted() == [201, 409, 409]
@@ -37,16 +40,16 @@ test "only the lead sets the ownership table, and it has to name real people and
     with scenarios {
   with_server(() => {
     (lea, ann) = (sign_up("lea"), sign_up("ann"))
-    _ = lea.post("/projects", `{"name":"kite"}`)
-    (path, owners) = ("/projects/kite/owners", owners_table(["src/ ANN lea ann"]))
-    expect ann.put(path, owners).status() == 403
-    expect lea.put("/projects/other/owners", owners).status() == 404
-    expect lea.put(path, owners).status() == 200
+    _ = create_project(lea, "kite")
+    rows: List<Text> = ["src/ ANN lea ann"]
+    expect send_table(ann, rows).status() == 403
+    expect send_table(lea, rows, "other").status() == 404
+    expect send_table(lea, rows).status() == 200
 
-    expect lea.put(path, owners_table(["src/ zed"])).text_at("field") == "owners[0].maintainers[0]"
-    expect lea.put(path, owners_table(["src ann"])).status() == 400
-    expect lea.put(path, owners_table(["src/"])).status() == 400
-    expect lea.put(path, owners_table(["src/ ann", "src/ lea"])).status() == 400
+    expect send_table(lea, ["src/ zed"]).text_at("field") == "owners[0].maintainers[0]"
+    expect send_table(lea, ["src ann"]).status() == 400
+    expect send_table(lea, ["src/"]).status() == 400
+    expect send_table(lea, ["src/ ann", "src/ lea"]).status() == 400
     expect ann.get("/projects/kite").json_at("owners")
       == `[{"folder":"src/","maintainers":["ann","lea"]}]`
   })
@@ -57,8 +60,8 @@ test "a person whose name is an e-mail address can be asked a question, and be a
   with_server(() => {
     Kite { lea, ann, zed, .. } = set_up_kite()
     _ = propose(sign_up("cy@example.org"), "net/a")
-    expect scenes.post(ann, "questions", `{"to":"cy@example.org","text":"Why?"}`).status() == 201
-    expect lea.put("/projects/kite/owners", owners_table(["ui/ cy@example.org"])).status() == 200
+    expect post(ann, "questions", `{"to":"cy@example.org","text":"Why?"}`).status() == 201
+    set_owners(lea, ["ui/ cy@example.org"])
     expect propose(zed, "ui/a").text_at("reviewers.0.name") == "cy@example.org"
   })
 }
@@ -101,8 +104,7 @@ test "a name, a title, a text and a list of files stop at their limits" with sce
   with_server(() => {
     zed = set_up_kite().zed
     for (over, status) in [(0, 201), (1, 400)] {
-      project = json.object().put("name", "a".repeat(64 + over))
-      expect zed.post("/projects", project.finish()).status() == status
+      expect create_project(zed, "a".repeat(64 + over)).status() == status
 
       titled = json.object().put("title", "é".repeat(200 + over)).put("files", ["a"])
       expect zed.post("/projects/kite/proposals", titled.finish()).status() == status
@@ -110,20 +112,20 @@ test "a name, a title, a text and a list of files stop at their limits" with sce
       expect propose(zed, List.filled_by(1_000 + over, i => "{i}").join(" ")).status() == status
 
       comment = json.object().put("text", "a".repeat(16_000 + over))
-      expect scenes.post(zed, "comments", comment.finish()).status() == status
+      expect post(zed, "comments", comment.finish()).status() == status
     }
   })
 }
 
 test "a body stops at 128 KiB, or at 5 MiB for a revision, whatever it holds" with scenarios {
   with_server(() => {
-    zed = scenes.set_up_sole_maintainer().zed
+    zed = set_up_sole_maintainer().zed
     _ = propose(zed, "a")
     for (over, status) in [(0, 201), (1, 413)] {
       comment = `{"text":"Hello"}`.pad_end(131_072 + over)
-      expect scenes.post(zed, "comments", comment).status() == status
+      expect post(zed, "comments", comment).status() == status
       revision = `{"changed":["a"]}`.pad_end(5_242_880 + over)
-      expect scenes.post(zed, "revisions", revision).status() == status
+      expect post(zed, "revisions", revision).status() == status
     }
 
     expect zed.get("/projects/kite/proposals/1").int_at("last_entry") == 3
@@ -135,10 +137,8 @@ test "a table stops at 2,000 folders, and 20 names for each" with scenarios {
     lea = set_up_kite().lea
     for (over, status) in [(0, 200), (1, 400)] {
       rows = List.filled_by(2_000 + over, i => "{i}/ ann")
-      (long, wide) =
-        (owners_table(rows.map<Str>(row => row)), owners_table(["/" + " ann".repeat(20 + over)]))
-      expect lea.put("/projects/kite/owners", long).status() == status
-      expect lea.put("/projects/kite/owners", wide).status() == status
+      expect send_table(lea, rows).status() == status
+      expect send_table(lea, ["/" + " ann".repeat(20 + over)]).status() == status
     }
   })
 }
@@ -154,8 +154,7 @@ test "a table stops at 1,000 people" with scenarios {
 
     for (over, status) in [(0, 200), (1, 400)] {
       rows = List.filled_by(1_000 + over, i => "{i}/ p{i}")
-      table = owners_table(rows.map<Str>(row => row))
-      expect lea.put("/projects/kite/owners", table).status() == status
+      expect send_table(lea, rows).status() == status
     }
   })
 }
@@ -166,28 +165,28 @@ fn set_up_customer(name: Str) -> Customer {
 
   // If the project has the same name as its lead, the access test can't make POST /projects work.
   project = "{name}-project"
-  _ = lead.post("/projects", json.object().put("name", project).finish())
-  _ = lead.put("/projects/{project}/owners", owners_table(["src/ {name}"]))
+  _ = create_project(lead, project)
+  set_owners(lead, ["src/ {name}"], project)
   for _ in 0..4 { _ = propose(author, "src/a src/b", project) }
   _ = sign_up("{name}-deputy")
-  _ = lead.put("/projects/{project}/owners", owners_table(["src/ {name} {name}-deputy"]))
+  set_owners(lead, ["src/ {name} {name}-deputy"], project)
 
   handover = json.object().put("from", name).put("to", "{name}-deputy").finish()
   question = json.object().put("to", "{name}-author").put("text", "Why, {name}?").finish()
-  moves: List<(TestClient, Str, Str)> = [
-    (lead, "1/questions", question),
-    (author, "1/answers", `{"entry":2,"text":"Speed."}`),
-    (author, "1/revisions", `{"changed":["src/a"]}`),
-    (lead, "1/approvals", `{"seen":4}`),
-    (lead, "1/objections", `{"text":"It leaks."}`),
-    (lead, "2/approvals", `{"seen":1}`),
-    (lead, "3/approvals", `{"seen":1}`),
-    (author, "3/merge", `{}`),
-    (lead, "4/handovers", handover),
+  moves: List<(TestClient, Int, Str, Str)> = [
+    (lead, 1, "questions", question),
+    (author, 1, "answers", `{"entry":2,"text":"Speed."}`),
+    (author, 1, "revisions", `{"changed":["src/a"]}`),
+    (lead, 1, "approvals", `{"seen":4}`),
+    (lead, 1, "objections", `{"text":"It leaks."}`),
+    (lead, 2, "approvals", `{"seen":1}`),
+    (lead, 3, "approvals", `{"seen":1}`),
+    (author, 3, "merge", `{}`),
+    (lead, 4, "handovers", handover),
   ]
 
-  for (client, route, body) in moves {
-    expect client.post("/projects/{project}/proposals/{route}", body).status() == 201
+  for (client, number, route, body) in moves {
+    expect post(client, route, body, number, project).status() == 201
   }
 
   Customer {

@@ -4,7 +4,9 @@
 import json { Json }
 import sim
 import server/scenarios { kill, Reply, start, TestClient, wait }
-import ./scenes { finish_naming, owners_table, propose, sign_up, with_server }
+import ./scenes {
+  create_project, duties, finish_naming, propose, set_away, set_owners, sign_up, with_server,
+}
 
 type Who = ann | bo | cy | zed | lea
 
@@ -436,8 +438,7 @@ fn Project.change_table(edit self, lead: TestClient, draws: Int, max_names: Int)
 
   @maintainers.retain((_, people) => people.size > 0)
   rows = @maintainers.map((folder, people) => "{folder} {people.map(who => who.name).join(" ")}")
-  expect lead.put("/projects/{@name}/owners", owners_table(rows.map<Str>(row => row))).status()
-    == 200
+  set_owners(lead, rows, @name)
   wait(5s)
 }
 
@@ -523,8 +524,7 @@ fn World.choice(self, project: Str, number: Int) -> Choice {
 }
 
 fn World.add_project(edit self, name: Str, lead: Who) {
-  expect @clients[Int(lead)].post("/projects", json.object().put("name", name).finish()).status()
-    == 201
+  expect create_project(@clients[Int(lead)], name).status() == 201
   @projects[name] = Project { name, lead }
   @change_table(name, 6)
 }
@@ -551,7 +551,7 @@ fn World.add_proposal(edit self, project: Str) {
 
 fn World.set_anyone_away_or_back(edit self) {
   (who, is_away) = (sim.one_of(Who.all), sim.one_of([true, false]))
-  scenes.set_away(@clients[Int(who)], is_away)
+  set_away(@clients[Int(who)], is_away)
   if is_away { _ = @away.add(who) } else { _ = @away.swap_remove(who) }
 }
 

@@ -1,6 +1,6 @@
 import tasks
 import server/scenarios { kill, start, TestClient }
-import ./scenes { Kite, post, propose, set_up_kite, with_server }
+import ./scenes { Kite, post, propose, set_up_kite, under_key, with_server }
 
 with scenarios
 
@@ -67,7 +67,7 @@ test "whatever fails, an acknowledged objection is kept and a retry doesn't add 
   with_server(() => {
     Kite { ann, bo, zed, .. } = set_up_kite()
     _ = propose(zed, "net/a ui/a")
-    reviewers = [ann, bo].map(client => client.with_header("idempotency-key", "once"))
+    reviewers = [ann, bo].map(client => under_key(client, 1))
     replies =
       simulate(() => tasks.map_index(2, i => post(reviewers[i], "objections", `{"text":"No."}`)))
 

@@ -1,23 +1,18 @@
 // An author can't shed a reviewer who objects by taking a file out and adding it again.
 import server/scenarios { kill, start, TestClient, wait }
 import ./scenes {
-  approve, duties, Kite, object, owners_table, post, propose, reviewers, revise, set_up_kite,
-  with_server,
+  approve, duties, inbox_size, Kite, object, post, propose, reviewers, revise, set_owners,
+  set_up_kite, with_server,
 }
 
 with scenarios
 
-fn set_owners(lea: TestClient, net: Str) {
-  owners = owners_table(["net/ {net}", "doc/ ann", "ui/ bo"])
-  expect lea.put("/projects/kite/owners", owners).status() == 200
-}
-
 // Zed proposes these files. Ann has those in net/, but Bo would now be the first choice for them.
 fn set_up(files: Str = "ui/b.c net/a.c") -> Kite {
   kite = set_up_kite()
-  set_owners(kite.lea, net: "ann")
+  set_owners(kite.lea, ["net/ ann", "doc/ ann", "ui/ bo"])
   expect propose(kite.zed, files).status() == 201
-  set_owners(kite.lea, net: "bo ann")
+  set_owners(kite.lea, ["net/ bo ann", "doc/ ann", "ui/ bo"])
   kite
 }
 
@@ -26,7 +21,7 @@ test "a file that's removed and added again goes back to the one who objected" {
     Kite { ann, bo, zed, .. } = set_up()
     object(ann)
     revise(zed, remove: "net/a.c")
-    expect ann.get("/inbox").int_at("items.size") == 0
+    expect inbox_size(ann) == 0
 
     revise(zed, add: "net/a.c")
     expect reviewers(zed) == "bo: ui/b.c, ann: net/a.c"
@@ -113,7 +108,7 @@ test "an objector gets no file that the table doesn't let them review" {
     Kite { lea, ann, zed, .. } = set_up()
     object(ann)
     revise(zed, remove: "net/a.c")
-    set_owners(lea, net: "bo")
+    set_owners(lea, ["net/ bo", "doc/ ann", "ui/ bo"])
     revise(zed, add: "net/a.c")
     expect reviewers(zed) == "bo: ui/b.c net/a.c"
   })
@@ -123,7 +118,7 @@ test "an objection to another proposal doesn't count" {
   with_server(() => {
     Kite { ann, zed, .. } = set_up()
     _ = propose(zed, "doc/c.md")
-    expect ann.post("/projects/kite/proposals/2/objections", `{"text":"No."}`).status() == 201
+    expect post(ann, "objections", `{"text":"No."}`, number: 2).status() == 201
     revise(zed, remove: "net/a.c")
     revise(zed, add: "net/a.c")
     expect reviewers(zed) == "bo: ui/b.c net/a.c"
@@ -135,7 +130,7 @@ test "a file that a new table moves doesn't prefer an objector" {
     Kite { lea, ann, zed, .. } = set_up()
     object(ann)
     for net in ["lea", "ann bo"] {
-      set_owners(lea, net)
+      set_owners(lea, ["net/ {net}", "doc/ ann", "ui/ bo"])
       wait(5s)
     }
 

@@ -1,16 +1,16 @@
 import server/scenarios
-import ./scenes { approve, post, propose, Team, with_server }
+import ./scenes { approve, post, propose, set_up_sole_maintainer, Team, under_key, with_server }
 
 with scenarios
 
 test "a repeat gets the first reply, unless that was too long to keep, and posts nothing" {
   with_server(() => {
-    zed = scenes.set_up_sole_maintainer().zed
-    small = zed.with_header("idempotency-key", "small")
+    zed = set_up_sole_maintainer().zed
+    small = under_key(zed, 1)
     (first, repeat) = (propose(small, "a"), propose(small, "a"))
     expect first.status() == 201 and repeat.status() == 201 and repeat.body == first.body
 
-    large = zed.with_header("idempotency-key", "large")
+    large = under_key(zed, 2)
     files = List.filled_by(1_000, i => i.zero_pad(4) + `"`.repeat(1_020)).join(" ")
     reply = propose(large, files)
     expect reply.status() == 201 and reply.body.size > 1 << 20
@@ -25,11 +25,11 @@ test "a repeat gets the first reply, unless that was too long to keep, and posts
 
 test "a project's list has the proposals of one status, up to 100 at a time" {
   with_server(() => {
-    Team { lea, ann, zed, .. } = scenes.set_up_sole_maintainer()
+    Team { lea, ann, zed, .. } = set_up_sole_maintainer()
     for _ in 0..3 { _ = propose(zed, "a") }
     approve(ann, seen: 1)
     expect post(lea, "merge", `{}`).status() == 201
-    expect ann.post("/projects/kite/proposals/2/close", `{}`).status() == 201
+    expect post(ann, "close", `{}`, number: 2).status() == 201
 
     lists: List<(Str, Int, Str)> = [
       ("?status=merged", 1, "[]"),

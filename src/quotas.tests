@@ -8,17 +8,14 @@ import ./ownership { FilePath, Ownership }
 import ./proposal { Move }
 import ./review { Revision }
 import ./scenes {
-  count_accepted, Kite, owners_table, post, propose, set_up_kite, sign_up, with_server,
+  approve, count_accepted, create_project, Kite, log_in, object, post, propose, send_table,
+  set_away, set_up_kite, sign_up, under_key, with_server,
 }
 import ./state { Absence, Project }
 import ./table_cost
 
 // Returns a megabyte of paths.
 fn long_paths() -> List<Text> { List.filled_by(1_000, i => "{i}/".pad_end(1_000, 'a')) }
-
-fn under_key(client: TestClient, key: Int) -> TestClient {
-  client.with_header("idempotency-key", "key-{key}")
-}
 
 // One for each table that a request can make much larger.
 type Grows = entries | proposals | projects
@@ -30,9 +27,8 @@ fn send_large(client: TestClient, table: Grows, count: Int, has_key: Bool = fals
     :entries => post(sender, "revisions", json.object().put("changed", long_paths()).finish())
     :proposals => propose(sender, long_paths().join(" "))
     :projects => {
-      _ = client.post("/projects", json.object().put("name", "p{count}").finish())
-      rows = long_paths().map(path => "{path}/ ann")
-      sender.put("/projects/p{count}/owners", owners_table(rows.map<Str>(row => row)))
+      _ = create_project(client, "p{count}")
+      send_table(sender, long_paths().map(path => "{path}/ ann"), "p{count}")
     }
   }
 }
@@ -59,22 +55,19 @@ test "replies that are kept for keys use up the quota, and a repeat is still ans
   set_time_limit(5m)
   with_server(() => {
     eve = sign_up("eve")
-    _ = eve.post("/projects", `{"name":"e"}`)
+    _ = create_project(eve, "e")
     rows = List.filled_by(950, i => "{"{i}".pad_end(999, 'a')}/ eve")
-    table = owners_table(rows.map<Str>(row => row))
-    first = under_key(eve, 0).put("/projects/e/owners", table)
+    first = send_table(under_key(eve, 0), rows, "e")
     expect first.status() == 200
     for _ in 0..10 {
-      expect under_key(eve, 0).put("/projects/e/owners", table).body == first.body
+      expect send_table(under_key(eve, 0), rows, "e").body == first.body
     }
 
-    expect 45
-      <= count_accepted(60, i => under_key(eve, 1 + i).put("/projects/e/owners", table))
-      < 50
-    expect under_key(eve, 0).put("/projects/e/owners", table).body == first.body
-    scenes.set_away(eve, true)
-    scenes.set_away(under_key(eve, 99), false)
-    expect scenes.log_in("eve").post("/logout", "").status() == 204
+    expect 45 <= count_accepted(60, i => send_table(under_key(eve, 1 + i), rows, "e")) < 50
+    expect send_table(under_key(eve, 0), rows, "e").body == first.body
+    set_away(eve, true)
+    set_away(under_key(eve, 99), false)
+    expect log_in("eve").post("/logout", "").status() == 204
   })
 }
 
@@ -112,15 +105,14 @@ test "a maintainer who has closed 2,000 of a stranger's proposals can still obje
     Kite { ann, zed, .. } = set_up_kite()
     eve = sign_up("eve")
     _ = propose(zed, "net/a")
-    scenes.approve(ann, seen: 1)
+    approve(ann, seen: 1)
     expect count_accepted(2_001, _ => propose(eve, "net/a")) == 2_000
-    expect eve.post("/projects/kite/proposals/2/close", `{}`).status() == 409
+    expect post(eve, "close", `{}`, number: 2).status() == 409
 
-    expect count_accepted(2_000, i => ann.post("/projects/kite/proposals/{2 + i}/close", `{}`))
-      == 2_000
+    expect count_accepted(2_000, i => post(ann, "close", `{}`, number: 2 + i)) == 2_000
     scenarios.kill()
     scenarios.start([])
-    scenes.object(ann)
+    object(ann)
     expect post(zed, "merge", `{}`).text_at("error") == "not_ready"
   })
 }

@@ -14,16 +14,28 @@ pub fn log_in(name: Str) -> TestClient {
     .with_login(anonymous().post("/login", "name={name}&password={name}+password", :form))
 }
 
+pub fn under_key(client: TestClient, key: Int) -> TestClient {
+  client.with_header("idempotency-key", "key-{key}")
+}
+
+pub fn create_project(lead: TestClient, name: Str) -> Reply {
+  lead.post("/projects", json.object().put("name", name).finish())
+}
+
 data Owners is Json { folder: Text, maintainers: List<Text> }
 
-// Each row is a folder and then its maintainers, as in "src/ ann bo".
-pub fn owners_table(rows: [Str]) -> Text {
+// Each row is a folder and then its maintainers, as in "src/ ann bob".
+pub fn send_table(sender: TestClient, rows: [Text], project: Str = "kite") -> Reply {
   owners = rows.map(row => {
     words = row.words().map<Text>(word => word)
     Owners { folder: words[0], maintainers: copy words[1..] }
   })
 
-  json.object().put("owners", owners).finish()
+  sender.put("/projects/{project}/owners", json.object().put("owners", owners).finish())
+}
+
+pub fn set_owners(lead: TestClient, rows: [Text], project: Str = "kite") {
+  expect send_table(lead, rows, project).status() == 200
 }
 
 pub data Kite { lea: TestClient, ann: TestClient, bo: TestClient, zed: TestClient }
@@ -32,9 +44,8 @@ pub data Kite { lea: TestClient, ann: TestClient, bo: TestClient, zed: TestClien
 pub fn set_up_kite() -> Kite {
   lea = sign_up("lea")
   kite = Kite { lea, ann: sign_up("ann"), bo: sign_up("bo"), zed: sign_up("zed") }
-  expect lea.post("/projects", `{"name":"kite"}`).status() == 201
-  owners = owners_table(["net/ ann", "ui/ bo", "docs/ ann bo"])
-  expect lea.put("/projects/kite/owners", owners).status() == 200
+  expect create_project(lea, "kite").status() == 201
+  set_owners(lea, ["net/ ann", "ui/ bo", "docs/ ann bo"])
   kite
 }
 
@@ -57,9 +68,15 @@ pub fn finish_naming(take body: json.Writer, reviewer: Str?) -> Text {
   body.put("reviewer", name).finish()
 }
 
-// Makes a move on kite's first proposal.
-pub fn post(client: TestClient, route: Str, body: Str) -> Reply {
-  client.post("/projects/kite/proposals/1/{route}", body)
+// Makes a move on a proposal.
+pub fn post(
+  client: TestClient,
+  route: Str,
+  body: Str,
+  number: Int = 1,
+  project: Str = "kite",
+) -> Reply {
+  client.post("/projects/{project}/proposals/{number}/{route}", body)
 }
 
 pub fn object(reviewer: TestClient) {
@@ -74,6 +91,8 @@ pub fn revise(author: TestClient, add: Str = "", remove: Str = "", naming: Str? 
   body = json.object().put("changed", add.words().list()).put("removed", remove.words().list())
   expect post(author, "revisions", finish_naming(body, naming)).status() == 201
 }
+
+pub fn inbox_size(client: TestClient) -> Int { client.get("/inbox").int_at("items.size") }
 
 data Reviewer { name: Text, approved: Bool, files: List<Text> }
 data Duty { name: Text, task: Text, entry: Int }
@@ -112,7 +131,7 @@ pub fn sign_up_team() -> Team {
     zed: sign_up("zed"),
   }
 
-  expect lea.post("/projects", `{"name":"kite"}`).status() == 201
+  expect create_project(lea, "kite").status() == 201
   team
 }
 
@@ -120,15 +139,10 @@ pub fn sign_up_team() -> Team {
 // have since become maintainers of net/ too.
 pub fn set_up_team(files: Str = "net/a.c ui/b.c") -> Team {
   team = sign_up_team()
-  set_net_maintainers(team.lea, "ann")
+  set_owners(team.lea, ["net/ ann", "doc/ ann", "ui/ cyd"])
   expect propose(team.zed, files).status() == 201
-  set_net_maintainers(team.lea, "ann bob cyd")
+  set_owners(team.lea, ["net/ ann bob cyd", "doc/ ann", "ui/ cyd"])
   team
-}
-
-pub fn set_net_maintainers(lea: TestClient, names: Str) {
-  owners = owners_table(["net/ {names}", "doc/ ann", "ui/ cyd"])
-  expect lea.put("/projects/kite/owners", owners).status() == 200
 }
 
 pub fn set_away(client: TestClient, is_away: Bool) {
@@ -152,6 +166,6 @@ pub fn count_accepted(most: Int, send: fn(Int) -> Reply) -> Int {
 
 pub fn set_up_sole_maintainer() -> Team {
   team = sign_up_team()
-  expect team.lea.put("/projects/kite/owners", owners_table(["/ ann"])).status() == 200
+  set_owners(team.lea, ["/ ann"])
   team
 }
