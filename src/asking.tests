@@ -2,17 +2,13 @@
 import json { Json }
 import server/scenarios { kill, start, TestClient, wait }
 import ./scenes {
-  approve, duties, object, post, propose, reviewers, revise, set_away, set_owners, sign_up_team,
+  approve, duties, object, post, propose, reviewers, revise, set_away, set_owners, set_up_kite,
   Team, with_server,
 }
 
 with scenarios
 
-fn set_up() -> Team {
-  team = sign_up_team()
-  set_owners(team.lea, ["net/ ann bob", "ui/ cyd bob", "doc/ ann"])
-  team
-}
+fn set_up() -> Team { set_up_kite(["net/ ann bob", "ui/ cyd bob", "doc/ ann"]) }
 
 data Entry { entry: Int, reviewer: Text? }
 Entry is Json { null_is_none = false }

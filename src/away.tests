@@ -1,14 +1,14 @@
 import server/scenarios { anonymous, kill, start, wait }
 import ./scenes {
-  approve, duties, object, propose, reviewers, revise, set_away, set_owners, set_up_team, sign_up,
-  Team, with_server,
+  approve, duties, object, propose, reviewers, revise, set_away, set_owners, set_up_shared_net,
+  sign_up, Team, with_server,
 }
 
 with scenarios
 
 test "going away is shown, outlasts a restart, and leaves a turn as it was" {
   with_server(() => {
-    Team { ann, bob, zed, .. } = set_up_team()
+    Team { ann, bob, zed, .. } = set_up_shared_net()
     since = ann.get("/inbox").text_at("items.0.since")
     wait(1h)
     set_away(ann, true)
@@ -51,7 +51,7 @@ test "a person who is signed in says true or false, as often as they like" {
 
 test "a revision or a proposal passes over those who are away, unless there's nobody else" {
   with_server(() => {
-    Team { ann, cyd, zed, .. } = set_up_team()
+    Team { ann, cyd, zed, .. } = set_up_shared_net()
     set_away(ann, true)
     revise(zed, add: "net/c.c doc/d.md")
     expect reviewers(zed) == "ann: net/a.c doc/d.md, cyd: ui/b.c net/c.c"
@@ -68,7 +68,7 @@ test "a revision or a proposal passes over those who are away, unless there's no
 
 test "a new table passes over a reviewer who is away, and they can still approve" {
   with_server(() => {
-    Team { lea, cyd, zed, .. } = set_up_team()
+    Team { lea, cyd, zed, .. } = set_up_shared_net()
     set_away(cyd, true)
     set_owners(lea, ["net/ cyd bob", "doc/ ann", "ui/ cyd"])
     wait(5s)
@@ -81,7 +81,7 @@ test "a new table passes over a reviewer who is away, and they can still approve
 
 test "an objector who is away gives way only to an objector who is present" {
   with_server(() => {
-    Team { ann, cyd, zed, .. } = set_up_team()
+    Team { ann, cyd, zed, .. } = set_up_shared_net()
     object(ann)
     set_away(ann, true)
     revise(zed, add: "net/c.c")

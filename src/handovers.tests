@@ -3,7 +3,7 @@ import tasks
 import server/scenarios { kill, Reply, start, TestClient, wait }
 import ./scenes {
   approve, duties, inbox_size, object, post, propose, reviewers, revise, set_away, set_owners,
-  set_up_team, sign_up_team, Team, with_server,
+  set_up_kite, set_up_shared_net, Team, with_server,
 }
 
 with scenarios
@@ -27,7 +27,7 @@ fn entry_field(client: TestClient, entry: Int, field: Str) -> Text {
 
 test "a maintainer takes over from one who is away, and each keeps their own time" {
   with_server(() => {
-    Team { lea, ann, bob, cyd, zed } = set_up_team()
+    Team { lea, ann, bob, cyd, zed } = set_up_shared_net()
     wait(1h)
     expect refusal(hand_over(bob, "ann", "bob")) == "403 not_yours_to_hand_over"
     set_away(ann, true)
@@ -56,7 +56,7 @@ test "a maintainer takes over from one who is away, and each keeps their own tim
 test "an objection passes to the one who takes over, and stays open until it's settled" {
   is_answered = each(true, false)
   with_server(() => {
-    Team { ann, bob, cyd, zed, .. } = set_up_team()
+    Team { ann, bob, cyd, zed, .. } = set_up_shared_net()
     approve(cyd, seen: 1)
     object(ann)
     wait(1h)
@@ -83,7 +83,7 @@ test "an objection passes to the one who takes over, and stays open until it's s
 
 test "a question passes to the one who takes over, unless it's between the two" {
   with_server(() => {
-    Team { lea, ann, cyd, zed, .. } = set_up_team()
+    Team { lea, ann, cyd, zed, .. } = set_up_shared_net()
     wait(1h)
     ask(zed, "ann")
     ask(ann, "cyd")
@@ -97,7 +97,7 @@ test "a question passes to the one who takes over, unless it's between the two" 
 
 test "a reviewer who keeps a file keeps their approval" {
   with_server(() => {
-    Team { ann, bob, cyd, zed, .. } = set_up_team("net/a.c ui/b.c doc/c.md")
+    Team { ann, bob, cyd, zed, .. } = set_up_shared_net("net/a.c ui/b.c doc/c.md")
     approve(ann, seen: 1)
     expect hand_over(ann, "ann", "bob").int_at("entry") == 3
     for to in ["bob", "zed", "ann"] {
@@ -113,7 +113,7 @@ test "a reviewer who keeps a file keeps their approval" {
 
 test "whoever takes over from an objector becomes one, and the other stays one" {
   with_server(() => {
-    Team { lea, ann, bob, zed, .. } = set_up_team()
+    Team { lea, ann, bob, zed, .. } = set_up_shared_net()
     object(ann)
     set_away(ann, true)
     revise(zed, add: "net/c.c")
@@ -134,7 +134,7 @@ test "whoever takes over from an objector becomes one, and the other stays one" 
 
 test "a reviewer who keeps a file keeps their objection" {
   with_server(() => {
-    Team { ann, bob, cyd, zed, .. } = set_up_team("net/a.c ui/b.c doc/c.md")
+    Team { ann, bob, cyd, zed, .. } = set_up_shared_net("net/a.c ui/b.c doc/c.md")
     object(ann)
     expect hand_over(ann, "ann", "bob").int_at("entry") == 3
     inbox = bob.get("/inbox")
@@ -149,7 +149,7 @@ test "a reviewer who keeps a file keeps their objection" {
 
 test "a handover names two real people, and its entry is by its sender" {
   with_server(() => {
-    Team { lea, zed, .. } = set_up_team()
+    Team { lea, zed, .. } = set_up_shared_net()
     for (from, to, field) in [("nobody", "bob", "from"), ("ann", "nobody", "to")] {
       reply = hand_over(zed, from, to)
       expect reply.status() == 400 and reply.text_at("field") == field
@@ -163,7 +163,7 @@ test "a handover names two real people, and its entry is by its sender" {
 
 test "of two who race to take over, just one gets the files and the objection" {
   with_server(() => {
-    Team { ann, bob, cyd, zed, .. } = set_up_team("net/a.c")
+    Team { ann, bob, cyd, zed, .. } = set_up_shared_net("net/a.c")
     object(ann)
     set_away(ann, true)
     takers = [(bob, "bob"), (cyd, "cyd")]
@@ -180,8 +180,7 @@ test "of two who race to take over, just one gets the files and the objection" {
 
 // Bob has objected to net/a in entry 2, and handed it over to Ann in entry 3.
 fn set_up_objectors_handover() -> Team {
-  team = sign_up_team()
-  set_owners(team.lea, ["net/ ann bob", "doc/ cyd bob"])
+  team = set_up_kite(["net/ ann bob", "doc/ cyd bob"])
   expect propose(team.zed, "net/a", naming: "bob").status() == 201
   object(team.bob)
   expect hand_over(team.bob, "bob", "ann").int_at("entry") == 3
@@ -218,8 +217,7 @@ test "an objector who handed over is the last of the objectors, until he has a f
 
 test "an objector who handed over has his old place once a table gives him a file" {
   with_server(() => {
-    Team { lea, bob, zed, .. } = sign_up_team()
-    set_owners(lea, ["net/ ann bob", "ui/ cyd"])
+    Team { lea, bob, zed, .. } = set_up_kite(["net/ ann bob", "ui/ cyd"])
     _ = propose(zed, "net/a ui/b", naming: "bob")
     object(bob)
     expect hand_over(bob, "bob", "ann").int_at("entry") == 3

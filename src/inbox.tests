@@ -1,6 +1,6 @@
 import tasks
 import server/scenarios { anonymous, kill, start, TestClient, wait }
-import ./scenes { Kite, post, propose, send_table, set_up_kite, with_server }
+import ./scenes { post, propose, send_table, set_up_kite, Team, with_server }
 
 with scenarios
 
@@ -11,13 +11,13 @@ fn numbers(client: TestClient) -> List<Int> {
 
 test "each person sees only what awaits them, with the oldest turn first" {
   with_server(() => {
-    Kite { lea, ann, bo, zed } = set_up_kite()
+    Team { lea, ann, bob, zed, .. } = set_up_kite()
     for files in ["net/a", "ui/a", "net/a ui/a"] {
       _ = propose(zed, files)
       wait(1m)
     }
 
-    expect numbers(ann) == [1, 3] and numbers(bo) == [2, 3]
+    expect numbers(ann) == [1, 3] and numbers(bob) == [2, 3]
     expect numbers(zed).is_empty() and numbers(lea).is_empty()
     expect anonymous().get("/inbox").status() == 401
 
@@ -35,7 +35,7 @@ test "each person sees only what awaits them, with the oldest turn first" {
 
 test "an item has the comment responsible, and a time that a bystander's comment doesn't reset" {
   with_server(() => {
-    Kite { lea, ann, zed, .. } = set_up_kite()
+    Team { lea, ann, zed, .. } = set_up_kite()
     _ = propose(zed, "net/a")
     expect ann.get("/inbox").text_at("items.0.comment.text") == "Please look."
 
@@ -69,9 +69,9 @@ test "an item has the comment responsible, and a time that a bystander's comment
 
 test "if the one whom I asked drops out, my item has the entry that gave me the turn back" {
   with_server(() => {
-    Kite { lea, ann, zed, .. } = set_up_kite()
+    Team { lea, ann, zed, .. } = set_up_kite()
     _ = propose(zed, "net/a ui/a")
-    _ = post(ann, "questions", `{"to":"bo","text":"Is it safe?"}`)
+    _ = post(ann, "questions", `{"to":"bob","text":"Is it safe?"}`)
     expect numbers(ann).is_empty()
 
     _ = if each(true, false) {
@@ -88,7 +88,7 @@ test "if the one whom I asked drops out, my item has the entry that gave me the 
 test "the pages of a list have each proposal once, even if their turns began together" {
   limit = each(1, 5, 12)
   with_server(() => {
-    Kite { ann, zed, .. } = set_up_kite()
+    Team { ann, zed, .. } = set_up_kite()
     _ = tasks.map_index(12, _ => propose(zed, "net/a ui/a").status())
 
     var seen = List<Int>(), starts = Set<Text>(), from = ""

@@ -5,26 +5,26 @@ import server/access_test { Customer }
 import server/request_search
 import server/scenarios { TestClient, anonymous, kill, start, wait }
 import ./scenes {
-  create_project, Kite, log_in, post, propose, send_table, set_owners, set_up_kite,
-  set_up_sole_maintainer, sign_up, with_server,
+  create_project, log_in, post, propose, send_table, set_owners, set_up_kite, sign_up, Team,
+  with_server,
 }
 
 test "a project's name is taken once, and stays taken after a crash" with scenarios {
   with_server(() => {
-    (lea, bo) = (sign_up("lea"), sign_up("bo"))
+    (lea, bob) = (sign_up("lea"), sign_up("bob"))
     expect create_project(anonymous(), "kite").status() == 401
     expect create_project(lea, "a/b").status() == 400
     expect create_project(lea, "kite").text_at("lead") == "lea"
 
     kill()
     start([])
-    expect create_project(bo, "kite").status() == 409
+    expect create_project(bob, "kite").status() == 409
   })
 }
 
 test "of those who race for a project's name, just one becomes its lead" with scenarios {
   with_server(() => {
-    names = ["lea", "ann", "bo"]
+    names = ["lea", "ann", "bob"]
     clients = names.map(name => sign_up(name))
     statuses = simulate(only: [], () => {
       tasks.map_index(3, i => create_project(clients[i], "kite").status())
@@ -58,17 +58,17 @@ test "only the lead sets the ownership table, and it has to name real people and
 test "a person whose name is an e-mail address can be asked a question, and be a maintainer"
     with scenarios {
   with_server(() => {
-    Kite { lea, ann, zed, .. } = set_up_kite()
-    _ = propose(sign_up("cy@example.org"), "net/a")
-    expect post(ann, "questions", `{"to":"cy@example.org","text":"Why?"}`).status() == 201
-    set_owners(lea, ["ui/ cy@example.org"])
-    expect propose(zed, "ui/a").text_at("reviewers.0.name") == "cy@example.org"
+    Team { lea, ann, zed, .. } = set_up_kite()
+    _ = propose(sign_up("cyd@example.org"), "net/a")
+    expect post(ann, "questions", `{"to":"cyd@example.org","text":"Why?"}`).status() == 201
+    set_owners(lea, ["ui/ cyd@example.org"])
+    expect propose(zed, "ui/a").text_at("reviewers.0.name") == "cyd@example.org"
   })
 }
 
 test "a proposal gets reviewers for its files, and waits on them" with scenarios {
   with_server(() => {
-    Kite { lea, zed, .. } = set_up_kite()
+    Team { lea, zed, .. } = set_up_kite()
     expect propose(zed, "net/a docs/a README net/a").status() == 201
     wait(2h)
 
@@ -93,7 +93,7 @@ test "those who maintain a folder share its reviews, which are listed in pages" 
 
     first = zed.get("/projects/kite/proposals?limit=2")
     expect first.json_at("proposals.0.waiting_on") == `["ann"]`
-    expect first.json_at("proposals.1.waiting_on") == `["bo"]`
+    expect first.json_at("proposals.1.waiting_on") == `["bob"]`
     rest = zed.get("/projects/kite/proposals?from={first.text_at("next")}")
     expect rest.int_at("proposals.0.number") == 3 and rest.json_at("next") == "null"
     expect zed.get("/projects/kite/proposals?status=merged").int_at("proposals.size") == 0
@@ -119,7 +119,7 @@ test "a name, a title, a text and a list of files stop at their limits" with sce
 
 test "a body stops at 128 KiB, or at 5 MiB for a revision, whatever it holds" with scenarios {
   with_server(() => {
-    zed = set_up_sole_maintainer().zed
+    zed = set_up_kite(["/ ann"]).zed
     _ = propose(zed, "a")
     for (over, status) in [(0, 201), (1, 413)] {
       comment = `{"text":"Hello"}`.pad_end(131_072 + over)

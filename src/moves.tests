@@ -1,6 +1,6 @@
 import tasks
 import server/scenarios { kill, start, TestClient }
-import ./scenes { Kite, post, propose, set_up_kite, under_key, with_server }
+import ./scenes { post, propose, set_up_kite, Team, under_key, with_server }
 
 with scenarios
 
@@ -11,9 +11,9 @@ fn turn_after(client: TestClient, route: Str, body: Str) -> Text {
 
 test "the turn passes back and forth until the proposal is merged" {
   with_server(() => {
-    Kite { lea, ann, bo, zed } = set_up_kite()
+    Team { lea, ann, bob, zed, .. } = set_up_kite()
     _ = propose(zed, "net/a ui/a")
-    expect turn_after(bo, "approvals", `{"seen":1}`) == `["ann"]`
+    expect turn_after(bob, "approvals", `{"seen":1}`) == `["ann"]`
     expect turn_after(ann, "questions", `{"to":"zed","text":"Why?"}`) == `["zed"]`
     expect turn_after(lea, "comments", `{"text":"+1"}`) == `["zed"]`
     expect turn_after(zed, "answers", `{"entry":3,"text":"Speed."}`) == `["ann"]`
@@ -30,23 +30,23 @@ test "the turn passes back and forth until the proposal is merged" {
 
 test "a refused move says why, and adds no entry" {
   with_server(() => {
-    Kite { lea, ann, bo, zed } = set_up_kite()
+    Team { lea, ann, bob, zed, .. } = set_up_kite()
     expect post(zed, "comments", `{"text":"Hello"}`).status() == 404
     _ = propose(zed, "net/a")
-    expect post(bo, "approvals", `{"seen":1}`).status() == 403
-    expect post(bo, "close", `{}`).text_at("error") == "bystander"
+    expect post(bob, "approvals", `{"seen":1}`).status() == 403
+    expect post(bob, "close", `{}`).text_at("error") == "bystander"
     expect post(zed, "merge", `{}`).text_at("error") == "not_ready"
     expect post(ann, "questions", `{"to":"nobody","text":"Why?"}`).text_at("field") == "to"
     expect post(ann, "comments", `{"text":" "}`).status() == 400
     expect post(lea, "close", `{}`).int_at("entry") == 2
     expect post(ann, "approvals", `{"seen":2}`).status() == 409
-    expect post(bo, "comments", `{"text":"A pity."}`).status() == 201
+    expect post(bob, "comments", `{"text":"A pity."}`).status() == 201
   })
 }
 
 test "a revision that races with an approval or a merge is never let through unseen" {
   with_server(() => {
-    Kite { ann, zed, .. } = set_up_kite()
+    Team { ann, zed, .. } = set_up_kite()
     _ = propose(zed, "net/a")
     moves = [
       (ann, "approvals", `{"seen":1}`),
@@ -65,9 +65,9 @@ test "a revision that races with an approval or a merge is never let through uns
 
 test "whatever fails, an acknowledged objection is kept and a retry doesn't add it twice" {
   with_server(() => {
-    Kite { ann, bo, zed, .. } = set_up_kite()
+    Team { ann, bob, zed, .. } = set_up_kite()
     _ = propose(zed, "net/a ui/a")
-    reviewers = [ann, bo].map(client => under_key(client, 1))
+    reviewers = [ann, bob].map(client => under_key(client, 1))
     replies =
       simulate(() => tasks.map_index(2, i => post(reviewers[i], "objections", `{"text":"No."}`)))
 

@@ -1,24 +1,24 @@
 fn kite() -> Ownership {
   Ownership {
     lead: "lea",
-    folders: Map.of_pairs([("src/", ["ann", "bo"]), ("src/net/", ["cy"]), ("café/", ["di"])]),
+    folders: Map.of_pairs([("src/", ["ann", "bob"]), ("src/net/", ["cyd"]), ("café/", ["di"])]),
   }
 }
 
 test "the nearest folder decides who reviews a file" {
-  expect kite().reviewers_for("src/net/tls/key.c", "zed") == ["cy"]
-  expect kite().reviewers_for("src/main.c", "zed") == ["ann", "bo"]
+  expect kite().reviewers_for("src/net/tls/key.c", "zed") == ["cyd"]
+  expect kite().reviewers_for("src/main.c", "zed") == ["ann", "bob"]
   expect kite().reviewers_for("café/é.txt", "zed") == ["di"]
 }
 
 test "a folder doesn't hold a file whose name only starts like it" {
-  expect kite().reviewers_for("src/network.c", "zed") == ["ann", "bo"]
-  expect kite().reviewers_for("src/net", "zed") == ["ann", "bo"]
+  expect kite().reviewers_for("src/network.c", "zed") == ["ann", "bob"]
+  expect kite().reviewers_for("src/net", "zed") == ["ann", "bob"]
 }
 
 test "a maintainer's own work goes to the others, or else to the folder above" {
-  expect kite().reviewers_for("src/main.c", "ann") == ["bo"]
-  expect kite().reviewers_for("src/net/dns.c", "cy") == ["ann", "bo"]
+  expect kite().reviewers_for("src/main.c", "ann") == ["bob"]
+  expect kite().reviewers_for("src/net/dns.c", "cyd") == ["ann", "bob"]
 }
 
 test "the lead reviews what the table leaves out" {

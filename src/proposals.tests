@@ -1,11 +1,11 @@
 import server/scenarios
-import ./scenes { approve, post, propose, set_up_sole_maintainer, Team, under_key, with_server }
+import ./scenes { approve, post, propose, set_up_kite, Team, under_key, with_server }
 
 with scenarios
 
 test "a repeat gets the first reply, unless that was too long to keep, and posts nothing" {
   with_server(() => {
-    zed = set_up_sole_maintainer().zed
+    zed = set_up_kite(["/ ann"]).zed
     small = under_key(zed, 1)
     (first, repeat) = (propose(small, "a"), propose(small, "a"))
     expect first.status() == 201 and repeat.status() == 201 and repeat.body == first.body
@@ -25,7 +25,7 @@ test "a repeat gets the first reply, unless that was too long to keep, and posts
 
 test "a project's list has the proposals of one status, up to 100 at a time" {
   with_server(() => {
-    Team { lea, ann, zed, .. } = set_up_sole_maintainer()
+    Team { lea, ann, zed, .. } = set_up_kite(["/ ann"])
     for _ in 0..3 { _ = propose(zed, "a") }
     approve(ann, seen: 1)
     expect post(lea, "merge", `{}`).status() == 201

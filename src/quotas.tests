@@ -8,8 +8,8 @@ import ./ownership { FilePath, Ownership }
 import ./proposal { Move }
 import ./review { Revision }
 import ./scenes {
-  approve, count_accepted, create_project, Kite, log_in, object, post, propose, send_table,
-  set_away, set_up_kite, sign_up, under_key, with_server,
+  approve, count_accepted, create_project, log_in, object, post, propose, send_table, set_away,
+  set_up_kite, sign_up, Team, under_key, with_server,
 }
 import ./state { Absence, Project }
 import ./table_cost
@@ -37,11 +37,11 @@ test "one person can't store more than 50 MB in a day, by any mix of requests" w
   set_time_limit(5m)
   mix = each<List<Grows>>([:entries], [:proposals], [:projects], [:entries, :proposals, :projects])
   with_server(() => {
-    Kite { bo, zed, .. } = set_up_kite()
+    Team { bob, zed, .. } = set_up_kite()
     _ = propose(zed, long_paths().join(" "))
     least = if mix == [:proposals] { 28 } else { 35 }  // Their files count for more.
     expect least <= count_accepted(50, count => send_large(zed, mix[count % mix.size], count)) < 50
-    expect send_large(bo, :proposals, 0).status() == 201
+    expect send_large(bob, :proposals, 0).status() == 201
 
     wait(23h)
     expect send_large(zed, :proposals, 0).status() == 409
@@ -102,7 +102,7 @@ test "a day has room for 2,000 entries, of the longest text or of 1,000 ordinary
 test "a maintainer who has closed 2,000 of a stranger's proposals can still object" with scenarios {
   set_time_limit(5m)
   with_server(() => {
-    Kite { ann, zed, .. } = set_up_kite()
+    Team { ann, zed, .. } = set_up_kite()
     eve = sign_up("eve")
     _ = propose(zed, "net/a")
     approve(ann, seen: 1)
@@ -125,7 +125,7 @@ fn State.change(edit self, by: Str, make_edit: fn(edit State, edit Tx) fails err
   self = after
 }
 
-type Who = ann | bo | cy | lea | zed
+type Who = ann | bob | cyd | lea | zed
 
 // This is as long as a real account's.
 fn Who.id(self) -> Person { @name.pad_end(33, '0') }
@@ -232,7 +232,7 @@ test "a table leaves everyone as much room for requests as if there were no prop
 }
 
 test "a move that gets to a proposal before a new table does isn't refused for what the table adds" {
-  var before = state_after([:set_table([(:doc, :ann), (:net, :bo), (:ui, :cy)])])
+  var before = state_after([:set_table([(:doc, :ann), (:net, :bob), (:ui, :cyd)])])
   before.usage.put(Who.ann.id(), Usage { since: Moment.epoch(), bytes: max_daily_bytes - 400 })
 
   var after = copy before, tx = saved_state.fake_tx(Who.ann.id(), Moment.epoch())

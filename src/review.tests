@@ -4,7 +4,7 @@ import ./fakes { FakeRoster }
 fn kite() -> Ownership {
   Ownership {
     lead: "lea",
-    folders: Map.of_pairs([("net/", ["ann"]), ("ui/", ["bo"]), ("docs/", ["cy", "bo", "ann"])]),
+    folders: Map.of_pairs([("net/", ["ann"]), ("ui/", ["bob"]), ("docs/", ["cyd", "bob", "ann"])]),
   }
 }
 
@@ -19,7 +19,7 @@ fn Review.summary(self) -> Text {
 
 test "a new proposal waits on each of its reviewers" {
   expect proposed("net/a net/b").summary() == "ann review 1"
-  expect proposed("net/a ui/a docs/a").summary() == "ann review 1, bo review 1"
+  expect proposed("net/a ui/a docs/a").summary() == "ann review 1, bob review 1"
 }
 
 test "a proposal that nobody else can review waits on its author" {
@@ -28,26 +28,26 @@ test "a proposal that nobody else can review waits on its author" {
 
 test "the last approval passes the turn to the author, who merges" {
   var review = proposed("net/a ui/a")
-  review.approve("bo", 1, 2)
+  review.approve("bob", 1, 2)
   expect review.summary() == "ann review 1"
   expect review.merge("zed", "lea") fails :not_ready
 
   review.approve("ann", 1, 3)
   expect review.summary() == "zed merge 3"
-  expect review.merge("cy", "lea") fails :bystander
+  expect review.merge("cyd", "lea") fails :bystander
   review.merge(each("zed", "ann", "lea"), "lea")
   expect review.status is :merged and review.summary() == ""
 }
 
 test "only a reviewer approves, and only what exists" {
   var review = proposed("net/a")
-  expect review.approve(each("zed", "bo", "lea"), 1, 2) fails :not_reviewer
+  expect review.approve(each("zed", "bob", "lea"), 1, 2) fails :not_reviewer
   expect review.approve("ann", 2, 2) fails :no_such_entry
 }
 
 test "a closed proposal waits on nobody, and stays closed" {
   var review = proposed("net/a")
-  expect review.close("bo", "lea") fails :bystander
+  expect review.close("bob", "lea") fails :bystander
   review.close(each("zed", "ann", "lea"), "lea")
   expect review.summary() == ""
   expect review.approve("ann", 1, 3) fails :finished
@@ -57,9 +57,9 @@ test "a closed proposal waits on nobody, and stays closed" {
 test "a reviewer's question passes their turn to the author, and the answer passes it back" {
   var review = proposed("net/a ui/a")
   review.ask("ann", "zed", 2)
-  expect review.summary() == "zed answer_question 2, bo review 1"
+  expect review.summary() == "zed answer_question 2, bob review 1"
   review.answer("zed", 2, 3)
-  expect review.summary() == "ann review 3, bo review 1"
+  expect review.summary() == "ann review 3, bob review 1"
 }
 
 test "a reviewer waits until all that they raised is settled" {
@@ -74,15 +74,15 @@ test "a reviewer waits until all that they raised is settled" {
 
 test "two people who ask each other both have the turn" {
   var review = proposed("net/a ui/a")
-  review.ask("ann", "bo", 2)
-  review.ask("bo", "ann", 3)
-  expect review.summary() == "bo answer_question 2, ann answer_question 3"
+  review.ask("ann", "bob", 2)
+  review.ask("bob", "ann", 3)
+  expect review.summary() == "bob answer_question 2, ann answer_question 3"
 }
 
 test "asking about an objection puts only that reviewer's on hold" {
   var review = proposed("net/a ui/a")
   review.object("ann", 2)
-  review.object("bo", 3)
+  review.object("bob", 3)
   review.ask("zed", "ann", 4)
   expect review.summary() == "zed address_objection 3, ann answer_question 4"
   review.answer("ann", 4, 5)
@@ -110,12 +110,12 @@ test "an objection takes back an approval" {
 
 test "questions, objections and answers stay among those involved" {
   var review = proposed("net/a ui/a")
-  expect review.ask("cy", "zed", 2) fails :bystander
-  expect review.ask("ann", each("cy", "ann"), 2) fails :cannot_be_asked
-  expect review.object(each("zed", "cy"), 2) fails :not_reviewer
+  expect review.ask("cyd", "zed", 2) fails :bystander
+  expect review.ask("ann", each("cyd", "ann"), 2) fails :cannot_be_asked
+  expect review.object(each("zed", "cyd"), 2) fails :not_reviewer
 
   review.ask("ann", "zed", 2)
-  expect review.answer(each("bo", "cy"), 2, 3) fails :not_yours_to_answer
+  expect review.answer(each("bob", "cyd"), 2, 3) fails :not_yours_to_answer
   expect review.answer("zed", 1, 3) fails :nothing_to_answer
 }
 
@@ -131,7 +131,7 @@ test "a second objection is refused while 200 questions and objections are open"
 test "an author who asks 200 questions can't keep a reviewer from objecting or asking" {
   var review = proposed("net/a ui/a")
   review.approve("ann", 1, 2)
-  for entry in 3..203 { review.ask("zed", "bo", entry) }
+  for entry in 3..203 { review.ask("zed", "bob", entry) }
   review.ask("ann", "zed", 203)
   review.object("ann", 204)
   expect not review.has_approved("ann")
@@ -147,7 +147,7 @@ fn Review.push(edit self, changed: Str, removed: Str, entry: EntryNumber) {
 fn approved_by_both() -> Review {
   var review = proposed("net/a net/b ui/a")
   review.approve("ann", 1, 2)
-  review.approve("bo", 2, 3)
+  review.approve("bob", 2, 3)
   review
 }
 
@@ -155,7 +155,7 @@ test "editing, adding or removing a file cancels only its reviewer's approval" {
   var review = approved_by_both()
   (changed, removed) = each(("net/a", ""), ("net/new", ""), ("", "net/b"))
   review.push(changed, removed, 4)
-  expect review.summary() == "ann review 4" and review.has_approved("bo")
+  expect review.summary() == "ann review 4" and review.has_approved("bob")
 }
 
 test "a file that needs a new reviewer cancels nobody's approval" {
@@ -168,29 +168,29 @@ test "a new file goes to a reviewer who hasn't approved, if there's a choice" {
   var review = proposed("net/a ui/a")
   review.approve("ann", 1, 2)
   review.push("docs/a", "", 3)
-  expect review.summary() == "bo review 3" and review.has_approved("ann")
+  expect review.summary() == "bob review 3" and review.has_approved("ann")
 }
 
 test "a new file costs no approval if it can go to someone who has to review anyway" {
   var review = approved_by_both()
   review.push(each("ui/a docs/a", "ui/new docs/a"), "", 4)
-  expect review.summary() == "bo review 4" and review.has_approved("ann")
+  expect review.summary() == "bob review 4" and review.has_approved("ann")
 }
 
 test "a reviewer whose last file is removed leaves, with their questions" {
   var review = proposed("net/a ui/a")
-  review.ask("bo", "zed", 2)
-  review.ask("ann", "bo", 3)
+  review.ask("bob", "zed", 2)
+  review.ask("ann", "bob", 3)
   review.push("", "ui/a", 4)
-  expect review.summary() == "ann review 4" and not review.involves("bo")
+  expect review.summary() == "ann review 4" and not review.involves("bob")
 }
 
 test "a revision settles only the objections of those whose files it changes" {
   var review = proposed("net/a ui/a")
   review.object("ann", 2)
-  review.object("bo", 3)
+  review.object("bob", 3)
   review.push("ui/a", "", 4)
-  expect review.summary() == "zed address_objection 2, bo review 4"
+  expect review.summary() == "zed address_objection 2, bob review 4"
 }
 
 test "a revision doesn't answer a question" {
@@ -204,7 +204,7 @@ test "an approval is refused only if the reviewer's own files changed after they
   var review = proposed("net/a ui/a")
   review.push("net/a", "", 2)
   expect review.approve("ann", 1, 3) fails :files_changed
-  review.approve("bo", 1, 3)
+  review.approve("bob", 1, 3)
   review.approve("ann", 2, 4)
 }
 
@@ -231,64 +231,64 @@ fn kite_with(folder: Str, maintainers: List<Person>) -> Ownership {
 
 test "a reviewer who still maintains their files keeps them" {
   var review = approved_by_both()
-  expect not review.reassign(4, FakeRoster(kite_with("net/", ["cy", "ann"])))
+  expect not review.reassign(4, FakeRoster(kite_with("net/", ["cyd", "ann"])))
   expect review.summary() == "zed merge 3"
 }
 
 test "the approval of someone who's no longer a maintainer doesn't count" {
   var review = approved_by_both()
-  expect review.reassign(4, FakeRoster(kite_with("net/", ["cy"])))
-  expect review.summary() == "cy review 4" and review.has_approved("bo")
+  expect review.reassign(4, FakeRoster(kite_with("net/", ["cyd"])))
+  expect review.summary() == "cyd review 4" and review.has_approved("bob")
 }
 
 test "a reviewer who gains a file has to approve again" {
   var review = approved_by_both()
-  expect review.reassign(4, FakeRoster(kite_with("net/", ["cy", "bo"])))
-  expect review.summary() == "bo review 4"
-  expect review.approve("bo", 3, 5) fails :files_changed
+  expect review.reassign(4, FakeRoster(kite_with("net/", ["cyd", "bob"])))
+  expect review.summary() == "bob review 4"
+  expect review.approve("bob", 3, 5) fails :files_changed
 }
 
 test "a file that only its author maintained gets a reviewer once there is one" {
   var review = Review("lea", paths("README"), FakeRoster(kite()))
-  expect review.reassign(2, FakeRoster(kite_with("/", ["cy"])))
-  expect review.summary() == "cy review 2"
+  expect review.reassign(2, FakeRoster(kite_with("/", ["cyd"])))
+  expect review.summary() == "cyd review 2"
 }
 
 test "a finished proposal keeps its reviewers" {
   var review = approved_by_both()
   review.merge("zed", "lea")
-  expect not review.reassign(5, FakeRoster(kite_with("net/", ["cy"])))
+  expect not review.reassign(5, FakeRoster(kite_with("net/", ["cyd"])))
 }
 
 test "a reviewer who only loses a file keeps their approval" {
   var review = proposed("net/a net/tls/a")
   review.approve("ann", 1, 2)
-  expect review.reassign(3, FakeRoster(kite_with("net/tls/", ["cy"])))
-  expect review.summary() == "cy review 3" and review.has_approved("ann")
+  expect review.reassign(3, FakeRoster(kite_with("net/tls/", ["cyd"])))
+  expect review.summary() == "cyd review 3" and review.has_approved("ann")
 }
 
 test "a reviewer who drops out and comes back has to approve again" {
   var review = approved_by_both()
-  expect review.reassign(4, FakeRoster(kite_with("net/", ["cy"])))
+  expect review.reassign(4, FakeRoster(kite_with("net/", ["cyd"])))
   expect review.reassign(5, FakeRoster(kite()))
   expect review.summary() == "ann review 5"
 }
 
-// Cy may now review net/ too.
+// Cyd may now review net/ too.
 fn Review.hand(edit self, by: Str, from: Str, to: Str, entry: EntryNumber, away: Str = "") {
-  @hand_over(by, from, to, entry, FakeRoster(kite_with("net/", ["ann", "cy"]), away))
+  @hand_over(by, from, to, entry, FakeRoster(kite_with("net/", ["ann", "cyd"]), away))
 }
 
 test "a handover is refused for the first reason that applies" {
   var review = proposed("net/a")
   for entry in 2..202 { review.ask("zed", "ann", entry) }
   review.object("ann", 202)
-  expect review.hand("zed", "ann", "bo", 203, away: "bo") fails :not_yours_to_hand_over
-  expect review.hand("ann", "ann", "bo", 203, away: "bo") fails :nothing_to_hand_over
-  expect review.hand("ann", "ann", "cy", 203, away: "cy") fails :away
-  expect review.hand("ann", "ann", "cy", 203) fails :too_many_open
+  expect review.hand("zed", "ann", "bob", 203, away: "bob") fails :not_yours_to_hand_over
+  expect review.hand("ann", "ann", "bob", 203, away: "bob") fails :nothing_to_hand_over
+  expect review.hand("ann", "ann", "cyd", 203, away: "cyd") fails :away
+  expect review.hand("ann", "ann", "cyd", 203) fails :too_many_open
   review.close("zed", "lea")
-  expect review.hand("zed", "ann", "bo", 204, away: "bo") fails :finished
+  expect review.hand("zed", "ann", "bob", 204, away: "bob") fails :finished
 }
 
 test "a handover is one too many only past 200, and if it would pass on something that was raised" {
@@ -296,12 +296,12 @@ test "a handover is one too many only past 200, and if it would pass on somethin
   files = paths(if keeps_a_file { "net/a ui/a README" } else { "net/a ui/a" })
   var review = Review("zed", files, FakeRoster(kite_with("/", ["ann"])))
   for at in 1..open { review.ask("zed", "ann", 2 + at) }
-  if has_raised { review.ask("ann", "zed", 203) } else { review.ask("bo", "ann", 203) }
+  if has_raised { review.ask("ann", "zed", 203) } else { review.ask("bob", "ann", 203) }
 
   if open == 201 and has_raised and not keeps_a_file {
-    expect review.hand("ann", "ann", "cy", 204) fails :too_many_open
+    expect review.hand("ann", "ann", "cyd", 204) fails :too_many_open
   } else {
-    review.hand("ann", "ann", "cy", 204)
+    review.hand("ann", "ann", "cyd", 204)
   }
 
   expect review.threads.size == open

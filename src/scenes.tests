@@ -38,15 +38,39 @@ pub fn set_owners(lead: TestClient, rows: [Text], project: Str = "kite") {
   expect send_table(lead, rows, project).status() == 200
 }
 
-pub data Kite { lea: TestClient, ann: TestClient, bo: TestClient, zed: TestClient }
+pub data Team {
+  lea: TestClient,
+  ann: TestClient,
+  bob: TestClient,
+  cyd: TestClient,
+  zed: TestClient,
+}
 
-// Sets up the project "kite", which Lea leads. Zed maintains nothing.
-pub fn set_up_kite() -> Kite {
+const usual_table: List<Text> = ["net/ ann", "ui/ bob", "docs/ ann bob"]
+
+// Sets up the project "kite", which Lea leads. Zed is its usual author, and maintains nothing.
+pub fn set_up_kite(rows: [Text] = usual_table) -> Team {
   lea = sign_up("lea")
-  kite = Kite { lea, ann: sign_up("ann"), bo: sign_up("bo"), zed: sign_up("zed") }
+  team = Team {
+    lea,
+    ann: sign_up("ann"),
+    bob: sign_up("bob"),
+    cyd: sign_up("cyd"),
+    zed: sign_up("zed"),
+  }
+
   expect create_project(lea, "kite").status() == 201
-  set_owners(lea, ["net/ ann", "ui/ bo", "docs/ ann bo"])
-  kite
+  set_owners(lea, rows)
+  team
+}
+
+// Zed has proposed these files. Ann has those in net/ and doc/, and Cyd those in ui/. Bob and Cyd
+// have since become maintainers of net/ too.
+pub fn set_up_shared_net(files: Str = "net/a.c ui/b.c") -> Team {
+  team = set_up_kite(["net/ ann", "doc/ ann", "ui/ cyd"])
+  expect propose(team.zed, files).status() == 201
+  set_owners(team.lea, ["net/ ann bob cyd", "doc/ ann", "ui/ cyd"])
+  team
 }
 
 // `files` are separated by spaces.
@@ -112,39 +136,6 @@ pub fn duties(client: TestClient) -> Text {
   show(client).duties.map(it => "{it.name} {it.task} {it.entry}").join(", ")
 }
 
-pub data Team {
-  lea: TestClient,
-  ann: TestClient,
-  bob: TestClient,
-  cyd: TestClient,
-  zed: TestClient,
-}
-
-// Sets up another "kite", whose table is empty.
-pub fn sign_up_team() -> Team {
-  lea = sign_up("lea")
-  team = Team {
-    lea,
-    ann: sign_up("ann"),
-    bob: sign_up("bob"),
-    cyd: sign_up("cyd"),
-    zed: sign_up("zed"),
-  }
-
-  expect create_project(lea, "kite").status() == 201
-  team
-}
-
-// Zed has proposed these files. Ann has those in net/ and doc/, and Cyd those in ui/. Bob and Cyd
-// have since become maintainers of net/ too.
-pub fn set_up_team(files: Str = "net/a.c ui/b.c") -> Team {
-  team = sign_up_team()
-  set_owners(team.lea, ["net/ ann", "doc/ ann", "ui/ cyd"])
-  expect propose(team.zed, files).status() == 201
-  set_owners(team.lea, ["net/ ann bob cyd", "doc/ ann", "ui/ cyd"])
-  team
-}
-
 pub fn set_away(client: TestClient, is_away: Bool) {
   body = json.object().put("away", is_away).finish()
   reply = client.put("/away", body)
@@ -162,10 +153,4 @@ pub fn count_accepted(most: Int, send: fn(Int) -> Reply) -> Int {
   }
 
   most
-}
-
-pub fn set_up_sole_maintainer() -> Team {
-  team = sign_up_team()
-  set_owners(team.lea, ["/ ann"])
-  team
 }

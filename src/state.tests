@@ -31,9 +31,9 @@ fn add_entry(edit state: State, proposal: Int, number: Int, by: Str, age: Durati
 }
 
 test "only its lead sets up a project" {
-  expect is_allowed("bo", state => add_project(edit state, "other", "bo"))
-  expect not is_allowed("bo", state => add_project(edit state, "other", "lea"))
-  expect not is_allowed("bo", state => add_project(edit state, "kite", "bo"))
+  expect is_allowed("bob", state => add_project(edit state, "other", "bob"))
+  expect not is_allowed("bob", state => add_project(edit state, "other", "lea"))
+  expect not is_allowed("bob", state => add_project(edit state, "kite", "bob"))
 }
 
 test "a person leads at most 100 projects" {
@@ -57,26 +57,26 @@ test "an entry is never changed, even by its writer" {
 }
 
 test "nobody writes in another's name" {
-  expect is_allowed("bo", state => add_entry(edit state, 1, 2, "bo"))
-  expect not is_allowed("bo", state => add_entry(edit state, 1, 2, "zed"))
+  expect is_allowed("bob", state => add_entry(edit state, 1, 2, "bob"))
+  expect not is_allowed("bob", state => add_entry(edit state, 1, 2, "zed"))
 
   unsigned = Entry { by: none, at: Moment.epoch(), event: :reassigned, text: "" }
   expect is_allowed("", state => state.entries.put(("kite", 1, 2), unsigned))
   forged = each(Entry { ..unsigned, by: "zed" }, Entry { ..unsigned, event: :moved(:close) })
-  expect not is_allowed("bo", state => state.entries.put(("kite", 1, 2), forged))
+  expect not is_allowed("bob", state => state.entries.put(("kite", 1, 2), forged))
 }
 
 test "nobody says whether another is away" {
-  expect is_allowed("bo", state => state.away.put("bo", Absence {}))
-  expect not is_allowed(each("lea", ""), state => state.away.put("bo", Absence {}))
+  expect is_allowed("bob", state => state.away.put("bob", Absence {}))
+  expect not is_allowed(each("lea", ""), state => state.away.put("bob", Absence {}))
 }
 
 fn add_entries(edit state: State, count: Int, age: Duration) {
-  for i in 0..count { add_entry(edit state, 1, 2 + i, "bo", age) }
+  for i in 0..count { add_entry(edit state, 1, 2 + i, "bob", age) }
 }
 
 test "a person writes at most 2,000 entries in 24 hours" {
-  expect is_allowed("bo", state => add_entries(edit state, 2_000, 23h))
-  expect not is_allowed("bo", state => add_entries(edit state, 2_001, 23h))
-  expect is_allowed("bo", state => add_entries(edit state, 2_001, 24h))
+  expect is_allowed("bob", state => add_entries(edit state, 2_000, 23h))
+  expect not is_allowed("bob", state => add_entries(edit state, 2_001, 23h))
+  expect is_allowed("bob", state => add_entries(edit state, 2_001, 24h))
 }

@@ -2,7 +2,7 @@
 import tasks
 import server/scenarios { becomes_true, Reply, TestClient, wait }
 import ./scenes {
-  approve, count_accepted, create_project, post, propose, send_table, sign_up, sign_up_team, Team,
+  approve, count_accepted, create_project, post, propose, send_table, set_up_kite, sign_up, Team,
   with_server,
 }
 
@@ -70,9 +70,8 @@ test "a stranger's proposals and a table can't silence the lead" {
   set_time_limit(5m)
   with_server(() => {
     for i in 0..100 { _ = sign_up("m{i}") }
-    Team { lea, bob, zed, .. } = sign_up_team()
+    Team { lea, bob, zed, .. } = set_up_kite(["/ ann"])
     eve = sign_up("eve")
-    expect send_table(lea, ["/ ann"]).status() == 200
     expect create_project(bob, "o").status() == 201
     expect send_table(bob, ["/ lea"], "o").status() == 200
     for _ in 0..2 { _ = propose(zed, "a", "o") }
@@ -94,9 +93,8 @@ test "a stranger's proposals and a table can't silence the lead" {
 test "a lead can't add entries without end by changing the table, and only her tables are refused" {
   set_time_limit(5m)
   with_server(() => {
-    Team { lea, ann, bob, zed, .. } = sign_up_team()
+    Team { lea, ann, bob, zed, .. } = set_up_kite(["/ ann"])
     (names, reviewers) = (["ann", "bob"], [ann, bob])
-    expect send_table(lea, ["/ ann"]).status() == 200
     for _ in 0..1_000 { _ = propose(zed, "a") }
 
     tables = count_accepted(999, count => {

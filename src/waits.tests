@@ -11,12 +11,12 @@ test "time adds up over a person's turns, and skips the gaps" {
   waits.give("ann", 40)
   expect waits.of("ann").this_turn(at(45)) == 5m and waits.of("ann").total(at(45)) == 15m
   expect waits.of("zed").this_turn(at(45)) == 0s and waits.of("zed").total(at(45)) == 30m
-  expect waits.of("bo").total(at(45)) == 0s
+  expect waits.of("bob").total(at(45)) == 0s
 }
 
 test "a turn goes on while others come and go" {
   var waits = Waits()
-  waits.give("ann bo", 0)
+  waits.give("ann bob", 0)
   waits.give("ann zed", 10)
   expect waits.of("ann").running_since == at(0) and waits.of("zed").running_since == at(10)
 }
