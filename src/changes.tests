@@ -1,7 +1,6 @@
 import tasks
-import server/saved_state
-import server/scenarios { becomes_true, TestClient, wait }
-import ./people { Person }
+import server/scenarios { becomes_true, wait }
+import ./fakes { as_person, propose_a_file, set_maintainers }
 import ./review { Revision }
 import ./scenes {
   inbox_size, object, post, reviewers, send_table, set_owners, set_up_kite, Team, with_server,
@@ -143,17 +142,10 @@ test "a sweep that's disturbed partway through still reaches every open proposal
   })
 }
 
-fn as_person(person: Str) -> Tx { saved_state.fake_tx(person, Moment.epoch()) }
-
-fn set_maintainers(edit state: State, maintainers: List<Person>) {
-  ownership = Ownership { lead: "lea", folders: Map.of_pairs([("/", maintainers)]) }
-  state.projects.put("kite", Project { ownership })
-}
-
 test "a removed maintainer's approval doesn't count, even before the sweep has come" {
   var state = State {}
   set_maintainers(edit state, ["ann"])
-  key = propose(edit state, as_person("zed"), "kite", "Retry", "", Set.of<FilePath>(["a"]))
+  key = propose_a_file(edit state, as_person("zed"))
   _ = make_move(edit state, as_person("ann"), key, :approve(1), "")
 
   set_maintainers(edit state, ["bob"])
@@ -166,73 +158,11 @@ test "a removed maintainer's approval doesn't count, even before the sweep has c
 test "a revision that comes before the sweep can't choose who gets the files that the table moves" {
   var state = State {}
   set_maintainers(edit state, ["ann"])
-  key = propose(edit state, as_person("zed"), "kite", "Retry", "", Set.of<FilePath>(["a"]))
+  key = propose_a_file(edit state, as_person("zed"))
 
   set_maintainers(edit state, ["bob", "cyd"])
   move = Move.revise(Revision { changed: Set.of<FilePath>(["a", "b"]), asked_for: "cyd" })
   proposal = make_move(edit state, as_person("zed"), key, move, "")
   expect proposal.review.files.map(file => file.reviewer) == ["bob", "cyd"]
   expect state.entries.all().values().map(entry => entry.asked_for) == [none, none, "cyd"]
-}
-
-// Makes the change only if the rules allow it, and returns whether they do.
-fn State.accepts(edit self, by: Str, make_edit: fn(edit State, Tx) fails error.Error) -> Bool {
-  var after = copy self, tx = as_person(by)
-  make_edit(edit after, tx)
-  saved_state.run_rules(self, after, edit tx)
-  if tx.broken_rule is none { self = after }
-  tx.broken_rule is none
-}
-
-// Lea is the lead, and Ann reviews whatever isn't hers.
-type Writer = ann | lea | zed
-
-// The three have room for nine entries in all, so longer lists would only repeat refusals.
-type Commenters = List<Writer> where it.size <= 4
-type Discussions = List<Discussion> where it.size <= 12
-
-// Its author posts a proposal, these people comment, and then one of those who may closes it.
-data Discussion { author: Writer, commenters: Commenters, closer: Writer }
-  where closer is not :zed or author is :zed
-
-test "every entry counts toward the 2,000, but for closing someone else's proposal" (
-  discussions: Discussions,
-) {
-  var state = State {}, room = [3, 3, 3]
-  set_maintainers(edit state, ["ann"])
-  for writer in Writer.all {
-    entry = Entry { by: writer.name, at: Moment.epoch(), event: :moved(:comment), text: "" }
-    for number in 1..=1_997 { state.entries.put(("other", Int(writer), number), entry) }
-  }
-
-  for Discussion { author, commenters, closer } in discussions {
-    is_posted = state.accepts(author.name, (it, tx) => {
-      _ = propose(edit it, tx, "kite", "Retry", "", Set.of<FilePath>(["a"]))
-    })
-
-    expect is_posted == (room[Int(author)] > 0)
-    if not is_posted { continue }
-    room[Int(author)] -= 1
-
-    key: ProposalKey = ("kite", state.proposals.size())
-    for (by, move) in commenters.map(by => (by, Move.comment)) + [(closer, Move.close)] {
-      is_free = move is :close and by != author
-      is_made = state.accepts(by.name, (it, tx) => { _ = make_move(edit it, tx, key, move, "") })
-      expect is_made == (is_free or room[Int(by)] > 0)
-      if is_made and not is_free { room[Int(by)] -= 1 }
-    }
-  }
-}
-
-test "the bytes of a close count, whoever's proposal it is" {
-  var state = State {}
-  set_maintainers(edit state, ["ann"])
-  key = propose(edit state, as_person("zed"), "kite", "Retry", "", Set.of<FilePath>(["a"]))
-  closer = each("ann", "zed")
-  state.usage.put(closer, quotas.Usage { since: Moment.epoch(), bytes: 49_990_000 })
-  for (size, has_room) in [(16_000, false), (1_000, true)] {
-    text = "a".repeat(size)
-    expect state.accepts(closer, (it, tx) => { _ = make_move(edit it, tx, key, :close, text) })
-      == has_room
-  }
 }

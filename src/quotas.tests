@@ -1,15 +1,15 @@
+// The quotas on projects and bytes. See also src/entry_quota.tests and src/tables.tests.
 import error
 import json
-import sim
-import server/saved_state
 import server/scenarios { Reply, TestClient, wait }
 import ./changes
+import ./fakes { accepts, as_person, propose_a_file, set_maintainers }
 import ./ownership { FilePath, Ownership }
 import ./proposal { Move }
 import ./review { Revision }
 import ./scenes {
-  approve, count_accepted, create_project, log_in, object, post, propose, send_table, set_away,
-  set_up_kite, sign_up, Team, under_key, with_server,
+  count_accepted, create_project, log_in, post, propose, send_table, set_away, set_up_kite, sign_up,
+  Team, under_key, with_server,
 }
 import ./state { Absence, Project }
 import ./table_cost
@@ -84,45 +84,33 @@ test "all that the store keeps for a person's keyed requests is within their quo
   })
 }
 
-test "a day has room for 2,000 entries, of the longest text or of 1,000 ordinary paths"
-    with scenarios {
-  set_time_limit(5m)
-  with_server(() => {
-    zed = set_up_kite().zed
-    paths = List.filled_by(1_000, i => "net/{i}/".pad_end(60, 'a'))
-    revision = json.object().put("changed", paths).finish()
-    for _ in 0..15 { expect propose(zed, paths.join(" ")).status() == 201 }
-    for _ in 0..50 { expect post(zed, "revisions", revision).status() == 201 }
-
-    comment = json.object().put("text", "a".repeat(16_000)).finish()
-    expect count_accepted(2_000, _ => post(zed, "comments", comment)) == 1_935
-  })
+test "a person leads at most 100 projects" {
+  var state = State {}
+  project = Project { ownership: Ownership { lead: "lea" } }
+  for count in 1..=101 {
+    expect accepts(edit state, "lea", (it, _) => it.projects.put("p{count}", project))
+      == (count <= 100)
+  }
 }
 
-test "a maintainer who has closed 2,000 of a stranger's proposals can still object" with scenarios {
-  set_time_limit(5m)
-  with_server(() => {
-    Team { ann, zed, .. } = set_up_kite()
-    eve = sign_up("eve")
-    _ = propose(zed, "net/a")
-    approve(ann, seen: 1)
-    expect count_accepted(2_001, _ => propose(eve, "net/a")) == 2_000
-    expect post(eve, "close", `{}`, number: 2).status() == 409
-
-    expect count_accepted(2_000, i => post(ann, "close", `{}`, number: 2 + i)) == 2_000
-    scenarios.kill()
-    scenarios.start([])
-    object(ann)
-    expect post(zed, "merge", `{}`).text_at("error") == "not_ready"
-  })
+test "the bytes of a close count, whoever's proposal it is" {
+  var state = State {}
+  set_maintainers(edit state, ["ann"])
+  key = propose_a_file(edit state, as_person("zed"))
+  closer = each("ann", "zed")
+  state.usage.put(closer, Usage { since: Moment.epoch(), bytes: 49_990_000 })
+  for (size, has_room) in [(16_000, false), (1_000, true)] {
+    text = "a".repeat(size)
+    expect accepts(edit state, closer, (it, tx) => {
+      _ = changes.make_move(edit it, tx, key, :close, text)
+    }) == has_room
+  }
 }
 
-// As in the store, a change that fails leaves nothing behind.
-fn State.change(edit self, by: Str, make_edit: fn(edit State, edit Tx) fails error.Error) {
-  var tx = saved_state.fake_tx(by, Moment.epoch()), after = copy self
-  make_edit(edit after, edit tx) catch _ { return }
-  charge(self, edit after, tx)
-  self = after
+// A drawn move may be one that its sender can't make, but none comes near a quota.
+fn State.attempt(edit self, by: Str, make_edit: fn(edit State, edit Tx) fails error.Error) {
+  is_accepted = accepts(edit self, by, make_edit) catch _ { return }
+  expect is_accepted
 }
 
 type Who = ann | bob | cyd | lea | zed
@@ -150,7 +138,7 @@ type Action =
 
 fn State.play(edit self, action: Action) {
   match action {
-    :propose(by, areas) => @change(by.id(), (it, tx) => {
+    :propose(by, areas) => @attempt(by.id(), (it, tx) => {
       _ = changes.propose(edit it, tx, "kite", "Retry", "", files_in(areas + [Area.doc]))
     })
     :comment(by) => @move(by, :comment)
@@ -160,7 +148,7 @@ fn State.play(edit self, action: Action) {
     :set_table(rows) => @set_table(rows, @measure(rows))
     :go_away(who) => @away.put(who.id(), Absence {})
     :sweep => if @sweeps.has("kite") {
-      @change("", (it, tx) => changes.sweep(edit it, edit tx, "kite"))
+      @attempt("", (it, tx) => changes.sweep(edit it, edit tx, "kite"))
     }
   }
 }
@@ -170,11 +158,11 @@ fn State.measure(self, rows: [(Area, Who)]) -> table_cost.Costs {
 }
 
 fn State.set_table(edit self, rows: [(Area, Who)], measured: table_cost.Costs) {
-  @change(Who.lea.id(), (it, tx) => changes.set_table(edit it, tx, "kite", kite(rows), measured))
+  @attempt(Who.lea.id(), (it, tx) => changes.set_table(edit it, tx, "kite", kite(rows), measured))
 }
 
 fn State.move(edit self, by: Who, move: Move) {
-  @change(by.id(), (it, tx) => {
+  @attempt(by.id(), (it, tx) => {
     _ = changes.make_move(edit it, tx, ("kite", 1), move, "Hello")
   })
 }
@@ -232,13 +220,11 @@ test "a table leaves everyone as much room for requests as if there were no prop
 }
 
 test "a move that gets to a proposal before a new table does isn't refused for what the table adds" {
-  var before = state_after([:set_table([(:doc, :ann), (:net, :bob), (:ui, :cyd)])])
-  before.usage.put(Who.ann.id(), Usage { since: Moment.epoch(), bytes: max_daily_bytes - 400 })
-
-  var after = copy before, tx = saved_state.fake_tx(Who.ann.id(), Moment.epoch())
-  _ = changes.make_move(edit after, tx, ("kite", 1), :approve(1), "")
-  saved_state.run_rules(before, after, edit tx)
-  expect tx.broken_rule is none
+  var state = state_after([:set_table([(:doc, :ann), (:net, :bob), (:ui, :cyd)])])
+  state.usage.put(Who.ann.id(), Usage { since: Moment.epoch(), bytes: max_daily_bytes - 400 })
+  expect accepts(edit state, Who.ann.id(), (it, tx) => {
+    _ = changes.make_move(edit it, tx, ("kite", 1), :approve(1), "")
+  })
 }
 
 test "a move costs the same whether or not a new table has reached its proposal" (

@@ -1,18 +1,15 @@
 // These tests break each rule in `State.rules` on purpose. The routes never do, so nothing else
 // would notice if a rule were weakened or removed.
-import ./fakes { FakeRoster }
+import ./fakes { accepts, FakeRoster }
 
 // Returns whether the rules let `user_id` make this edit, starting from a State in which Lea leads
 // one project, and Zed has posted one proposal to it.
 fn is_allowed(user_id: Str, make_edit: fn(edit State)) -> Bool {
-  var before = State {}
-  add_project(edit before, "kite", "lea")
-  add_proposal(edit before, 1)
-  add_entry(edit before, 1, 1, "zed")
-  var after = copy before, tx = saved_state.fake_tx(user_id, Moment.epoch())
-  make_edit(edit after)
-  saved_state.run_rules(before, after, edit tx)
-  tx.broken_rule is none
+  var state = State {}
+  add_project(edit state, "kite", "lea")
+  add_proposal(edit state, 1)
+  add_entry(edit state, 1, 1, "zed")
+  accepts(edit state, user_id, (it, _) => make_edit(edit it))
 }
 
 fn add_project(edit state: State, name: Str, lead: Str) {
@@ -34,11 +31,6 @@ test "only its lead sets up a project" {
   expect is_allowed("bob", state => add_project(edit state, "other", "bob"))
   expect not is_allowed("bob", state => add_project(edit state, "other", "lea"))
   expect not is_allowed("bob", state => add_project(edit state, "kite", "bob"))
-}
-
-test "a person leads at most 100 projects" {
-  expect is_allowed("lea", state => for i in 1..100 { add_project(edit state, "p{i}", "lea") })
-  expect not is_allowed("lea", state => for i in 1..101 { add_project(edit state, "p{i}", "lea") })
 }
 
 test "each change to a proposal is in its discussion" {
@@ -69,14 +61,4 @@ test "nobody writes in another's name" {
 test "nobody says whether another is away" {
   expect is_allowed("bob", state => state.away.put("bob", Absence {}))
   expect not is_allowed(each("lea", ""), state => state.away.put("bob", Absence {}))
-}
-
-fn add_entries(edit state: State, count: Int, age: Duration) {
-  for i in 0..count { add_entry(edit state, 1, 2 + i, "bob", age) }
-}
-
-test "a person writes at most 2,000 entries in 24 hours" {
-  expect is_allowed("bob", state => add_entries(edit state, 2_000, 23h))
-  expect not is_allowed("bob", state => add_entries(edit state, 2_001, 23h))
-  expect is_allowed("bob", state => add_entries(edit state, 2_001, 24h))
 }
