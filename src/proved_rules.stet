@@ -136,8 +136,7 @@ pub spec fn handovers_are_not_undone(before: State, after: State) -> Bool {
 }
 
 // Whoever a proposal's or a revision's entry asks for gets each new file that they may review,
-// unless they're away or that would shed an objector. One who has handed over is left to the claims
-// of `Proposal.apply`, since their place depends on how things stood just before the revision.
+// unless they're away, or an objector who's ahead of them may review it.
 pub spec fn names_are_honored(before: State, after: State) -> Bool {
   every key: ProposalKey {
     if after.proposals.row(key) is some(proposal)
@@ -148,19 +147,25 @@ pub spec fn names_are_honored(before: State, after: State) -> Bool {
         and entry.asked_for is some(asked)
         and before.away.row(asked) is none {
       every file in proposal.review.files {
-        is_old = before.proposals.row(key) is some(was) and was.review.has_path(file.path)
-        has_handed_over =
-          before.proposals.row(key) is some(was) and was.review.handed_over.has(asked)
-        yields = not proposal.review.objectors.has(asked)
-          and any objector, _ in proposal.review.objectors {
-            project.ownership.may_review(objector, file.path, proposal.review.author)
-          }
-
+        is_taken = before.proposals.row(key) is some(was)
+          and (was.review.has_path(file.path)
+            or has_objector_ahead(was.review, asked, file.path, project.ownership))
         if project.ownership.may_review(asked, file.path, proposal.review.author) {
-          file.reviewer == asked or is_old or has_handed_over or yields
+          file.reviewer == asked or is_taken
         }
       }
     }
+  }
+}
+
+// An objector is ahead of anyone who isn't one, and of one who has handed over, unless they have
+// too. A table that has yet to be applied may give them a file, which would end their own handover.
+spec fn has_objector_ahead(review: Review, asked: Str, path: Str, ownership: Ownership) -> Bool {
+  any objector, _ in review.objectors {
+    stays_out = review.handed_over.has(objector) and review.follows(ownership)
+    objector != asked
+      and ownership.may_review(objector, path, review.author)
+      and (not review.objectors.has(asked) or (review.handed_over.has(asked) and not stays_out))
   }
 }
 
