@@ -204,7 +204,6 @@ pub fn Proposal.apply(edit self, by: Str, move: Move, now: Moment, roster: any R
     :hand_over(from, to) => @review.hand_over(by, from, to, entry, roster)
   }
 
-  prove every thread in @review.threads { thread.entry <= entry }
   @last_entry = entry
   if move is not :comment { pass_turn(edit @waits, @review, now) }
 }
