@@ -1,9 +1,12 @@
 # Whose Turn to Reply
 
-An HTTP service that follows a project's review discussions, and shows each person only the ones
-where the next move is theirs. A contributor posts a proposal with the files that it touches. The
-service picks a few reviewers from the project's ownership table, and then follows questions,
-objections, approvals and revisions to say whose turn it is, and for how long it has been.
+Open source maintainers drown in notifications about discussions that need nothing from them. This
+HTTP service shows each person only the reviews where the next move is theirs.
+
+A contributor posts a proposal with the files that it touches. The service picks a few reviewers from
+the project's ownership table, which maps folders to maintainers. It then follows the questions,
+objections, approvals and revisions, to say whose turn it is and how long they have kept others
+waiting. It never sees the code, so it takes the author's word for which files have changed.
 
 ## Running it
 
@@ -11,7 +14,8 @@ objections, approvals and revisions to say whose turn it is, and for how long it
     tmp/main
 
 It listens on 127.0.0.1:8080 and keeps its data in data/. `HOST`, `PORT` and `DATA` change those.
-Here Ann sets up a project, and Zed sends her a proposal:
+Run the rest in another terminal. Ann sets up a project, which makes her its lead. Zed sends it a
+proposal, and she asks him a question:
 
     join() {
       curl -s 127.0.0.1:8080/join --json '{"name": "'$1'", "password": "a long password"}' |
@@ -27,23 +31,32 @@ Here Ann sets up a project, and Zed sends her a proposal:
     api $ann /inbox
     api $zed /inbox
 
-Ann's list is now empty, and Zed's has her question:
+Ann's list is now empty, and Zed's has her question. Each step of a discussion is a numbered *entry*,
+and the proposal itself is the first.
 
     {"items": [{"project": "kite", "number": 1, "title": "Retry lookups", "task": "answer_question",
       "comment": {"entry": 2, "by": "ann", "at": "…", "kind": "question", "text": "Why three tries?"},
       "other_duties": 0, "last_entry": 2, "since": "…", "this_turn_seconds": 0, "total_seconds": 0}],
      "next": null}
 
-Before you let others reach it:
-- **Signing up is open to all.** Quotas are per account, so many accounts can still fill the
-  server's memory, or a maintainer's list.
-- **A name proves nothing about who holds it.** Whoever asks first gets it, even if it's an e-mail
-  address or looks like another's. A lead should check with a person before naming them.
+Zed answers that entry. Ann approves, saying which entry she has read up to, and Zed records the merge:
+
+    api $zed /projects/kite/proposals/1/answers --json '{"entry": 2, "text": "Two often fail."}'
+    api $ann /projects/kite/proposals/1/approvals --json '{"seen": 3}'
+    api $zed /projects/kite/proposals/1/merge --json '{}'
+
+Each reply says whose turn it has become:
+
+    {"entry":3,"status":"open","waiting_on":["ann"]}
+    {"entry":4,"status":"open","waiting_on":["zed"]}
+    {"entry":5,"status":"merged","waiting_on":[]}
 
 ## Whose turn it is
 
 Each file goes to one maintainer of the nearest folder that has any besides the author, or else to
 the project's lead. The service prefers people who cover many files, and then the least busy.
+[Who gets a file](#who-gets-a-file) has the finer points.
+
 An open proposal can be waiting on several people at once:
 
 | It's your turn to | If |
@@ -55,6 +68,105 @@ An open proposal can be waiting on several people at once:
 
 An answer settles one question or objection. A reviewer's objections are also settled when they
 approve, or when a revision changes their files. A plain comment never passes the turn.
+
+## Routes
+
+Bodies are JSON, and a field with a `?` may be left out. `P` is `/projects/:project/proposals/:number`.
+A list takes `limit`, and `from` with the previous page's `next`. A write may have an
+`idempotency-key` header, which makes it safe to repeat.
+
+| Route | Body | Who |
+|-|-|-|
+| `POST /join`, `POST /login` | `name`, `password` | Anyone. The reply has a bearer `token` |
+| `POST /logout` | | Signed in |
+| `GET /inbox` | | Signed in. It has their own turns, oldest first |
+| `GET /away`, `PUT /away` | `away`, true or false, which is also the reply | Signed in. It's about themselves |
+| `POST /projects` | `name` | Signed in. They become its lead |
+| `GET /projects/:project` | | Signed in |
+| `PUT /projects/:project/owners` | `owners`, each a `folder` (`src/net/` or `/`) and its `maintainers` | The lead |
+| `POST /projects/:project/proposals` | `title`, `files`, `text?`, `reviewer?` | Signed in |
+| `GET /projects/:project/proposals` | | Signed in. `?status=` is `open` (the default), `merged` or `closed` |
+| `GET P`, `GET P/entries` | | Signed in |
+| `POST P/comments` | `text` | Signed in |
+| `POST P/questions` | `to`, `text` | The author or a reviewer, to another of them |
+| `POST P/objections` | `text` | A reviewer |
+| `POST P/answers` | `entry`, `text` | The one it's put to, or the one who raised it, to withdraw it |
+| `POST P/approvals` | `seen`, the `last_entry` that they have read, and `text?` | A reviewer. It's refused if their files have changed since |
+| `POST P/revisions` | `changed?` (edited or added files), `removed?`, `text?`, `reviewer?` | The author |
+| `POST P/handovers` | `from`, `to`, `text?` | `from`, the lead, or `to` while `from` is away |
+| `POST P/merge`, `POST P/close` | `text?` | The author, a reviewer or the lead |
+
+`GET /healthz` says whether the server is up. NOTES.md has the limits and the smaller rules.
+
+## Before you let others reach it
+
+- **Signing up is open to all.** Quotas are per account, so many accounts can still fill a
+  maintainer's list, or the server's memory. Once that's full, everyone's writes get 507.
+- **A name proves nothing about who holds it.** Whoever asks first gets it, even if it's an e-mail
+  address or looks like another's. A lead should check with a person before naming them.
+- **Keep backups of data/.** An older version may refuse what a newer one has saved. And if the
+  journal file is cut short after a crash, the server starts without the lost changes, and its log
+  may understate the loss.
+
+## How far it's checked
+
+A proof covers every input, but takes the library's word for the store and for who is signed in. It
+doesn't rule out a request that fails with a 500.
+
+**These are proved of every route and job,** including any that are added later:
+- A person's time runs exactly during their turn, and no change adds to it or takes any away. A
+  comment, from anyone, changes no turn, approval or time.
+- Nothing is merged with a question or objection open, or until each file is approved by someone whom
+  the table then lets review it, if there is anyone. The author is never a reviewer.
+- Only a person's own request gives their approval, writes in their name or says that they're away.
+  Only the author takes a file out of a proposal, and only the lead changes a project.
+- Each change to a proposal has an entry. No entry is changed, no entry, proposal or project is
+  removed, and no proposal is reopened.
+- Whoever objects or takes over from an objector stays an objector, and nobody else becomes one.
+- A file goes only to someone whom the table lets review it. If it's new and an objector may review
+  it, it goes to an objector. Otherwise it goes to someone who's away only if all who may review it are.
+- Someone who's asked for and is present gets each new file that they may review, unless an objector
+  who's ahead of them may review it. If they have handed over, and a new table has yet to reach the
+  proposal, this proof counts every other objector as ahead of them.
+- Going away or coming back changes no proposal.
+
+**These are proved of the code that follows one proposal,** which the routes call:
+- An open proposal is waiting on at least one person, and a finished one on nobody. The people and
+  their tasks are exactly those under "Whose turn it is". It's filed for just their lists, where it
+  shows their oldest task and their time.
+- Quotas aside, a move is accepted exactly when the rules allow it, and a refused one changes nothing.
+  It opens and settles just the questions and objections that it should, and other people's can't
+  crowd out a reviewer's own.
+- A revision cancels a reviewer's approval if it edits, adds or removes a file of theirs, and only
+  then. Approving again takes having seen it. The only other moves that cancel an approval are the
+  reviewer's own objection, and a handover to them or of all their files.
+- A revision moves no file that's already there. Objectors get its new files in the order under
+  "After an objection", and a handover changes files, approvals, questions and objections as "Handing
+  over" says.
+- A new table moves only the files whose reviewer may no longer review them. It leaves an approval
+  alone, unless its reviewer gains a file or is left with none.
+
+**Two things are checked as it runs.** Each write to a project is checked against the quotas, and each
+choice of reviewers is checked to cover every file.
+
+**These are only tested:**
+- Requests are read correctly and passed on with the right sender, move, files and name. Replies, the
+  pages of a list and the reason for a refusal are right.
+- Where the rules leave a choice of reviewers, the service prefers the least busy, spares approvals,
+  and adds nobody who's spare, though a smaller set may exist. Asking for someone has no other effect.
+- The comment that's shown for a review or a merge is still the right one after later entries.
+- A new table reaches every open proposal. Once it has moved someone's files, the other reviewers
+  still can't approve without having seen the last change to their own.
+- The size limits hold, and the quotas count what NOTES.md says. What a table adds gets nobody's
+  proposal or move refused. The memory that indexes take was only measured by hand.
+- Objectors keep their order in older data, and the service copes with races, crashes and disk faults.
+
+The tests also play random discussions against a plain model of the rules, and send the built server
+its largest inputs. `stet prove` checks the proofs, and `stet test --scripts` runs the tests.
+
+## Who gets a file
+
+Four things change the usual choice of a reviewer. Each is described below.
 
 ### Asking for a reviewer
 
@@ -92,9 +204,10 @@ adds or removes. Among equals, it goes to the one who objected first. An objecto
 review is an ordinary reviewer who hasn't approved, and doesn't get their old objections back.
 
 The rule doesn't follow work into a file that the proposal already has, into a folder that the
-objector doesn't maintain, or into a new proposal. An author may still remove a file for good, and a
-file that a new table moves is placed without regard to objectors. An author can also move work from
-one objector to another by copying a file, or by renaming it and asking for the other.
+objector doesn't maintain, or into a new proposal. In those ways an author can shed an objector, who
+can't object again without being a reviewer. An author may also remove a file for good, or move work
+from one objector to another by copying a file, or by renaming it and asking for the other. A file
+that a new table moves is placed without regard to objectors.
 
 ### Being away
 
@@ -109,7 +222,8 @@ can still make any move. In `GET P` each reviewer has `away`, and in a project's
 has `waiting_on_away`, the names in its `waiting_on` who are away.
 
 If a folder's only maintainer is away, its reviews wait until they act or the lead names another,
-who can then take over.
+who can then take over. A maintainer needs nobody's consent to take over from someone who's away,
+even an objector. If they take all of that person's files, their approval settles the objections.
 
 ### Handing over
 
@@ -126,7 +240,8 @@ the rest. Its entry is by the sender, of kind `handover`, and shows `from` and `
   they were an objector already.
 - Nobody else's approval changes, and each person keeps their own time.
 
-A refused handover changes nothing. An unknown name is a 400, and then the first of these applies:
+A refused handover changes nothing. An unknown name is a 400, and then the first of these applies,
+even to the lead:
 
 | Reply | When |
 |-|-|
@@ -135,131 +250,3 @@ A refused handover changes nothing. An unknown name is a 400, and then the first
 | 409 `nothing_to_hand_over` | No file would change hands, as when `to` is `from` or the author |
 | 409 `away` | `to` is away |
 | 409 `too_many_open` | Over 200 questions and objections are open, and `from` would drop out while one that they raised is open |
-
-## Routes
-
-Bodies are JSON, and a field with a `?` may be left out. `P` is `/projects/:project/proposals/:number`.
-A list takes `limit`, and `from` with the previous page's `next`. A write may have an
-`idempotency-key` header, which makes it safe to repeat.
-
-| Route | Body | Who |
-|-|-|-|
-| `POST /join`, `POST /login` | `name`, `password` | Anyone. The reply has a bearer `token` |
-| `POST /logout` | | Signed in |
-| `GET /inbox` | | Signed in. It has their own turns, oldest first |
-| `GET /away`, `PUT /away` | `away`, true or false, which is also the reply | Signed in. It's about themselves |
-| `POST /projects` | `name` | Signed in. They become its lead |
-| `GET /projects/:project` | | Signed in |
-| `PUT /projects/:project/owners` | `owners`, each a `folder` (`src/net/` or `/`) and its `maintainers` | The lead |
-| `POST /projects/:project/proposals` | `title`, `files`, `text?`, `reviewer?` | Signed in |
-| `GET /projects/:project/proposals` | | Signed in. `?status=` is `open` (the default), `merged` or `closed` |
-| `GET P`, `GET P/entries` | | Signed in |
-| `POST P/comments` | `text` | Signed in |
-| `POST P/questions` | `to`, `text` | The author or a reviewer, to another of them |
-| `POST P/objections` | `text` | A reviewer |
-| `POST P/answers` | `entry`, `text` | The one it's put to, or the one who raised it, to withdraw it |
-| `POST P/approvals` | `seen`, the `last_entry` that they have read, and `text?` | A reviewer. It's refused if their files have changed since |
-| `POST P/revisions` | `changed?` (edited or added files), `removed?`, `text?`, `reviewer?` | The author |
-| `POST P/handovers` | `from`, `to`, `text?` | `from`, the lead, or `to` while `from` is away |
-| `POST P/merge`, `POST P/close` | `text?` | The author, a reviewer or the lead |
-
-`GET /healthz` says whether the server is up. NOTES.md has the limits and the smaller rules.
-
-## How far it's checked
-
-The proofs have these limits in common:
-- The service never sees the code. A proposal's files, and what a revision changed, are whatever the
-  author says they are.
-- How a request is read and a reply is written is only tested. So is that each route passes the right
-  sender, move, files and name to the code that follows a proposal.
-- They don't rule out a request that fails with a 500, and they take the library's word for the store
-  and for who is signed in.
-
-**Proved of every proposal,** and checked again whenever a saved one is read from disk:
-- A person's time runs exactly when it's their turn.
-- The author isn't a reviewer.
-- A merged proposal has every reviewer's approval, and no open question or objection.
-- Whoever has an objection open is an objector, even in data that an older version saved.
-- Nobody who has a file counts as having dropped out by a handover.
-
-**Proved of the code that follows one proposal:**
-- An open proposal is waiting on at least one person, and a finished one on nobody. The people and
-  their tasks are exactly those listed under "Whose turn it is".
-- Quotas aside, a move is accepted exactly when the rules allow it, and a refused one changes nothing.
-  The reason that a refusal gives is only tested.
-- A move opens and settles just the questions and objections that it should.
-- Nobody can be crowded out of an open proposal. A reviewer who has no objection open can always
-  object, and an author or reviewer who has no question open can always ask another of them.
-- An approval is refused if the reviewer's files were revised, or they gained one, after the entry
-  that they had seen. That this still holds for the other reviewers once a new table has moved
-  someone's files is only tested.
-- A revision cancels a reviewer's approval if it edits, adds or removes a file of theirs, and only
-  then. The only other moves that cancel it are their own objection, a handover to them, and a
-  handover of all their files.
-- Each file goes to a maintainer of the nearest folder that has any besides the author, or else to
-  the lead, and never to the author. That holds for objectors too.
-- A file that a revision adds goes to an objector if one may review it, in the order given under
-  "After an objection". That section also lists the ways in which an author can get around this.
-- An objector who drops out by a handover counts as out until they have a file again, and nobody else
-  does. Meanwhile a revision gives them no file that an objector who isn't out may review. If they're
-  asked for and aren't away, they get the other new files that they may review.
-- A revision never moves a file that the proposal already has, whoever it asks for.
-- A handover changes files, approvals, questions, objections and objectors just as "Handing over" says.
-- A new table moves only the files whose reviewer may no longer review them. It leaves an approval
-  alone, unless its reviewer gains a file or is left with none.
-- A person's time keeps pace with the clock during their turn, and stands still outside it. No move
-  restarts a turn that goes on.
-- A proposal is filed for the lists of just those whose turn it is. Fetching a page of a list from
-  what's filed is only tested.
-- An item in a list shows the person's oldest task, the comment recorded as responsible, and their
-  time. When a review or a merge falls due, that comment is the entry that made it due. Which later
-  entries take its place is only tested.
-
-**Proved of every route and job,** including any that are added (src/proved_rules.stet, src/state.stet):
-- Nothing is merged unless each file is approved by someone whom the project's table, as it is at
-  that moment, lets review it. The exception is a file in the lead's own proposal that nobody else
-  maintains.
-- Only a person's own request makes a file count as approved by them. Unless a new table has moved a
-  file, they lose that approval only in the ways given above.
-- Whoever objects or takes over from an objector stays an objector, and nobody else becomes one. A
-  new file that an objector may review never goes to someone who isn't one.
-- Someone who's asked for, and isn't away, gets each new file that they may review, unless an
-  objector may review it and they aren't one. An objector who has handed over is covered only by the
-  list above. That asking has no other effect on who's chosen is only tested.
-- Nobody who's away gains a file that someone present may review, unless they're an objector and the
-  file is new. Going away or coming back changes no proposal.
-- A handover settles no objection and gives no approval. It moves just those of `from`'s files that
-  the table lets `to` review. A revision moves no file, and gives an objector who has handed over none
-  that one who hasn't may review. If a new table has yet to reach the proposal, it's applied first,
-  and each of those two steps is covered only by the list above.
-- Nothing that's saved adds to anyone's time or takes any away. A comment, from anyone, changes no
-  turn, approval or time.
-- A proposal's author is the one who posted it, and nobody else takes a file out of it. It's never
-  removed or reopened. A project is never removed, and keeps its lead.
-- Only the lead changes a project, nobody writes in another's name or says whether another is away,
-  no entry is changed or removed, and each change to a proposal has an entry. These are also checked
-  on every write.
-- A proposal's reviewers are ones that its project's table allows, when it's posted and after any
-  move but a comment, whoever was asked for.
-- A new table starts a pass over the project's open proposals. That the pass reaches them all is only
-  tested.
-
-**Checked as it runs:**
-- The quotas on projects, entries, bytes and what tables add, on every write to a project. NOTES.md
-  says what each counts and leaves out.
-- That the chosen reviewers cover every file, each time that they're chosen.
-
-**Only tested,** besides what's named above:
-- Which maintainer gets a file, where the rules above leave a choice. That includes preferring the
-  least busy, sparing an approval if someone else has to review anyway, and keeping the reviewers
-  few. Nobody who's added is spare, but a smaller set may exist.
-- The order of the objectors in older data.
-- The size limits, and the count of the bytes that a person stores, with the replies that are kept for
-  their keys.
-- That a table counts for at least what it adds to proposals, and that what it adds gets nobody's
-  proposal or move refused. The memory that indexes take was only measured by hand.
-- That closing someone else's proposal isn't one of a person's 2,000 entries.
-- What happens in races, crashes and disk faults.
-
-The tests play random discussions of several proposals in two projects against a plain model of the
-rules, and test/run.stet sends the built server its largest inputs.
