@@ -5,7 +5,7 @@ import json { Json }
 import sim
 import server/scenarios { kill, Reply, start, TestClient, wait }
 import ./scenes {
-  create_project, duties, finish_naming, propose, set_away, set_owners, sign_up, with_server,
+  create_project, finish_naming, propose, set_away, set_owners, sign_up, with_server,
 }
 
 type Who = ann | bo | cy | zed | lea

@@ -1,5 +1,5 @@
 // An author can't shed a reviewer who objects by taking a file out and adding it again.
-import server/scenarios { kill, start, TestClient, wait }
+import server/scenarios { kill, start, wait }
 import ./scenes {
   approve, duties, inbox_size, object, post, propose, reviewers, revise, set_owners, set_up_kite,
   Team, with_server,

@@ -1,6 +1,6 @@
 // What a new table may add to a project's proposals, and whom that may cost.
 import tasks
-import server/scenarios { becomes_true, Reply, TestClient, wait }
+import server/scenarios { becomes_true, wait }
 import ./scenes {
   approve, count_accepted, create_project, post, propose, send_table, set_up_kite, sign_up, Team,
   with_server,
